@@ -1,0 +1,76 @@
+// The shape of a loaded cable: a parabola that hangs below the straight line between its ends.
+import ./units { Percent, Step, ceil_sqrt, max_length, steps }
+
+pub type Height = Int where -max_length <= it <= 2 * max_length
+pub type Distance = Int where 0 <= it <= 3 * max_length
+
+// `start` and `end` are above sea level, `span` is horizontal, and `sag` is the drop at midspan.
+pub data Cable { start: Height, end: Height, span: Distance, sag: Distance }
+
+pub fn hang(start: Height, end: Height, span: Distance, allowance: Percent) -> Cable {
+  claim result.start == start and result.end == end and result.span == span
+
+  // The sag is the engineer's whole allowance, rounded up to a millimetre.
+  claim (result.sag - 1) * 10_000 < span * allowance.units <= result.sag * 10_000
+
+  Cable { start, end, span, sag: (span * allowance.units).ceil_div(10_000) }
+}
+
+// Heights along the cable are whole numbers once they're multiplied by this.
+pub const scale = steps * steps
+
+// The exact height, times `scale`. At the fraction t of the span, the height is
+// start + (end - start) t - 4 sag t (1 - t).
+pub spec fn Cable.scaled_height(self, step: Int) -> Int {
+  @start * scale + (@end - @start) * step * steps - 4 * @sag * step * (steps - step)
+}
+
+// Returns the height, rounded down.
+pub fn Cable.height_at(self, step: Step) -> Int {
+  claim result * scale <= @scaled_height(step) < (result + 1) * scale
+
+  slope = (@end - @start) * steps - 4 * @sag * (steps - step)
+  @start + Int((i128(slope) * i128(step)).floor_div(scale))
+}
+
+// Returns where the cable is lowest, from `first` to `last`.
+pub fn Cable.lowest_step(self, first: Step, last: Step) -> Step {
+  require first <= last
+  claim first <= result <= last
+  claim every step in first..=last { @scaled_height(result) <= @scaled_height(step) } by {
+    compare_heights(self, result, step)
+  }
+
+  if @sag == 0 {
+    return if @start <= @end { first } else { last }
+  }
+
+  bottom = (4 * @sag * (steps - 1) - (@end - @start) * steps).ceil_div(8 * @sag)
+  bottom.clamp(first, last)
+}
+
+// Which of two places is lower depends on the slope of the chord between them.
+proof fn compare_heights(cable: Cable, a: Int, b: Int) {
+  spec slope = (cable.end - cable.start) * steps - 4 * cable.sag * (steps - a - b)
+  claim if (a <= b and slope >= 0) or (a >= b and slope <= 0) {
+    cable.scaled_height(a) <= cable.scaled_height(b)
+  }
+
+  prove cable.scaled_height(b) - cable.scaled_height(a) == (b - a) * slope
+}
+
+// Whether `length` is at least sqrt(span² + rise² + 16 sag² / 3). That is the root mean square of
+// the curve's speed, whose plain mean is its length, so it never falls short. On level ground it
+// agrees with the usual span + 8 sag² / (3 span).
+pub spec fn Cable.fits_in(self, length: Int) -> Bool {
+  rise = @end - @start
+  length >= 0 and 3 * length * length >= 3 * (@span * @span + rise * rise) + 16 * @sag * @sag
+}
+
+// Returns the length of cable that's in the air.
+pub fn Cable.length(self) -> Int {
+  claim @fits_in(result) and not @fits_in(result - 1)
+
+  rise = @end - @start
+  ceil_sqrt(@span * @span + rise * rise + (16 * @sag * @sag).ceil_div(3))
+}

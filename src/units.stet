@@ -1,0 +1,31 @@
+// Lengths are whole millimetres and volumes are whole litres, so that every check is exact.
+
+// 100 km. It's far beyond any forest block, and lets a squared length fit in an Int.
+pub const max_length = 100_000_000
+
+// A million cubic metres.
+pub const max_cell_volume = 1_000_000_000
+
+pub type Length = Int where 0 <= it <= max_length
+
+// A distance east or north of the grid's south-west corner, or above sea level.
+pub type Coordinate = Int where -max_length <= it <= max_length
+
+pub type CellVolume = Int where 0 <= it <= max_cell_volume
+
+pub type Hundredths = Decimal(2)
+pub type Percent = Hundredths where 0 <= it <= 100
+
+// A place along a line is counted in millionths of the way from its start.
+pub const steps = 1_000_000
+pub type Step = Int where 0 <= it <= steps
+
+// Returns the square root, rounded up.
+pub fn ceil_sqrt(square: Int) -> Int {
+  require square >= 0
+  claim result >= 0 and result * result >= square
+  claim result == 0 or (result - 1) * (result - 1) < square
+
+  root = square.isqrt()
+  if root * root == square { root } else { root + 1 }
+}
