@@ -1,0 +1,56 @@
+// Points and straight segments, seen from above.
+import ./units { Coordinate, Step, ceil_sqrt, steps }
+
+pub data Point { x: Coordinate, y: Coordinate }
+pub data Segment { start: Point, end: Point }
+
+// How one coordinate changes along a segment.
+pub data Travel { start: Coordinate, end: Coordinate }
+
+// A part of a segment, including both of these steps.
+pub data Stretch { first: Step, last: Step } where first <= last
+
+pub fn Segment.x(self) -> Travel { Travel { start: @start.x, end: @end.x } }
+pub fn Segment.y(self) -> Travel { Travel { start: @start.y, end: @end.y } }
+
+pub fn Point.squared_distance(self, other: Point) -> Int {
+  (other.x - @x) * (other.x - @x) + (other.y - @y) * (other.y - @y)
+}
+
+// Returns the length, rounded up.
+pub fn Segment.length(self) -> Int { ceil_sqrt(@start.squared_distance(@end)) }
+
+// Returns the exact coordinate at a step, times `steps`.
+pub fn Travel.scaled_at(self, step: Step) -> Int { @start * steps + (@end - @start) * step }
+
+pub spec fn Travel.is_between(self, step: Int, low: Int, high: Int) -> Bool {
+  low * steps <= @start * steps + (@end - @start) * step <= high * steps
+}
+
+pub spec fn Stretch.has(self, step: Int) -> Bool { @first <= step <= @last }
+
+// Returns where the coordinate is from `low` to `high`. The ends are rounded outward, so that
+// nothing slips through between two steps.
+pub fn Travel.stretch_between(self, low: Int, high: Int) -> Stretch? {
+  require low <= high
+  claim every step in 0..=steps {
+    if @is_between(step, low, high) { result is some(stretch) and stretch.has(step) }
+  }
+
+  if max(@start, @end) < low or min(@start, @end) > high { return none }
+  if @start == @end { return Stretch { first: 0, last: steps } }
+
+  distance = (@end - @start).abs()
+  near = if @start < @end { low - @start } else { @start - high }
+  far = near + high - low
+  Stretch {
+    first: (max(near, 0) * steps).floor_div(distance),
+    last: (min(far, distance) * steps).ceil_div(distance),
+  }
+}
+
+pub fn Stretch.overlap(self, other: Stretch) -> Stretch? {
+  first = max(@first, other.first)
+  last = min(@last, other.last)
+  if first <= last { Stretch { first, last } } else { none }
+}

@@ -1,0 +1,117 @@
+// A rectangle of square cells, and the cells that a segment passes over.
+import ./geometry { Point, Segment, Stretch, Travel }
+import ./units { max_length, steps }
+
+pub type Extent = Int where 1 <= it <= max_length
+
+// Cells are numbered from the south-west corner, eastward along each row.
+pub data Grid { columns: Extent, rows: Extent, cell_size: Extent }
+  where columns * cell_size <= max_length and rows * cell_size <= max_length
+
+// The part of a segment that's over one cell.
+pub data Crossing { cell: Int, stretch: Stretch }
+
+pub fn Grid.cell_count(self) -> Int { @columns * @rows }
+pub fn Grid.cell(self, column: Int, row: Int) -> Int { row * @columns + column }
+
+pub fn Grid.centre(self, cell: Int) -> Point {
+  Point {
+    x: cell % @columns * @cell_size + @cell_size / 2,
+    y: cell / @columns * @cell_size + @cell_size / 2,
+  }
+}
+
+// A point on the border between cells belongs to the one to its north or east.
+pub fn Grid.cell_at(self, point: Point) -> Int? {
+  if not (0 <= point.x <= @columns * @cell_size and 0 <= point.y <= @rows * @cell_size) {
+    return none
+  }
+
+  @cell(min(point.x / @cell_size, @columns - 1), min(point.y / @cell_size, @rows - 1))
+}
+
+// A band is a column or a row.
+pub spec fn Grid.is_in_band(self, travel: Travel, step: Int, band: Int) -> Bool {
+  travel.is_between(step, band * @cell_size, (band + 1) * @cell_size)
+}
+
+// A segment that only touches a cell's edge or corner is over it too.
+pub spec fn Grid.is_over(self, segment: Segment, step: Int, column: Int, row: Int) -> Bool {
+  0 <= step <= steps
+    and 0 <= column < @columns
+    and 0 <= row < @rows
+    and @is_in_band(segment.x(), step, column)
+    and @is_in_band(segment.y(), step, row)
+}
+
+pub spec fn includes(crossings: [Crossing], cell: Int, step: Int) -> Bool {
+  any crossing in crossings { crossing.cell == cell and crossing.stretch.has(step) }
+}
+
+// Returns the lowest and the highest band that a stretch touches, which may be off the grid.
+fn Grid.bands(self, travel: Travel, stretch: Stretch) -> (Int, Int) {
+  claim every step: Int, band: Int {
+    if stretch.has(step) and @is_in_band(travel, step, band) { result.0 <= band <= result.1 }
+  }
+
+  a = travel.scaled_at(stretch.first)
+  b = travel.scaled_at(stretch.last)
+  width = @cell_size * steps
+  (min(a, b).ceil_div(width) - 1, max(a, b).floor_div(width))
+}
+
+fn Grid.crossing(self, segment: Segment, column: Int, row: Int) -> Crossing? {
+  claim every step: Int {
+    if @is_over(segment, step, column, row) {
+      result is some(crossing)
+        and crossing.cell == row * @columns + column
+        and crossing.stretch.has(step)
+    }
+  }
+
+  in_row = try segment.y().stretch_between(row * @cell_size, (row + 1) * @cell_size)
+  in_column = try segment.x().stretch_between(column * @cell_size, (column + 1) * @cell_size)
+  Crossing { cell: @cell(column, row), stretch: try in_row.overlap(in_column) }
+}
+
+fn Grid.row_crossings(self, segment: Segment, row: Int) -> List<Crossing> {
+  claim every step: Int, column: Int {
+    if @is_over(segment, step, column, row) { includes(result, row * @columns + column, step) }
+  }
+
+  in_row = segment.y().stretch_between(row * @cell_size, (row + 1) * @cell_size) else return []
+  (west, east) = @bands(segment.x(), in_row)
+  var crossings = List<Crossing>()
+  for column in max(west, 0)..min(east + 1, @columns) {
+    invariant every step: Int, done: Int {
+      if done < column and @is_over(segment, step, done, row) {
+        includes(crossings, row * @columns + done, step)
+      }
+    }
+
+    if @crossing(segment, column, row) is some(crossing) { crossings.push(crossing) }
+  }
+
+  crossings
+}
+
+// Returns every cell that the segment passes over, however briefly, in the grid's order.
+pub fn Grid.crossings(self, segment: Segment) -> List<Crossing> {
+  claim every step: Int, column: Int, row: Int {
+    if @is_over(segment, step, column, row) { includes(result, row * @columns + column, step) }
+  }
+
+  (south, north) = @bands(segment.y(), Stretch { first: 0, last: steps })
+  var crossings = List<Crossing>()
+  for row in max(south, 0)..min(north + 1, @rows) {
+    invariant every step: Int, column: Int, done: Int {
+      if done < row and @is_over(segment, step, column, done) {
+        includes(crossings, done * @columns + column, step)
+      }
+    }
+
+    crossings.append(@row_crossings(segment, row))
+  }
+
+  crossings
+}
