@@ -1,10 +1,13 @@
-// Lengths are whole millimetres and volumes are whole litres, so that every check is exact.
+// Lengths are whole millimetres and volumes are whole millilitres, so that every check is exact.
 
 // 100 km. It's far beyond any forest block, and lets a squared length fit in an Int.
 pub const max_length = 100_000_000
 
-// A million cubic metres.
-pub const max_cell_volume = 1_000_000_000
+pub const metre = 1000
+pub const cubic_metre = 1_000_000
+
+// More than ten hectares of the densest forest hold. It lets a block's total fit in an Int.
+pub const max_cell_volume = 10_000 * cubic_metre
 
 pub type Length = Int where 0 <= it <= max_length
 
@@ -12,6 +15,10 @@ pub type Length = Int where 0 <= it <= max_length
 pub type Coordinate = Int where -max_length <= it <= max_length
 
 pub type CellVolume = Int where 0 <= it <= max_cell_volume
+
+// These are for reading. Their units are millimetres and millilitres.
+pub type Metres = Decimal(3)
+pub type CubicMetres = Decimal(6)
 
 pub type Hundredths = Decimal(2)
 pub type Percent = Hundredths where 0 <= it <= 100

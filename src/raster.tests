@@ -1,0 +1,65 @@
+import ./input { Invalid }
+
+const sample = """
+  ncols 3
+  NROWS 2
+  xllcorner 1750000.5
+  yllcenter 5400005
+  cellsize 10
+  NODATA_value -1
+  1 2.0001 -1
+  4 5 6e1
+  """
+
+test "a grid is read from the south, with heights rounded up" {
+  text =
+    each(sample, sample.replace("\n", "\r\n\r\n"), "\u{feff}" + sample, sample.replace("-1", "nan"))
+  expect read_elevation(text) == Raster<Coordinate> {
+    grid: Grid { columns: 3, rows: 2, cell_size: 10_000 },
+    origin: Origin { easting: 1_750_000_500, northing: 5_400_000_000 },
+    values: [4000, 5000, 60_000, 1000, 2001, none],
+  }
+}
+
+test "-9999 means no data unless the header says otherwise" {
+  text = sample.replace("NODATA_value -1\n", "").replace("-1", "-9999")
+  expect read_elevation(text).values[5] is none
+}
+
+test "a trace of timber is still timber" {
+  expect read_timber(sample.replace("6e1", "1e-9")).values[2] == 1
+}
+
+test "each mistake is named" {
+  (good, bad, message) = each(
+    ("ncols 3", "", "the header has no ncols"),
+    ("ncols 3", "ncols 2.5", "ncols must be a whole number from 1 to 100,000,000"),
+    ("ncols 3", "ncols 0", "ncols must be a whole number from 1 to 100,000,000"),
+    ("ncols 3", "ncols 10001", "the grid is over 100 km across"),
+    ("ncols 3", "ncols 3 3", "line 1: ncols needs one number"),
+    ("ncols 3", "nrows 2", "line 2: nrows is given twice"),
+    ("ncols 3", "ncols 3\nyllcorner 0", "the header has both yllcorner and yllcenter"),
+    ("1750000.5", "1e15", "xllcorner is off the map"),
+    ("size 10", "size 9.9995", "cellsize must be from 0.001 to 100,000 m, in whole millimetres"),
+    ("6e1", "", "the header promises 6 values, but there are 5"),
+    ("6e1", "6 7", "the header promises 6 values, but there are 7"),
+    ("6e1", "six", "line 8: six isn't a number"),
+    ("6e1", "-2", "line 8: -2 isn't a volume from 0 to 10,000 m³"),
+    ("6e1", "nan", "line 8: nan isn't a volume from 0 to 10,000 m³"),
+  )
+
+  expect refusal(sample.replace(good, bad)) == message
+}
+
+fn refusal(text: Str) -> Text? {
+  _ = read_timber(text) catch Invalid(problem) { return problem.message }
+  none
+}
+
+test "a damaged grid is refused or read whole" (position: u8, byte: u8?) {
+  var bytes = copy sample.bytes
+  index = Int(position) % bytes.size
+  if byte is some(changed) { bytes[index] = changed } else { bytes.truncate(index) }
+  raster = read_elevation(bytes.utf8_lossy()) catch Invalid(_) { return }
+  expect raster.values.size == raster.grid.cell_count()
+}
