@@ -1,5 +1,5 @@
 // Points and straight segments, seen from above.
-import ./units { Coordinate, Step, ceil_sqrt, steps }
+import ./units { Coordinate, Length, Step, ceil_sqrt, steps }
 
 pub data Point { x: Coordinate, y: Coordinate }
 pub data Segment { start: Point, end: Point }
@@ -53,4 +53,24 @@ pub fn Stretch.overlap(self, other: Stretch) -> Stretch? {
   first = max(@first, other.first)
   last = min(@last, other.last)
   if first <= last { Stretch { first, last } } else { none }
+}
+
+// Returns how far along the segment a point lies, times the segment's length.
+fn Segment.projection(self, point: Point) -> Int {
+  (point.x - @start.x) * (@end.x - @start.x) + (point.y - @start.y) * (@end.y - @start.y)
+}
+
+// Returns the square of the distance to the segment's nearest point, rounded up.
+pub fn Segment.squared_distance(self, point: Point) -> Int {
+  along = @projection(point)
+  squared_length = @start.squared_distance(@end)
+  if along <= 0 { return @start.squared_distance(point) }
+  if along >= squared_length { return @end.squared_distance(point) }
+
+  across = (point.x - @start.x) * (@end.y - @start.y) - (point.y - @start.y) * (@end.x - @start.x)
+  Int((i128(across) * i128(across) + squared_length - 1) / squared_length)
+}
+
+pub fn Segment.passes_within(self, distance: Length, point: Point) -> Bool {
+  @squared_distance(point) <= distance * distance
 }

@@ -1,6 +1,6 @@
 // A rectangle of square cells, and the cells that a segment passes over.
 import ./geometry { Point, Segment, Stretch, Travel }
-import ./units { max_length, steps }
+import ./units { Length, max_length, steps }
 
 pub type Extent = Int where 1 <= it <= max_length
 
@@ -114,4 +114,44 @@ pub fn Grid.crossings(self, segment: Segment) -> List<Crossing> {
   }
 
   crossings
+}
+
+// Visits every cell that has any part within `distance` of the segment, along with some that are a
+// little farther off, in the grid's order.
+pub fn Grid.each_cell_around(self, segment: Segment, distance: Length, visit: fn(Int)) {
+  margin = distance.ceil_div(@cell_size)
+  (south, north) = @bands(segment.y(), Stretch { first: 0, last: steps })
+  for row in max(south - margin, 0)..min(north + margin + 1, @rows) {
+    edge = row * @cell_size
+    nearby =
+      segment.y().stretch_between(edge - distance, edge + @cell_size + distance) else continue
+    (west, east) = @bands(segment.x(), nearby)
+    for column in max(west - margin, 0)..min(east + margin + 1, @columns) {
+      visit(@cell(column, row))
+    }
+  }
+}
+
+// Returns the cells that have any part within `distance` of the segment.
+pub fn Grid.cells_within(self, segment: Segment, distance: Length) -> Set<Int> {
+  var cells = Set.of(@crossings(segment).map(crossing => crossing.cell))
+  @each_cell_around(segment, distance, cell => {
+    if @is_beside(segment, distance, cell) { cells.add(cell) }
+  })
+
+  cells
+}
+
+// A segment that misses a cell comes closest at one of its own ends or one of the cell's corners.
+fn Grid.is_beside(self, segment: Segment, distance: Length, cell: Int) -> Bool {
+  (west, south) = (cell % @columns * @cell_size, cell / @columns * @cell_size)
+  (east, north) = (west + @cell_size, south + @cell_size)
+  [
+    Point { x: segment.start.x.clamp(west, east), y: segment.start.y.clamp(south, north) },
+    Point { x: segment.end.x.clamp(west, east), y: segment.end.y.clamp(south, north) },
+    Point { x: west, y: south },
+    Point { x: east, y: south },
+    Point { x: west, y: north },
+    Point { x: east, y: north },
+  ].any(point => segment.passes_within(distance, point))
 }

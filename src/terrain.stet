@@ -1,0 +1,35 @@
+// The ground, and the protected streams that run across it.
+import ./geometry { Point, Segment }
+import ./grid { Grid }
+import ./units { Coordinate, Length }
+
+// The protected strip reaches `buffer` to each side of the path.
+pub data Stream { name: Text, path: List<Point>, buffer: Length }
+
+pub type Terrain {
+  pub readonly grid: Grid,
+  pub readonly elevation: List<Coordinate?>,
+  pub readonly streams: List<Stream>,
+  // For each cell, the first stream whose strip touches it. The whole cell is then protected.
+  pub readonly stream_at: List<Size?>,
+}
+
+pub fn Terrain.new(
+  grid: Grid,
+  take elevation: List<Coordinate?>,
+  take streams: List<Stream>,
+) -> Terrain {
+  require elevation.size == grid.cell_count()
+
+  var stream_at: List<Size?> = List.filled(grid.cell_count(), none)
+  for index, stream in reverse streams {
+    for bend in 1..stream.path.size {
+      segment = Segment { start: stream.path[bend - 1], end: stream.path[bend] }
+      for cell in grid.cells_within(segment, stream.buffer) { stream_at[cell] = index }
+    }
+  }
+
+  Terrain { grid, elevation, streams, stream_at }
+}
+
+pub fn Terrain.is_protected(self, cell: Int) -> Bool { @stream_at[cell] is not none }
