@@ -6,6 +6,10 @@ import ./units { CellVolume, Coordinate, CubicMetres, Metres, max_length, metre 
 // `values` is in the grid's order, with none where there's no data.
 pub data Raster<T> { grid: Grid, origin: Origin, values: List<T?> }
 
+pub fn Raster.is_aligned_with<T, U>(self, other: Raster<U>) -> Bool {
+  @grid == other.grid and @origin == other.origin
+}
+
 // Heights are rounded up, so that rounding never adds to a clearance.
 pub fn read_elevation(text: Str) -> Raster<Coordinate> {
   read(text, "a height within 100 km of sea level", metres => {

@@ -1,0 +1,32 @@
+// All that the planner supplies, once it has been read and checked.
+import ./geometry { Point }
+import ./input { Origin }
+import ./terrain { Terrain }
+import ./units { CellVolume, Coordinate, Length, Percent }
+
+// The machine's limits and the engineer's allowances.
+pub data Rig {
+  cable: Length,
+  rigging: Length,  // The cable that isn't in the span: up the tower, on the drum and tied off.
+  sag: Percent,
+  clearance: Length,
+  stream_clearance: Length,
+  lateral_reach: Length,  // How far a log can be pulled sideways to the line.
+} where clearance <= stream_clearance
+
+// A tower or an anchor, which holds the cable `height` above the ground.
+pub data Support { name: Text, at: Point, ground: Coordinate, height: Length }
+
+pub fn Support.top(self) -> Int { @ground + @height }
+
+pub data Anchor { support: Support, is_approved: Bool }
+
+pub data Job {
+  block: Text,
+  origin: Origin,
+  terrain: Terrain,
+  timber: List<CellVolume>,
+  rig: Rig,
+  towers: List<Support>,
+  anchors: List<Anchor>,
+}

@@ -1,0 +1,119 @@
+// Reads the job's JSON, and places what it lists on the grids.
+import json { Json }
+import ./geometry { Point }
+import ./input { Origin, invalid, map_coordinate }
+import ./job { Anchor, Job, Rig, Support }
+import ./raster { Raster }
+import ./terrain { Stream, Terrain }
+import ./units { CellVolume, Coordinate, Metres, Percent }
+
+type Measure = Metres where 0 <= it <= 100_000
+type Name = Text where is_name(it), "can't be blank or have control characters"
+type Vertices = List<(F64, F64)> where it.size >= 2, "needs at least two points"
+
+fn is_name(text: Str) -> Bool {
+  not text.is_blank() and not text.chars.any(char => char < ' ' or char.is_unsafe_to_print())
+}
+
+// Nothing here has a default, since each field bears on safety.
+data JobFile is Json {
+  block: Name,
+  rig: RigEntry,
+  towers: List<TowerEntry>,
+  anchors: List<AnchorEntry>,
+  streams: List<StreamEntry>,
+}
+
+data RigEntry {
+  tower_height: Measure,
+  cable: Measure,
+  rigging: Measure,
+  sag_percent: Percent,
+  clearance: Measure,
+  stream_clearance: Measure,
+  lateral_reach: Measure,
+} where clearance <= stream_clearance, "stream_clearance can't be less than clearance"
+
+data TowerEntry { name: Name, x: F64, y: F64 }
+data AnchorEntry { name: Name, x: F64, y: F64, height: Measure, approved: Bool }
+data StreamEntry { name: Name, buffer: Measure, path: Vertices }
+
+pub fn read(source: Str, take elevation: Raster<Coordinate>, timber: Raster<CellVolume>) -> Job {
+  require elevation.is_aligned_with(timber)
+
+  file = json.decode_strict<JobFile>(source) catch e { fail invalid("{e}") }
+  check_unique("towers", file.towers.map(tower => tower.name))
+  check_unique("anchors", file.anchors.map(anchor => anchor.name))
+
+  origin = elevation.origin
+  towers = file.towers.map(tower => {
+    place(elevation, "tower", tower.name, (tower.x, tower.y), file.rig.tower_height)
+  })
+
+  anchors = file.anchors.map(anchor => Anchor {
+    support: place(elevation, "anchor", anchor.name, (anchor.x, anchor.y), anchor.height),
+    is_approved: anchor.approved,
+  })
+
+  streams = file.streams.map(stream => stream.placed(origin))
+  Job {
+    block: file.block,
+    origin,
+    terrain: Terrain.new(elevation.grid, elevation.values, streams),
+    timber: timber.values.map(volume => volume else 0),  // A GIS leaves no data outside the stand.
+    rig: file.rig.in_millimetres(),
+    towers,
+    anchors,
+  }
+}
+
+// The crew goes by names, so an approved anchor mustn't share one with another.
+fn check_unique(kind: Str, names: [Text]) {
+  var seen = Set<Text>()
+  for name in names {
+    if seen.has(name.trim()) { fail invalid("two {kind} are named {name.trim()}") }
+    seen.add(name.trim())
+  }
+}
+
+fn grid_point(origin: Origin, position: (F64, F64)) -> Point? {
+  easting = try map_coordinate(position.0)
+  northing = try map_coordinate(position.1)
+  Point {
+    x: try Coordinate.of(easting - origin.easting),
+    y: try Coordinate.of(northing - origin.northing),
+  }
+}
+
+fn place(
+  elevation: Raster<Coordinate>,
+  kind: Str,
+  name: Str,
+  position: (F64, F64),
+  height: Measure,
+) -> Support {
+  at = grid_point(elevation.origin, position) else fail invalid("{kind} {name} is outside the grid")
+  cell = elevation.grid.cell_at(at) else fail invalid("{kind} {name} is outside the grid")
+  ground = elevation.values[cell] else fail invalid("{kind} {name} is on a cell with no elevation")
+  Support { name, at, ground, height: height.units }
+}
+
+fn StreamEntry.placed(self, origin: Origin) -> Stream {
+  path = @path.map(position => {
+    grid_point(origin, position)
+      else fail invalid("stream {@name} has a point over 100 km from the grid's corner")
+  })
+
+  Stream { name: @name, path, buffer: @buffer.units }
+}
+
+fn RigEntry.in_millimetres(self) -> Rig {
+  Rig {
+    cable: @cable.units,
+    rigging: @rigging.units,
+    sag: @sag_percent,
+    clearance: @clearance.units,
+    stream_clearance: @stream_clearance.units,
+    lateral_reach: @lateral_reach.units,
+  }
+}

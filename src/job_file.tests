@@ -1,0 +1,70 @@
+import ./input { Invalid }
+
+const header = "ncols 3\nnrows 1\nxllcorner 1700000\nyllcorner 5400000\ncellsize 10\n"
+
+const sample: Text = [
+  `{"block": "Test",`,
+  `"rig": {"tower_height": 20, "cable": 500, "rigging": 30.5, "sag_percent": 6.25,`,
+  `  "clearance": 2, "stream_clearance": 8, "lateral_reach": 15},`,
+  `"towers": [{"name": "T", "x": 1700005.00049, "y": 5400005}],`,
+  `"anchors": [{"name": "A", "x": 1700025, "y": 5400002, "height": 4, "approved": true},`,
+  `  {"name": "B", "x": 1700026, "y": 5400008, "height": 6, "approved": false}],`,
+  `"streams": [{"name": "S", "buffer": 1, "path": [[1700015, 5399000], [1700015, 5400020]]}]}`,
+].join("\n")
+
+fn read_sample(source: Str) -> Job {
+  read(
+    source,
+    raster.read_elevation("{header}50 -9999 30"),
+    raster.read_timber("{header}1.5 -9999 0"),
+  )
+}
+
+test "a job is placed on its grid, in millimetres" {
+  found = read_sample(sample)
+  expect found.rig == Rig {
+    cable: 500_000,
+    rigging: 30_500,
+    sag: 6.25,
+    clearance: 2000,
+    stream_clearance: 8000,
+    lateral_reach: 15_000,
+  }
+
+  expect found.towers
+    == [Support { name: "T", at: Point { x: 5000, y: 5000 }, ground: 50_000, height: 20_000 }]
+  expect found.anchors[0].support
+    == Support { name: "A", at: Point { x: 25_000, y: 2000 }, ground: 30_000, height: 4000 }
+  expect found.anchors.map(anchor => anchor.is_approved) == [true, false]
+  expect found.terrain.streams[0].buffer == 1000
+  expect found.terrain.stream_at == [none, 0, none]
+  expect found.timber == [1_500_000, 0, 0]
+}
+
+fn refusal(source: Str) -> Text? {
+  _ = read_sample(source) catch Invalid(problem) { return problem.message }
+  none
+}
+
+test "each mistake is named" {
+  (good, bad, message) = each(
+    (`"B"`, `"A "`, "two anchors are named A"),
+    (`"B"`, `"B\n"`, `"anchors[1].name": can't be blank or have control characters`),
+    (`, "approved": false`, "", `"anchors[1].approved": is needed`),
+    (`"streams"`, `"creeks"`, "line 7: the name at column 1 isn't allowed here"),
+    ("1700025", "1700031", "anchor A is outside the grid"),
+    ("1700005.00049", "1e300", "tower T is outside the grid"),
+    ("1700025", "1700015", "anchor A is on a cell with no elevation"),
+    (
+      "[1700015, 5399000]",
+      "[174.2, -41.5]",
+      "stream S has a point over 100 km from the grid's corner",
+    ),
+    ("[1700015, 5399000], ", "", `"streams[0].path": needs at least two points`),
+    (`"clearance": 2`, `"clearance": 9`, `"rig": stream_clearance can't be less than clearance`),
+    (`"clearance": 2`, `"clearance": -2`, `"rig.clearance": must be 0 to 100000`),
+    ("6.25", "-1", `"rig.sag_percent": must be 0 to 100`),
+  )
+
+  expect refusal(sample.replace(good, bad)) == message
+}
