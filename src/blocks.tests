@@ -1,0 +1,84 @@
+// Small forest blocks for the tests. Their cells are 10 m across, and arguments are in metres.
+import random
+import ./geometry { Point }
+import ./grid { Grid }
+import ./input { Origin }
+import ./job { Anchor, Job, Rig, Support }
+import ./terrain { Stream, Terrain }
+import ./units { cubic_metre, metre }
+
+pub fn point(x: Int, y: Int) -> Point { Point { x: x * metre, y: y * metre } }
+
+// Each cell has 1 m³ of timber.
+pub fn block(columns: Int, rows: Int, height: fn(Int, Int) -> Int?) -> Job {
+  grid = Grid { columns, rows, cell_size: 10 * metre }
+  var elevation = List<units.Coordinate?>()
+  for cell in 0..grid.cell_count() {
+    elevation.push(if height(cell % columns, cell / columns) is some(z) { z * metre } else { none })
+  }
+
+  Job {
+    block: "Test",
+    origin: Origin { easting: 0, northing: 0 },
+    terrain: Terrain.new(grid, elevation, []),
+    timber: List.filled(grid.cell_count(), cubic_metre),
+    rig: Rig {
+      cable: 500 * metre,
+      rigging: 0,
+      sag: 0,
+      clearance: 2 * metre,
+      stream_clearance: 8 * metre,
+      lateral_reach: 10 * metre,
+    },
+    towers: [],
+    anchors: [],
+  }
+}
+
+pub fn level(columns: Int, rows: Int) -> Job { block(columns, rows, (_, _) => 0) }
+
+fn support(job: Job, name: Str, at: Point, height: Int) -> Support {
+  cell = job.terrain.grid.cell_at(at) else panic("a test's supports are on the grid")
+  ground = job.terrain.elevation[cell] else panic("a test's supports are on known ground")
+  Support { name, at, ground, height: height * metre }
+}
+
+pub fn add_tower(edit job: Job, at: Point, height: Int = 20) {
+  job.towers.push(support(job, "T{job.towers.size}", at, height))
+}
+
+pub fn add_anchor(edit job: Job, at: Point, height: Int = 20, is_approved: Bool = true) {
+  job.anchors.push(Anchor { support: support(job, "A{job.anchors.size}", at, height), is_approved })
+}
+
+pub fn add_stream(edit job: Job, path: [Point], buffer: Int = 0) {
+  streams = job.terrain.streams + [Stream { name: "Creek", path, buffer: buffer * metre }]
+  job.terrain = Terrain.new(job.terrain.grid, job.terrain.elevation, streams)
+}
+
+// Half of these points are at cells' centres, edges and corners, where ties are likely.
+fn random_point(edit rng: random.Rng) -> Point {
+  if rng.chance(0.5) { return point(5 * rng.between(0, 20), 5 * rng.between(0, 16)) }
+  Point { x: rng.between(0, 100 * metre), y: rng.between(0, 80 * metre) }
+}
+
+// A rough hillside, on which some lines are safe and others are refused.
+pub fn random_block(seed: u32) -> Job {
+  var rng = random.new(seed)
+  var job = block(10, 8, (column, _) => 4 * column - 10 + rng.below(5))
+  job.rig.cable = rng.between(60, 150) * metre
+  job.rig.rigging = rng.below(20) * metre
+  job.rig.sag = units.Hundredths.units(rng.below(5) * 250)
+  job.rig.lateral_reach = rng.below(6) * 5 * metre
+  for edit volume in job.timber { volume = rng.below(4) * cubic_metre }
+  for _ in 0..rng.below(6) { add_tower(edit job, random_point(edit rng)) }
+  for _ in 0..rng.below(12) {
+    add_anchor(edit job, random_point(edit rng), rng.between(1, 18), rng.chance(0.8))
+  }
+
+  for _ in 0..rng.below(3) {
+    add_stream(edit job, [random_point(edit rng), random_point(edit rng)], rng.below(4))
+  }
+
+  job
+}

@@ -1,0 +1,44 @@
+// What it means for a line to be safe. Only claims use these definitions.
+import ./job { Job }
+import ./lines { Line }
+import ./cable { scale }
+
+// The line runs from the top of one of the job's towers to the top of one of its anchors, and sags
+// by at least the engineer's allowance.
+pub spec fn is_strung(job: Job, line: Line) -> Bool {
+  tower = job.towers.get(line.tower) else return false
+  anchor = job.anchors.get(line.anchor)?.support else return false
+  (east, north) = (anchor.at.x - tower.at.x, anchor.at.y - tower.at.y)
+  line.track.start == tower.at
+    and line.track.end == anchor.at
+    and line.cable.start == tower.ground + tower.height
+    and line.cable.end == anchor.ground + anchor.height
+    and line.cable.span * line.cable.span >= east * east + north * north
+    and line.cable.sag * 10_000 >= line.cable.span * job.rig.sag.units
+}
+
+pub spec fn is_high_enough(job: Job, line: Line, step: Int, cell: Int) -> Bool {
+  some(some(ground)) = job.terrain.elevation.get(cell) else return false
+  height = line.cable.scaled_height(step)
+  height >= (ground + job.rig.clearance) * scale
+    and if job.terrain.stream_at.get(cell) is some(some(_)) {
+      height >= (ground + job.rig.stream_clearance) * scale
+    }
+}
+
+// All along its span, the line is high enough above each cell that it's over.
+pub spec fn keeps_clearance(job: Job, line: Line) -> Bool {
+  every step: Int, column: Int, row: Int {
+    if job.terrain.grid.is_over(line.track, step, column, row) {
+      is_high_enough(job, line, step, row * job.terrain.grid.columns + column)
+    }
+  }
+}
+
+pub spec fn is_safe(job: Job, line: Line) -> Bool {
+  opaque
+  is_strung(job, line)
+    and job.anchors[line.anchor].is_approved
+    and line.cable.fits_in(job.rig.cable - job.rig.rigging)
+    and keeps_clearance(job, line)
+}
