@@ -74,3 +74,16 @@ pub fn Segment.squared_distance(self, point: Point) -> Int {
 pub fn Segment.passes_within(self, distance: Length, point: Point) -> Bool {
   @squared_distance(point) <= distance * distance
 }
+
+// Returns the segment's nearest point, to within a millimetre each way.
+pub fn Segment.nearest_to(self, point: Point) -> Point {
+  along = @projection(point)
+  squared_length = @start.squared_distance(@end)
+  if along <= 0 { return @start }
+  if along >= squared_length { return @end }
+  Point { x: @x().at_fraction(along, squared_length), y: @y().at_fraction(along, squared_length) }
+}
+
+fn Travel.at_fraction(self, numerator: Int, denominator: Int) -> Coordinate {
+  @start + Int(i128(@end - @start) * numerator / denominator)
+}

@@ -33,3 +33,7 @@ pub fn Terrain.new(
 }
 
 pub fn Terrain.is_protected(self, cell: Int) -> Bool { @stream_at[cell] is not none }
+
+pub fn Terrain.touches_stream(self, path: Segment) -> Bool {
+  @grid.crossings(path).any(crossing => @is_protected(crossing.cell))
+}
