@@ -87,3 +87,9 @@ pub fn Segment.nearest_to(self, point: Point) -> Point {
 fn Travel.at_fraction(self, numerator: Int, denominator: Int) -> Coordinate {
   @start + Int(i128(@end - @start) * numerator / denominator)
 }
+
+// Returns the direction in degrees clockwise from grid north, from 0 to 360.
+pub fn Segment.bearing(self) -> F64 {
+  degrees = F64(@end.x - @start.x).atan2(F64(@end.y - @start.y)).to_degrees()
+  if degrees < 0.0 { degrees + 360.0 } else { degrees }
+}
