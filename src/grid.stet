@@ -155,3 +155,11 @@ fn Grid.is_beside(self, segment: Segment, distance: Length, cell: Int) -> Bool {
     Point { x: east, y: north },
   ].any(point => segment.passes_within(distance, point))
 }
+
+// Visits a cell and those that share an edge or a corner with it.
+pub fn Grid.each_cell_touching(self, cell: Int, visit: fn(Int)) {
+  (column, row) = (cell % @columns, cell / @columns)
+  for y in max(row - 1, 0)..min(row + 2, @rows) {
+    for x in max(column - 1, 0)..min(column + 2, @columns) { visit(@cell(x, y)) }
+  }
+}
