@@ -45,6 +45,13 @@ pub fn Line.gap(self, job: Job, crossing: Crossing) -> Gap? {
   }
 }
 
+// Returns a safe line's gap over each cell, from the tower to the anchor.
+pub fn Line.profile(self, job: Job) -> List<Gap> {
+  crossings = job.terrain.grid.crossings(@track)
+    .sorted_by(crossing => (crossing.stretch.first, crossing.stretch.last))
+  crossings.map(crossing => @gap(job, crossing) else panic("a safe line is over known ground"))
+}
+
 fn Line.obstruction(self, job: Job) -> Refusal? {
   claim if result is none { safety.keeps_clearance(job, self) }
 

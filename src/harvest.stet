@@ -1,0 +1,27 @@
+// Works out everything that the command prints.
+import ./credit { Fate, Volumes }
+import ./job { Job }
+import ./patches { Patch }
+import ./plan { Minimums, Plan, draft }
+import ./safety
+
+// `fates` has one entry for each cell of the grid.
+pub data Harvest { plan: Plan, fates: List<Fate>, volumes: Volumes, patches: List<Patch> }
+
+pub fn work_out(job: Job, minimums: Minimums) -> Harvest {
+  // Every line keeps its clearances, fits the cable and is tied to an approved anchor.
+  claim every line in result.plan.lines { safety.is_safe(job, line) }
+
+  // Each timber cell is credited to exactly one line or marked unreachable.
+  claim result.fates.size == job.timber.size
+  claim every cell, fate in result.fates { credit.is_fair(job, result.plan.lines, cell, fate) }
+
+  // No timber is lost or counted twice.
+  claim result.volumes.by_line.sum() + result.volumes.unreachable == job.timber.sum()
+
+  chosen = draft(job, minimums)
+  fates = credit.fates(job, chosen)
+  volumes = credit.add_up(job.timber, fates, chosen.lines.size)
+  unreached = patches.find(job, fates)
+  Harvest { plan: chosen, fates, volumes, patches: unreached }
+}

@@ -1,0 +1,81 @@
+// The draft work order.
+import ./harvest { Harvest }
+import ./job { Job, Rig }
+import ./lines { Line }
+import ./show
+
+pub fn text(job: Job, harvest: Harvest) -> Text {
+  var sites = harvest.plan.lines.map(line => line.tower)
+  sites.dedup()
+
+  var sections: List<Text> = [heading(job.block, job.rig), totals(job, harvest, sites.size)]
+  for index, site in sites { sections.push(setup(job, harvest, index + 1, site)) }
+  sections.join("\n")
+}
+
+fn heading(block: Str, rig: Rig) -> Text {
+  """
+    DRAFT WORK ORDER: {block}
+    For the engineer to review. Tension, payload and anchor strength aren't checked.
+    Lengths are in metres, and bearings are from grid north.
+
+      Cable          {show.exact(rig.cable)}, of which {show.exact(rig.rigging)} is for rigging
+      Sag allowance  {rig.sag.text().without_trailing_zeros()}% of the span
+      Clearance      {show.exact(rig.clearance)} over ground, {show.exact(rig.stream_clearance)} over streams
+      Lateral reach  {show.exact(rig.lateral_reach)}
+
+    """
+}
+
+fn totals(job: Job, harvest: Harvest, setups: Int) -> Text {
+  moves = max(setups - 1, 0)
+  """
+      Tower setups   {setups} ({moves.with_noun("move", "moves")})
+      Lines          {harvest.plan.lines.size}
+      Credited       {show.volume(harvest.volumes.by_line.sum())} m³
+      Unreachable    {show.volume(harvest.volumes.unreachable)} m³
+      All timber     {show.volume(job.timber.sum())} m³
+
+    """
+}
+
+fn setup(job: Job, harvest: Harvest, number: Int, site: Size) -> Text {
+  var rows = List<List<Text>>(), volume = 0
+  for index, line in harvest.plan.lines {
+    if line.tower != site { continue }
+    rows.push(line_row(job, index + 1, line, harvest.volumes.by_line[index]))
+    volume += harvest.volumes.by_line[index]
+  }
+
+  tower = job.towers[site]
+  place = show.position(job.origin, tower.at)
+  fan = show.columns(
+    [
+      ("Line", :right),
+      ("Anchor", :left),
+      ("Bearing", :right),
+      ("Span", :right),
+      ("Sag", :right),
+      ("Cable needed", :right),
+      ("Least margin", :right),
+      ("Timber m³", :right),
+    ],
+    rows,
+  )
+
+  "Setup {number}: {tower.name}, at {place}, for {show.volume(volume)} m³\n{fan}"
+}
+
+fn line_row(job: Job, number: Int, line: Line, volume: Int) -> List<Text> {
+  margin = line.profile(job).map(gap => gap.margin()).min() else panic("a line is over the grid")
+  [
+    "{number}",
+    job.anchors[line.anchor].support.name,
+    "{line.track.bearing().to_fixed(1)}°",
+    show.rounded_up(line.cable.span),
+    show.rounded_up(line.cable.sag),
+    show.rounded_up(line.cable_needed(job)),
+    show.rounded_down(margin),
+    show.volume(volume),
+  ]
+}
