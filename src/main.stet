@@ -8,8 +8,8 @@ import ./job { Job }
 import ./job_file
 import ./plan { Minimums }
 import ./raster
+import ./report
 import ./units { CubicMetres }
-import ./work_order
 
 // A minimum is multiplied by the number of lines, and this limit leaves room for that.
 type Minimum = CubicMetres where 0 <= it <= 1_000_000
@@ -50,7 +50,7 @@ fn main() -> u8 {
 
   minimums = Minimums { setup: options.min_setup.units, line: options.min_line.units }
   outcome = harvest.work_out(block, minimums)
-  output = work_order.text(block, outcome)
+  output = report.text(block, outcome)
   io.with_stdout(add => add(output)) catch e {
     return io.report(3, "corridors: the output is incomplete: {e}")
   }
