@@ -1,6 +1,6 @@
 // Decides whether a cable may be strung from a tower to an anchor.
 import ./cable { Cable, hang }
-import ./geometry { Segment }
+import ./geometry { Segment, Stretch }
 import ./grid { Crossing }
 import ./job { Job }
 import ./safety
@@ -18,8 +18,15 @@ pub type Refusal =
   | low_over_ground
   | low_over_stream
 
-// The place where the cable comes closest to one cell.
-pub data Gap { step: Step, ground: Int, cable: Int, required: Length, stream: Size? }
+// The cable is over one cell for `stretch`, and comes closest to it at `step`.
+pub data Gap {
+  stretch: Stretch,
+  step: Step,
+  ground: Int,
+  cable: Int,
+  required: Length,
+  stream: Size?,
+}
 
 pub fn Gap.clearance(self) -> Int { @cable - @ground }
 pub fn Gap.margin(self) -> Int { @clearance() - @required }
@@ -37,6 +44,7 @@ pub fn Line.gap(self, job: Job, crossing: Crossing) -> Gap? {
   step = @cable.lowest_step(crossing.stretch.first, crossing.stretch.last)
   stream = job.terrain.stream_at[crossing.cell]
   Gap {
+    stretch: crossing.stretch,
     step,
     ground: try job.terrain.elevation[crossing.cell],
     cable: @cable.height_at(step),

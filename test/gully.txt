@@ -17,6 +17,32 @@ Setup 1: Skid, at E 1005 N 2005, for 23.0 m³
   Line  Anchor  Bearing   Span   Sag  Cable needed  Least margin  Timber m³
      1  Rimu      90.0°  40.00  2.00         70.22          3.00       23.0
 
+CLEARANCE PROFILES
+Each row is the tightest place in one part of the span, or in one stream crossing.
+The sketches have the tower at the left and ~ for a stream's strip. They aren't to scale.
+
+Line 1: Skid (15 m up) to Rimu (5 m up), at E 1045 N 2005
+  ******
+        ******
+              ******
+                    ******
+  ########                ******
+  ########                      *******
+  ########                             ********
+  ########################                     ********
+  ########################                             ********
+  ########################                                     ***
+  #######################################~                ~#######
+  #######################################~                ~#######
+  #######################################~                ~#######
+  #######################################~~~~~~~~~~~~~~~~~~#######
+  From tower  Ground  Cable  Clearance  Required  Stream
+        5.00   50.00  60.37      10.37         2
+       15.00   40.00  51.87      11.87         2
+       25.00   30.00  44.37      14.37         2
+       35.00   20.00  37.87      17.87         8  Creek
+       40.00   30.00  35.00       5.00         2
+
 UNREACHABLE PATCHES
   Patch  Timber m³  Cells  Eastings      Northings     Why
       1       96.0      2  1050 to 1060  2000 to 2020  no safe line reaches it

@@ -1,0 +1,122 @@
+// A side view and a table of clearances for each line.
+import unicode { Align }
+import ./geometry { Stretch }
+import ./job { Job }
+import ./lines { Gap, Line }
+import ./show
+import ./units { steps }
+
+pub fn text(job: Job, lines: [Line]) -> Text {
+  if lines.is_empty() { return "CLEARANCE PROFILES\n  None.\n" }
+  var output = """
+    CLEARANCE PROFILES
+    Each row is the tightest place in one part of the span, or in one stream crossing.
+    The sketches have the tower at the left and ~ for a stream's strip. They aren't to scale.
+
+    """
+
+  for index, line in lines {
+    gaps = line.profile(job)
+    output += "\n" + heading(job, index + 1, line)
+    output += sketch(line, gaps)
+    output += listing(job, line, tightest(gaps))
+  }
+
+  output
+}
+
+fn heading(job: Job, number: Int, line: Line) -> Text {
+  tower = job.towers[line.tower]
+  anchor = job.anchors[line.anchor].support
+  ends = "{tower.name} ({show.exact(tower.height)} m up) to {anchor.name} ({show.exact(anchor.height)} m up)"
+  "Line {number}: {ends}, at {show.position(job.origin, anchor.at)}\n"
+}
+
+const parts = 10
+
+// Splits the span into equal parts, keeping each stream crossing whole and apart from them, and
+// returns the tightest gap of each.
+fn tightest(gaps: [Gap]) -> List<Gap> {
+  gaps.chunks_by(section)
+    .map(run => run.min_by(gap => gap.margin()) else panic("a run isn't empty"))
+}
+
+type Section = part(Int) | stream(Size)
+
+fn section(gap: Gap) -> Section {
+  if gap.stream is some(stream) {
+    :stream(stream)
+  } else {
+    :part(gap.stretch.first * parts / (steps + 1))
+  }
+}
+
+fn listing(job: Job, line: Line, gaps: [Gap]) -> Text {
+  headings: List<(Text, Align)> = [
+    ("From tower", :right),
+    ("Ground", :right),
+    ("Cable", :right),
+    ("Clearance", :right),
+    ("Required", :right),
+    ("Stream", :left),
+  ]
+
+  show.columns(headings, gaps.map(gap => gap_row(job, line, gap)))
+}
+
+fn gap_row(job: Job, line: Line, gap: Gap) -> List<Text> {
+  [
+    show.rounded_up(line.cable.span * gap.step / steps),
+    show.rounded_up(gap.ground),
+    show.rounded_down(gap.cable),
+    show.rounded_down(gap.clearance()),
+    show.exact(gap.required),
+    if gap.stream is some(stream) { job.terrain.streams[stream].name } else { "" },
+  ]
+}
+
+const sketch_width = 64
+const sketch_height = 14
+
+// What one column of a sketch shows.
+data Sample { ground: Int, cable: Int, is_protected: Bool }
+
+fn sample(line: Line, gaps: [Gap], column: Int) -> Sample {
+  slice = Stretch {
+    first: column * steps / sketch_width,
+    last: (column + 1) * steps / sketch_width,
+  }
+
+  middle = (slice.first + slice.last) / 2
+  below = gaps.first_where(gap => gap.stretch.last >= middle) else panic("gaps cover the span")
+  Sample {
+    ground: below.ground,
+    cable: line.cable.height_at(middle),
+    is_protected: gaps.any(
+      gap => gap.stream is not none and gap.stretch.overlap(slice) is not none
+    ),
+  }
+}
+
+fn sketch(line: Line, gaps: [Gap]) -> Text {
+  samples = List.filled_by(sketch_width, column => sample(line, gaps, column))
+  bottom = samples.map(found => found.ground).min() else panic("a sketch has columns")
+  top = samples.map(found => found.cable).max() else panic("a sketch has columns")
+  row_height = (top - bottom) / sketch_height + 1
+
+  var picture = ""
+  for row in reverse 0..sketch_height {
+    low = bottom + row * row_height
+    marks = samples.map(found => found.mark(low, low + row_height)).join("")
+    picture += "  {marks}".trim_end() + "\n"
+  }
+
+  picture
+}
+
+// Returns what's seen from the height `low` up to just below `high`.
+fn Sample.mark(self, low: Int, high: Int) -> Text {
+  if low <= @cable < high { return "*" }
+  if @ground < low { return " " }
+  if @is_protected { "~" } else { "#" }
+}
