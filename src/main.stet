@@ -21,6 +21,7 @@ data Options {
   timber: cli.File,        // cubic metres of timber in each cell of the same grid
   min_setup: Minimum = 0,  // use a tower site only if it adds this many cubic metres
   min_line: Minimum = 0,   // rig a line only if it adds this many cubic metres
+  cells: Bool,             // print each timber cell's line or patch as CSV, in place of the report
 }
 
 Options is cli.Cli {
@@ -50,7 +51,12 @@ fn main() -> u8 {
 
   minimums = Minimums { setup: options.min_setup.units, line: options.min_line.units }
   outcome = harvest.work_out(block, minimums)
-  output = report.text(block, outcome)
+  output = if options.cells {
+    report.cells_csv(block, outcome)
+  } else {
+    report.text(block, outcome)
+  }
+
   io.with_stdout(add => add(output)) catch e {
     return io.report(3, "corridors: the output is incomplete: {e}")
   }

@@ -33,6 +33,22 @@ test "the whole report for a gully" with scenarios {
   })
 }
 
+test "--cells lists each timber cell once" with scenarios {
+  with_tool(() => {
+    expect run_command("{arguments} --cells").stdout == """
+      easting,northing,volume,line,patch
+      1005,2005,1,1,
+      1015,2005,2,1,
+      1025,2005,4,1,
+      1045,2005,16,1,
+      1055,2005,32,,1
+      1055,2015,64,,1
+      1035,2005,8,,2
+
+      """
+  })
+}
+
 test "a minimum can leave the work order empty" with scenarios {
   option = each("--min-setup", "--min-line")
   with_tool(() => {

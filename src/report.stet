@@ -3,6 +3,8 @@ import ./harvest { Harvest }
 import ./job { Job }
 import ./profiles
 import ./shortfall
+import ./show
+import ./units { CubicMetres }
 import ./work_order
 
 pub fn text(job: Job, harvest: Harvest) -> Text {
@@ -12,4 +14,25 @@ pub fn text(job: Job, harvest: Harvest) -> Text {
     shortfall.patches_text(job, harvest.patches),
     shortfall.sites_text(job, harvest.plan),
   ].join("\n")
+}
+
+// Has a row for each timber cell, with the number of its line or its patch in the report. Every
+// field is a number, so none needs quotes.
+pub fn cells_csv(job: Job, harvest: Harvest) -> Text {
+  var csv = "easting,northing,volume,line,patch\n"
+  for cell, fate in harvest.fates {
+    if fate is :credited(line) { csv += "{cell_fields(job, cell)},{line + 1},\n" }
+  }
+
+  for index, patch in harvest.patches {
+    for cell in patch.cells { csv += "{cell_fields(job, cell)},,{index + 1}\n" }
+  }
+
+  csv
+}
+
+fn cell_fields(job: Job, cell: Int) -> Text {
+  centre = job.terrain.grid.centre(cell)
+  volume = CubicMetres.units(job.timber[cell]).text().without_trailing_zeros()
+  "{show.easting(job.origin, centre.x)},{show.northing(job.origin, centre.y)},{volume}"
 }
