@@ -1,0 +1,93 @@
+#!/usr/bin/env python3
+"""Plans 100 ha on a 1 m grid with the built program, and checks what it prints from scratch."""
+import csv
+import json
+import math
+import os
+import re
+import subprocess
+
+SIZE = 1000
+EAST, NORTH = 1_650_000, 5_420_000
+BUFFER = 5
+RIG = dict(tower_height=22, cable=600, rigging=60, sag_percent=6,
+           clearance=2, stream_clearance=25, lateral_reach=20)
+
+
+def stream_y(x):
+    return 500 + 50 * math.sin(x / 110)
+
+
+def height(x, y):
+    away = abs(y - stream_y(x))
+    return 100 + x / 20 + 130 * math.sin(away / 170) + away / 16 * math.sin(x / 45)
+
+
+def place(name, x, y, **more):
+    return dict(name=name, x=EAST + x, y=NORTH + y, **more)
+
+
+ground = [[round(height(x, y), 2) for x in range(SIZE)] for y in range(SIZE)]
+timber = [[(x // 90 + y // 70) % 8 / 100 for x in range(SIZE)] for y in range(SIZE)]
+towers = {f"T{i}": (25 + i // 2 * 50, 260 + i % 2 * 480) for i in range(40)}
+anchors = {f"A{i}": (10.5 + i // 10 * 20, 50.5 + i % 10 * 100) for i in range(500)}
+approved = {name for i, name in enumerate(anchors) if i % 7}
+
+
+def write_inputs():
+    for name, rows in ("ground.asc", ground), ("timber.asc", timber):
+        with open(name, "w") as file:
+            file.write(f"ncols {SIZE}\nnrows {SIZE}\ncellsize 1\n")
+            file.write(f"xllcorner {EAST}\nyllcorner {NORTH}\n")
+            file.writelines(" ".join(map(str, row)) + "\n" for row in reversed(rows))
+    path = [[EAST + x, NORTH + stream_y(x)] for x in range(-20, SIZE + 20, 5)]
+    with open("job.json", "w") as file:
+        json.dump(dict(
+            block="Large", rig=RIG,
+            towers=[place(name, *at) for name, at in towers.items()],
+            anchors=[place(name, *at, height=8, approved=name in approved)
+                     for name, at in anchors.items()],
+            streams=[dict(name="River", buffer=BUFFER, path=path)]), file)
+
+
+def run(*options):
+    inputs = ["job.json", "--elevation", "ground.asc", "--timber", "timber.asc"]
+    return subprocess.check_output([os.environ["PROGRAM"], *inputs, *options], encoding="utf-8")
+
+
+def check_line(tower, anchor):
+    assert anchor in approved, anchor
+    (x0, y0), (x1, y1) = towers[tower], anchors[anchor]
+    start, end = ground[y0][x0] + RIG["tower_height"], ground[int(y1)][int(x1)] + 8
+    sag = math.hypot(x1 - x0, y1 - y0) * RIG["sag_percent"] / 100
+    cable = [(x0 + (x1 - x0) * t, y0 + (y1 - y0) * t,
+              start + (end - start) * t - 4 * sag * t * (1 - t))
+             for t in (step / 4000 for step in range(4001))]
+    assert sum(map(math.dist, cable, cable[1:])) + RIG["rigging"] <= RIG["cable"], (tower, anchor)
+    for x, y, z in cable:
+        needed = RIG["stream_clearance" if abs(y - stream_y(x)) < BUFFER else "clearance"]
+        assert z - ground[int(y)][int(x)] >= needed, (tower, anchor, x, y)
+
+
+def check_cells(report, lines):
+    seen, volumes = set(), dict.fromkeys(lines, 0)
+    for easting, northing, volume, line, patch in csv.reader(run("--cells").splitlines()[1:]):
+        x, y = int(float(easting)) - EAST, int(float(northing)) - NORTH
+        assert (x, y) not in seen and float(volume) == timber[y][x] > 0, (x, y)
+        assert bool(line) != bool(patch), (x, y)
+        seen.add((x, y))
+        if line:
+            volumes[line] += float(volume)
+    assert len(seen) == sum(volume > 0 for row in timber for volume in row)
+    printed = dict(re.findall(r"^ +(\d+) +A\d+ .* ([\d,.]+)$", report, re.M))
+    for line, volume in volumes.items():
+        assert volume > 0 and abs(float(printed[line].replace(",", "")) - volume) < 0.051, line
+
+
+write_inputs()
+report = run()
+lines = re.findall(r"^Line (\d+): (T\d+) .* to (A\d+) ", report, re.M)
+assert len(lines) > 50
+for _, tower, anchor in lines:
+    check_line(tower, anchor)
+check_cells(report, [number for number, _, _ in lines])
