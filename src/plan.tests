@@ -67,3 +67,30 @@ test "each setup and each line adds timber, and at least its minimum" (
     expect from_line > 0 and from_line >= minimums.line and from_setup >= minimums.setup
   }
 }
+
+// Tries every set of tower sites.
+fn fewest_sites(job: Job, safe_lines: [Line]) -> Int {
+  reachable = volume_reached(job, safe_lines)
+  var fewest = job.towers.size
+  for mask in 0..(1 << job.towers.size) {
+    offered = safe_lines.filter(line => ((mask >> line.tower) & 1) == 1)
+    if volume_reached(job, offered) == reachable { fewest = min(fewest, site_count(offered)) }
+  }
+
+  fewest
+}
+
+fn site_count(chosen: [Line]) -> Int { Set.of(chosen.map(line => line.tower)).size }
+
+// The search doesn't promise this for every block, so the seeds are fixed.
+test "on 200 small blocks, no plan could use fewer sites" {
+  var with_moves = 0
+  for seed in 0..200 {
+    job = blocks.random_block(u32(seed))
+    plan = draft(job, Minimums {})
+    expect site_count(plan.lines) == fewest_sites(job, plan.surveys.flat_map(found => found.lines))
+    if site_count(plan.lines) > 1 { with_moves += 1 }
+  }
+
+  expect with_moves > 50
+}

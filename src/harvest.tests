@@ -1,0 +1,42 @@
+import ./blocks
+import ./job_file
+import ./raster
+import ./report
+
+// The towers and anchors are at opposite corners of a grid of four cells.
+fn corner_to_corner(cell_size: F64, heights: Str, measure: Int, sag: Int) -> Job {
+  header = "ncols 2\nnrows 2\nxllcorner 0\nyllcorner 0\ncellsize {cell_size}\n"
+  far = 2.0 * cell_size
+  source = """
+    \{"block": "Extreme",
+    "rig": \{"tower_height": {measure}, "cable": 100000, "rigging": 0, "sag_percent": {sag},
+      "clearance": 0, "stream_clearance": 0, "lateral_reach": {measure}},
+    "towers": [\{"name": "T", "x": 0, "y": 0}, \{"name": "U", "x": {far}, "y": {far}}],
+    "anchors": [\{"name": "A", "x": {far}, "y": {far}, "height": {measure}, "approved": true}],
+    "streams": [\{"name": "S", "buffer": {measure}, "path": [[-1e5, -1e5], [-1e5, 1e5]]}]}
+    """
+
+  timber = raster.read_timber("{header}10000 0.000001 0 10000")
+  job_file.read(source, raster.read_elevation(header + heights), timber)
+}
+
+test "a job at the limits of every range is planned and printed" {
+  job = corner_to_corner(
+    cell_size: each(0.001, 30_000.0, 50_000.0),
+    heights: each("1e5 1e5 1e5 1e5", "-1e5 -1e5 -1e5 -1e5", "-9999 1e5 -1e5 0"),
+    measure: each(0, 100_000),
+    sag: each(0, 100),
+  )
+
+  outcome = work_out(job, Minimums {})
+  expect report.text(job, outcome).contains("All timber     20,000.0 m³")
+  expect report.cells_csv(job, outcome).lines().size == 1 + 3
+}
+
+test "the printed lines and patches account for all the timber" (seed: u32) {
+  job = blocks.random_block(seed)
+  outcome = work_out(job, Minimums {})
+  expect outcome.volumes.by_line.all(volume => volume > 0)
+  expect outcome.volumes.by_line.sum() + outcome.patches.sum(patch => patch.volume)
+    == job.timber.sum()
+}
