@@ -21,3 +21,22 @@
 5. Each timber cell is credited to exactly one line, which reaches it, or is marked unreachable.
    No timber is lost or counted twice.
 6. The tower is never moved, and no line is rigged, for nothing.
+
+## Other rules
+- A line is a single span, with no intermediate supports. Lines of different setups may cross, and
+  may share an anchor.
+- No line passes over a cell with no elevation. A timber cell with no data has no timber.
+- A tower or an anchor that's off the grid or on a cell with no elevation is a mistake in the
+  input. So is a repeated name, or a stream clearance below the ordinary one.
+- A tower or an anchor on a border between cells stands on the cell to its north or east.
+- A whole cell is protected if any part of it is within a stream's buffer.
+- Lateral reach is measured horizontally, from a cell's centre to the nearest point of the line,
+  so it also extends past the line's ends. Only a protected cell blocks the pull.
+- A cell that several chosen lines reach goes to the nearest, and a tie to the earlier line.
+- Timber that a minimum leaves out is marked unreachable, with that as its reason.
+- Setups keep the job's order. A fan is worked clockwise, starting after its widest gap.
+- A patch is cells that touch, if only at a corner, and are unreachable for the same reason.
+- Positions are rounded to a millimetre, and ground heights up to one. Printed clearances are
+  rounded down and lengths up. Volumes are each rounded to 0.1 m³, so they may not quite add up.
+- To keep the arithmetic exact, lengths, heights and distances from the grid's corner are limited
+  to 100 km, a cell's timber to 10,000 m³, and the cell size to whole millimetres.
