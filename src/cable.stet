@@ -56,6 +56,7 @@ proof fn compare_heights(cable: Cable, a: Int, b: Int) {
     cable.scaled_height(a) <= cable.scaled_height(b)
   }
 
+  // The difference factors, so the signs of its two factors decide.
   prove cable.scaled_height(b) - cable.scaled_height(a) == (b - a) * slope
 }
 

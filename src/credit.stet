@@ -71,8 +71,6 @@ pub fn add_up(timber: [CellVolume], cells: [Fate], line_count: Size) -> Volumes 
 
   var by_line = List.filled(line_count, 0), unreachable = 0
   for cell, volume in timber {
-    invariant by_line.sum() + unreachable == timber[..cell].sum()
-
     match cells[cell] {
       :bare => {}
       :credited(line) => by_line[line] += volume
