@@ -11,7 +11,7 @@ import ./raster
 import ./report
 import ./units { CubicMetres }
 
-// A minimum is multiplied by the number of lines, and this limit leaves room for that.
+// A minimum is multiplied by the number of sites, and this limit leaves room for that.
 type Minimum = CubicMetres where 0 <= it <= 1_000_000
 
 // Drafts cable logging lines across a steep forest block, for an engineer to review.
