@@ -85,3 +85,96 @@ test "a reader that goes away ends the tool with 141" with scenarios {
     expect process.wait_for_exit(1m) == 141
   })
 }
+
+// A level block whose rows of timber are listed from the north. Places are (name, x, y).
+fn write_spur(
+  timber: [Str],
+  towers: [(Str, Int, Int)],
+  anchors: [(Str, Int, Int)],
+  cable: Int = 25,
+  reach: Int = 2,
+  streams: Str = "",
+) {
+  columns = timber[0].words().count()
+  top = "ncols {columns}\nnrows {timber.size}\nxllcorner 0\nyllcorner 0\ncellsize 10\n"
+  write_file("ground.asc", top + "100 ".repeat(columns * timber.size))
+  write_file("timber.asc", top + timber.join("\n"))
+  write_file(
+    "job.json",
+    """
+      \{"block": "Spur",
+      "rig": \{"tower_height": 20, "cable": {cable}, "rigging": 0, "sag_percent": 5,
+        "clearance": 2, "stream_clearance": 25, "lateral_reach": {reach}},
+      "towers": [{places(towers, "")}],
+      "anchors": [{places(anchors, `, "height": 20, "approved": true`)}],
+      "streams": [{streams}]}
+      """,
+  )
+}
+
+fn places(listed: [(Str, Int, Int)], more: Str) -> Text {
+  listed.map(((name, x, y)) => "\{\"name\": \"{name}\", \"x\": {x}, \"y\": {y}{more}}").join(", ")
+}
+
+// Returns the rows of --cells, with spaces between them.
+fn cell_rows(min_setup: Str, min_line: Str) -> Text {
+  outcome = run_command("{arguments} --min-setup {min_setup} --min-line {min_line} --cells")
+  expect outcome.exit_code == 0
+  outcome.stdout.lines()[1..].join(" ")
+}
+
+const spur_report: Str = embed "../test/spur.txt"
+
+test "a line that meets both minimums is used, and exactly the minimum is enough" with scenarios {
+  with_tool(() => {
+    write_spur(["200 200 0 60 60"], towers: [("Top", 5, 5), ("Side", 35, 5)], anchors: [
+      ("West", 15, 5),
+      ("East", 45, 5),
+    ])
+
+    expect run_command("{arguments} --min-setup 100 --min-line 100")
+      == CommandResult { stdout: spur_report }
+    expect cell_rows("120", "120") == "5,5,200,1, 15,5,200,1, 35,5,60,2, 45,5,60,2,"
+    expect cell_rows("120.001", "100") == "5,5,200,1, 15,5,200,1, 35,5,60,,1 45,5,60,,1"
+  })
+}
+
+test "a fan is used where none of its lines is worth the move alone" with scenarios {
+  with_tool(() => {
+    write_spur(
+      ["0 0 0 60 0 100", "200 200 0 0 60 0"],
+      towers: [("Top", 5, 5), ("Side", 55, 5)],
+      anchors: [("West", 15, 5), ("Knob", 25, 15), ("North", 55, 15)],
+      cable: 45,
+      reach: 4,
+    )
+
+    expect cell_rows("200", "100") == "5,5,200,1, 15,5,200,1, 45,5,60,2, 35,15,60,2, 55,15,100,3,"
+  })
+}
+
+test "every setup that meets the minimums is used, in the job's order" with scenarios {
+  with_tool(() => {
+    write_spur(
+      ["200 200 0 60 60 0 0 50 70 0 200 200"],
+      towers: [("Side", 35, 5), ("Top", 5, 5), ("Far", 85, 5), ("End", 115, 5)],
+      anchors: [("West", 15, 5), ("East", 45, 5), ("Near", 75, 5), ("Last", 105, 5)],
+    )
+
+    expect cell_rows("100", "100")
+      == "5,5,200,2, 15,5,200,2, 35,5,60,1, 45,5,60,1, 75,5,50,3, 85,5,70,3, 105,5,200,4, 115,5,200,4,"
+  })
+}
+
+test "a line that meets the minimums isn't used if it's unsafe" with scenarios {
+  with_tool(() => {
+    write_spur(
+      ["200 200 0 60 0 60"],
+      towers: [("Top", 5, 5), ("Side", 35, 5)],
+      anchors: [("West", 15, 5), ("East", 55, 5)],
+      streams: `{"name": "Creek", "buffer": 0, "path": [[45, 0], [45, 10]]}`,
+    )
+
+    expect cell_rows("100", "100") == "5,5,200,1, 15,5,200,1, 35,5,60,,1 55,5,60,,2"
+  })
+}
