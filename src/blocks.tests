@@ -82,3 +82,15 @@ pub fn random_block(seed: u32) -> Job {
 
   job
 }
+
+// Level ground with many short lines, which compete for the same timber.
+pub fn crowded_block(seed: u32) -> Job {
+  var rng = random.new(seed)
+  var job = level(10, 8)
+  job.rig.cable = rng.between(30, 60) * metre
+  job.rig.lateral_reach = rng.between(4, 8) * metre
+  for edit volume in job.timber { volume = rng.below(4) * cubic_metre }
+  for _ in 0..rng.between(4, 10) { add_tower(edit job, random_point(edit rng)) }
+  for _ in 0..rng.between(6, 14) { add_anchor(edit job, random_point(edit rng)) }
+  job
+}

@@ -50,6 +50,16 @@ test "with no minimums, a plan reaches all that any safe line does" (seed: u32) 
     == volume_reached(job, plan.surveys.flat_map(found => found.lines))
 }
 
+// Each line and each setup adds timber that no other reaches, and at least its minimum.
+fn is_sound(job: Job, minimums: Minimums, chosen: [Line]) -> Bool {
+  total = volume_reached(job, chosen)
+  chosen.all(line => {
+    from_line = total - volume_reached(job, chosen.filter(other => other != line))
+    from_setup = total - volume_reached(job, chosen.filter(other => other.tower != line.tower))
+    from_line > 0 and from_line >= minimums.line and from_setup >= minimums.setup
+  })
+}
+
 type Few = Int where 0 <= it <= 12
 
 test "each setup and each line adds timber, and at least its minimum" (
@@ -59,12 +69,82 @@ test "each setup and each line adds timber, and at least its minimum" (
 ) {
   job = blocks.random_block(seed)
   minimums = Minimums { setup: per_setup * cubic_metre, line: per_line * cubic_metre }
-  chosen = draft(job, minimums).lines
-  total = volume_reached(job, chosen)
-  for line in chosen {
-    from_line = total - volume_reached(job, chosen.filter(other => other != line))
-    from_setup = total - volume_reached(job, chosen.filter(other => other.tower != line.tower))
-    expect from_line > 0 and from_line >= minimums.line and from_setup >= minimums.setup
+  expect is_sound(job, minimums, draft(job, minimums).lines)
+}
+
+// What the program drafts if it's given just this site, and the timber that `chosen` leaves.
+fn fan_for_the_rest(job: Job, minimums: Minimums, chosen: [Line], site: Size) -> List<Line> {
+  timber: List<units.CellVolume> = List.filled_by(job.timber.size, cell => {
+    if chosen.any(line => reach.reaches(job, line, cell)) { 0 } else { job.timber[cell] }
+  })
+
+  rest = Job { ..job, timber, towers: [job.towers[site]] }
+  draft(rest, minimums).lines.map(line => Line { ..line, tower: site })
+}
+
+// Returns each safe line, and each unused site's fan, with which the plan would still be sound.
+fn missed(job: Job, minimums: Minimums, plan: Plan) -> List<List<Line>> {
+  var offers = List<List<Line>>()
+  for site, found in plan.surveys {
+    for line in found.lines {
+      if not plan.lines.has(line) { offers.push([line]) }
+    }
+
+    if not plan.lines.any(line => line.tower == site) {
+      offers.push(fan_for_the_rest(job, minimums, plan.lines, site))
+    }
+  }
+
+  offers.filter(offer => not offer.is_empty() and is_sound(job, minimums, plan.lines + offer))
+}
+
+test "a plan is sound, and wouldn't be with one more line or fan" (seed: u32) {
+  job = if seed % 4 == 0 { blocks.random_block(seed) } else { blocks.crowded_block(seed) }
+  for per_setup in 0..=15 by 3 {
+    for per_line in 0..=8 by 2 {
+      minimums = Minimums { setup: per_setup * cubic_metre, line: per_line * cubic_metre }
+      plan = draft(job, minimums)
+      expect is_sound(job, minimums, plan.lines)
+      expect missed(job, minimums, plan).is_empty()
+    }
+  }
+}
+
+// The towers and anchors that planners have been given for the first crowded blocks.
+const earlier_plans: List<List<(Size, Size)>> = [
+  [(0, 1), (0, 5), (1, 9), (1, 8), (4, 2), (4, 9), (4, 0), (6, 11)],
+  [(0, 10), (2, 5), (2, 4)],
+  [(3, 3), (4, 1), (5, 11)],
+  [(2, 11), (2, 12), (2, 5), (2, 0), (2, 1), (4, 4), (4, 9), (6, 3)],
+  [(0, 1), (3, 2), (3, 0), (6, 0)],
+  [(4, 4), (4, 7)],
+  [(1, 7), (2, 0), (6, 3), (8, 1), (8, 5), (8, 2)],
+  [(3, 2), (3, 8), (3, 10), (4, 7), (4, 9)],
+  [(0, 5), (0, 2), (1, 6), (1, 0), (1, 4)],
+  [(0, 2), (1, 5), (3, 2), (7, 1)],
+  [(1, 1), (2, 2), (2, 0), (3, 4)],
+  [(0, 2), (0, 7)],
+  [(0, 2), (0, 1), (3, 2), (4, 0), (4, 1), (4, 5), (5, 5)],
+  [(0, 2), (0, 9), (3, 5), (4, 0), (4, 10), (4, 7)],
+  [(4, 4), (4, 7), (4, 12), (5, 8), (5, 3), (6, 11), (6, 1)],
+  [(0, 5), (0, 2), (1, 9), (1, 7), (1, 5), (3, 8)],
+  [(1, 9), (1, 4), (3, 7), (3, 1)],
+  [(0, 6), (0, 7), (2, 5), (3, 7), (6, 4)],
+  [(0, 4), (3, 3), (4, 5), (4, 1), (5, 0), (6, 3), (7, 5)],
+  [(0, 0), (0, 10), (2, 2), (5, 3), (5, 0), (6, 0), (6, 7)],
+  [(0, 2), (5, 4), (5, 0), (7, 1), (7, 3)],
+]
+
+test "an earlier plan stays as it is unless it's unfinished, and never loses timber" {
+  minimums = Minimums { setup: 6 * cubic_metre, line: 5 * cubic_metre }
+  for seed, strung in earlier_plans {
+    job = blocks.crowded_block(u32(seed))
+    plan = draft(job, minimums)
+    earlier = strung.map(((tower, anchor)) => lines.string(job, tower, anchor))
+    expect volume_reached(job, plan.lines) >= volume_reached(job, earlier)
+    if missed(job, minimums, Plan { ..plan, lines: earlier }).is_empty() {
+      expect plan.lines == earlier
+    }
   }
 }
 
