@@ -20,7 +20,14 @@
 4. No line is tied to an anchor that isn't approved.
 5. Each timber cell is credited to exactly one line, which reaches it, or is marked unreachable.
    No timber is lost or counted twice.
-6. The tower is never moved, and no line is rigged, for nothing.
+6. Every plan is *sound*: each line and each setup adds timber that no other reaches, and at least
+   its minimum. Exactly the minimum is enough.
+7. No plan is *unfinished*, which means that it would still be sound with one of these added:
+   - any one safe line, from a used or an unused site;
+   - the fan that the program drafts, with the same minimums, when it's given only one unused site
+     and only the timber that the plan leaves.
+8. Finishing a plan only adds to it, so it never lowers the timber that's credited, and a plan that
+   isn't unfinished stays as it is.
 
 ## Other rules
 - A line is a single span, with no intermediate supports. Lines of different setups may cross, and
@@ -33,6 +40,8 @@
 - Lateral reach is measured horizontally, from a cell's centre to the nearest point of the line,
   so it also extends past the line's ends. Only a protected cell blocks the pull.
 - A cell that several chosen lines reach goes to the nearest, and a tie to the earlier line.
+- The same input always gives the same plan. Where there's a choice of additions, fans are tried
+  before single lines, each in the job's order.
 - Timber that a minimum leaves out is marked unreachable, with that as its reason.
 - Setups keep the job's order. A fan is worked clockwise, starting after its widest gap.
 - A patch is cells that touch, if only at a corner, and are unreachable for the same reason.

@@ -34,13 +34,23 @@ pub fn Problem.pick_with_exchanges(self) -> List<Size> {
   best.picks.sorted()
 }
 
+pub fn Problem.are_worthwhile(self, picks: [Size]) -> Bool {
+  var choice = @empty_choice()
+  for pick in picks { @add(edit choice, pick) }
+  @weakest(choice) is none
+}
+
 // Each pick costs the minimum, and fewer picks win a tie.
 fn Problem.merit(self, choice: Choice) -> (Int, Int) {
   (choice.volume - @minimum * choice.picks.size, -choice.picks.size)
 }
 
+fn Problem.empty_choice(self) -> Choice {
+  Choice { picks: [], depth: List.filled(@timber.size, 0), volume: 0 }
+}
+
 fn Problem.first_choice(self) -> Choice {
-  var choice = Choice { picks: [], depth: List.filled(@timber.size, 0), volume: 0 }
+  var choice = @empty_choice()
   @settle(edit choice)
   choice
 }

@@ -1,5 +1,5 @@
 // Each # is a cell of the area.
-fn drawn(rows: [Str]) -> List<Area> {
+pub fn drawn(rows: [Str]) -> List<Area> {
   rows.map(row => {
     var cells = Area.new()
     for cell, mark in row.bytes {

@@ -6,6 +6,7 @@ import ./job { Job }
 import ./lines { Line, Survey, survey }
 import ./reach
 import ./safety
+import ./units { CellVolume }
 
 // How much timber a tower setup or a line has to add to be worth its trouble.
 pub data Minimums { setup: Size = 0, line: Size = 0 }
@@ -31,29 +32,101 @@ pub fn draft(job: Job, minimums: Minimums) -> Plan {
 type Search { job: read Job, lines: [Line], corridors: [Area], minimums: Minimums }
 
 fn Search.choose(self) -> List<Size> {
-  alone = parallel.filled_by(@job.towers.size, site => @fan_area(site, @pick_lines([site])))
-  var sites = @pick_sites(alone)
+  picks = @finish(@first_picks()).sorted()
+  @sites(picks).flat_map(site => @clockwise(@fan(site, picks)))
+}
+
+// These are sound. But a site that's dropped here may be worth having after all, since the lines
+// that took its timber may have been dropped too.
+fn Search.first_picks(self) -> List<Size> {
+  alone = parallel.filled_by(@job.towers.size, site => {
+    @fan_area(site, @pick_lines([site], @job.timber))
+  })
+
+  var sites = @site_problem(alone).pick_with_exchanges()
   loop {
-    picks = @pick_lines(sites)
+    picks = @pick_lines(sites, @job.timber)
 
     // Once the sites share out the lines, one may be left with too little to be worth the move.
-    kept = @pick_sites(List.filled_by(@job.towers.size, site => @fan_area(site, picks)))
-    if kept == sites { return sites.flat_map(site => @clockwise(@fan(site, picks))) }
+    kept = @site_problem(@fan_areas(picks)).pick_with_exchanges()
+    if kept == sites { return picks }
     sites = kept
   }
 }
 
-fn Search.pick_sites(self, areas: [Area]) -> List<Size> {
-  Problem { areas, timber: @job.timber, minimum: max(@minimums.setup, 1) }.pick_with_exchanges()
+// `left` is the timber in each cell, or 0 if one of the picks reaches it.
+data Progress { picks: List<Size>, left: List<CellVolume> }
+
+// Adds unused sites' fans and single lines, until any more would make the plan unsound.
+fn Search.finish(self, first: [Size]) -> List<Size> {
+  // No line is lost, and whatever is added leaves the plan sound.
+  claim every pick in first { result.has(pick) }
+  claim result == first or @is_sound(result)
+
+  var plan = Progress { picks: [], left: @job.timber }
+  @add(edit plan, first)
+
+  // An addition can make way for one that was turned down, so this goes round until there's none.
+  loop {
+    count = plan.picks.size
+    for site in 0..@job.towers.size {
+      if not @is_used(site, plan.picks) { @add_if_sound(edit plan, @pick_lines([site], plan.left)) }
+    }
+
+    for line in 0..@lines.size {
+      if @would_pay(plan, line) { @add_if_sound(edit plan, [line]) }
+    }
+
+    if plan.picks.size == count { return plan.picks }
+  }
 }
 
-fn Search.pick_lines(self, sites: [Size]) -> List<Size> {
+fn Search.add_if_sound(self, edit plan: Progress, picks: [Size]) {
+  if not picks.is_empty() and @is_sound(plan.picks + picks) { @add(edit plan, picks) }
+}
+
+fn Search.add(self, edit plan: Progress, picks: [Size]) {
+  plan.picks.extend(picks)
+  for pick in picks { @corridors[pick].each_cell(cell => plan.left[cell] = 0) }
+}
+
+// Whether a line would meet its own minimums. It spares nearly every line the slow `is_sound`.
+fn Search.would_pay(self, plan: Progress, line: Size) -> Bool {
+  var gain = 0
+  @corridors[line].each_cell(cell => gain += plan.left[cell])
+  gain >= max(@minimums.line, 1)
+    and (gain >= @minimums.setup or @is_used(@lines[line].tower, plan.picks))
+}
+
+// Whether each line and each setup adds timber that no other reaches, and at least its minimum.
+fn Search.is_sound(self, picks: [Size]) -> Bool {
+  @line_problem(@corridors, @job.timber).are_worthwhile(picks)
+    and @site_problem(@fan_areas(picks)).are_worthwhile(@sites(picks))
+}
+
+fn Search.site_problem(self, areas: [Area]) -> Problem {
+  Problem { areas, timber: @job.timber, minimum: max(@minimums.setup, 1) }
+}
+
+fn Search.line_problem(self, areas: [Area], timber: [CellVolume]) -> Problem {
+  Problem { areas, timber, minimum: max(@minimums.line, 1) }
+}
+
+fn Search.pick_lines(self, sites: [Size], timber: [CellVolume]) -> List<Size> {
   offered = List
     .filled_by(@lines.size, index => Size(index))
     .filter(index => sites.has(@lines[index].tower))
   areas = offered.map(index => @corridors[index])
-  picks = Problem { areas, timber: @job.timber, minimum: max(@minimums.line, 1) }.pick()
-  picks.map(pick => offered[pick])
+  @line_problem(areas, timber).pick().map(pick => offered[pick])
+}
+
+// Returns the sites that are used, in the job's order.
+fn Search.sites(self, picks: [Size]) -> List<Size> {
+  List.filled_by(@job.towers.size, site => Size(site)).filter(site => @is_used(site, picks))
+}
+
+fn Search.is_used(self, site: Size, picks: [Size]) -> Bool {
+  picks.any(pick => @lines[pick].tower == site)
 }
 
 fn Search.fan(self, site: Size, picks: [Size]) -> List<Size> {
@@ -62,6 +135,10 @@ fn Search.fan(self, site: Size, picks: [Size]) -> List<Size> {
 
 fn Search.fan_area(self, site: Size, picks: [Size]) -> Area {
   area.union(@fan(site, picks).map(pick => @corridors[pick]))
+}
+
+fn Search.fan_areas(self, picks: [Size]) -> List<Area> {
+  List.filled_by(@job.towers.size, site => @fan_area(site, picks))
 }
 
 // Starts after the fan's widest gap, so that the crew sweeps from one side to the other.

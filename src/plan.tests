@@ -110,6 +110,31 @@ test "a plan is sound, and wouldn't be with one more line or fan" (seed: u32) {
   }
 }
 
+// Finishes a plan that has just the first line, where a setup has to add 4 cells and a line 2.
+// Each line is given by its site and its corridor.
+fn finished(sketch: [(Size, Str)]) -> List<Size> {
+  job = strip([50, 60])
+  Search {
+    job,
+    lines: sketch.map(((site, _)) => lines.string(job, site, 0) catch _ { panic("it's safe") }),
+    corridors: cover.drawn(sketch.map(((_, row)) => row)),
+    minimums: Minimums { setup: 4 * cubic_metre, line: 2 * cubic_metre },
+  }.finish([0])
+}
+
+test "timber is left if taking it would push another setup or line under its minimum" {
+  expect finished([(0, "####...."), (1, "...#####")]) == [0]
+  expect finished([(0, "####...."), (0, ".#######")]) == [0]
+}
+
+test "a line that would starve a setup is added once that setup has grown" {
+  expect finished([(0, "..####...."), (1, "....######"), (0, "##........")]) == [0, 2, 1]
+}
+
+test "a site whose fan is turned down can still have one line, at exactly the minimum" {
+  expect finished([(0, "####....."), (1, ".########"), (1, ".....####")]) == [0, 2]
+}
+
 // The towers and anchors that planners have been given for the first crowded blocks.
 const earlier_plans: List<List<(Size, Size)>> = [
   [(0, 1), (0, 5), (1, 9), (1, 8), (4, 2), (4, 9), (4, 0), (6, 11)],
