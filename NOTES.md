@@ -1,17 +1,7 @@
 # Notes
 
 ## Open questions
-- **Does the clearance apply right up to the anchor?** The spec says "its whole span", so it does.
-  An anchor that holds the cable lower than the clearance, such as a bare stump, is never used.
-- **What is the ground between grid points?** Each cell is taken as level, at its listed height.
-  On a slope, the real ground at a cell's uphill edge is higher than that, so a coarse grid needs
-  a larger clearance.
-- **What does the sag allowance measure?** It's taken as the loaded cable's drop at midspan, as a
-  percentage of the horizontal span, with the cable a parabola. Tension and payload are left to
-  the engineer.
-- **May logs be dragged sideways through a protected stream to reach a line?** The spec doesn't
-  say. They may not, and timber that stands in a stream's protected strip is marked unreachable.
-- **How much timber is worth a tower move?** Any at all, unless the planner gives a minimum.
+None.
 
 ## Rules that must always hold
 1. No line comes closer to the ground than the clearance, anywhere from tower to anchor.
@@ -30,6 +20,14 @@
    isn't unfinished stays as it is.
 
 ## Other rules
+- The clearance applies right up to the anchor. An anchor that holds the cable lower than the
+  clearance, such as a bare stump, is never used.
+- Each cell is level, at its listed height.
+- The sag allowance is the loaded cable's drop at midspan, as a percentage of the horizontal span,
+  with the cable a parabola. Tension and payload are left to the engineer.
+- Logs aren't dragged sideways through a stream's protected strip, and timber that stands in one is
+  marked unreachable.
+- Any timber at all is worth a tower move, unless the planner gives a minimum.
 - A line is a single span, with no intermediate supports. Lines of different setups may cross, and
   may share an anchor.
 - No line passes over a cell with no elevation. A timber cell with no data has no timber.
