@@ -68,7 +68,7 @@ test "a survey accounts for every anchor" {
 }
 
 // Walks along the cable in floats, and returns the least clearance to spare and the cable to spare.
-fn walk(job: Job, tower: Size, anchor: Size) -> (F64, F64) {
+pub fn walk(job: Job, tower: Size, anchor: Size) -> (F64, F64) {
   (head, tail) = (job.towers[tower], job.anchors[anchor].support)
   (east, north) = (F64(tail.at.x - head.at.x), F64(tail.at.y - head.at.y))
   (start, end) = (F64(head.ground + head.height), F64(tail.ground + tail.height))

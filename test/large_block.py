@@ -84,9 +84,17 @@ def check_cells(report, lines):
         assert volume > 0 and abs(float(printed[line].replace(",", "")) - volume) < 0.051, line
 
 
+def ordered_lines(report):
+    """Returns each line's number, tower and anchor, as the crew reads them in the work order."""
+    setups = re.findall(r"^Setup \d+: (T\d+),.*\n.*\n((?:.+\n)+)", report, re.M)
+    return [(row.split()[0], tower, row.split()[1])
+            for tower, rows in setups for row in rows.splitlines()]
+
+
 write_inputs()
 report = run()
-lines = re.findall(r"^Line (\d+): (T\d+) .* to (A\d+) ", report, re.M)
+lines = ordered_lines(report)
+assert lines == re.findall(r"^Line (\d+): (T\d+) .* to (A\d+) ", report, re.M)
 assert len(lines) > 50
 for _, tower, anchor in lines:
     check_line(tower, anchor)
