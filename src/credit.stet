@@ -60,6 +60,12 @@ fn nearest_line(job: Job, lines: [Line], cell: Int) -> Size? {
 
 pub data Volumes { by_line: List<Int>, unreachable: Int }
 
+// All the timber in the cells that are credited to one line.
+pub spec fn credited_to(timber: [CellVolume], cells: [Fate], line: Int) -> Int {
+  range_list(0, min(timber.size, cells.size))
+    .sum(cell => if cells[cell] is :credited(found) and found == line { timber[cell] } else { 0 })
+}
+
 pub fn add_up(timber: [CellVolume], cells: [Fate], line_count: Size) -> Volumes {
   proved require cells.size == timber.size
   proved require every cell, found in cells {
@@ -69,8 +75,14 @@ pub fn add_up(timber: [CellVolume], cells: [Fate], line_count: Size) -> Volumes 
   // No timber is lost or counted twice.
   claim result.by_line.sum() + result.unreachable == timber.sum()
 
+  // Each line has the timber of its own cells, and no other.
+  claim result.by_line.size == line_count
+  claim every line, volume in result.by_line { volume == credited_to(timber, cells, line) }
+
   var by_line = List.filled(line_count, 0), unreachable = 0
   for cell, volume in timber {
+    invariant every line, so_far in by_line { so_far == credited_to(timber[..cell], cells, line) }
+
     match cells[cell] {
       :bare => {}
       :credited(line) => by_line[line] += volume

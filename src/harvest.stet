@@ -16,6 +16,12 @@ pub fn work_out(job: Job, minimums: Minimums) -> Harvest {
   claim result.fates.size == job.timber.size
   claim every cell, fate in result.fates { credit.is_fair(job, result.plan.lines, cell, fate) }
 
+  // Each line's volume is the timber in the cells that are credited to it.
+  claim result.volumes.by_line.size == result.plan.lines.size
+  claim every line, volume in result.volumes.by_line {
+    volume == credit.credited_to(job.timber, result.fates, line)
+  }
+
   // No timber is lost or counted twice.
   claim result.volumes.by_line.sum() + result.volumes.unreachable == job.timber.sum()
 
