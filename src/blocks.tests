@@ -37,18 +37,16 @@ pub fn block(columns: Int, rows: Int, height: fn(Int, Int) -> Int?) -> Job {
 
 pub fn level(columns: Int, rows: Int) -> Job { block(columns, rows, (_, _) => 0) }
 
-fn support(job: Job, name: Str, at: Point, height: Int) -> Support {
-  cell = job.terrain.grid.cell_at(at) else panic("a test's supports are on the grid")
-  ground = job.terrain.elevation[cell] else panic("a test's supports are on known ground")
-  Support { name, at, ground, height: height * metre }
+fn support(name: Str, at: Point, height: Int) -> Support {
+  Support { name, at, height: height * metre }
 }
 
 pub fn add_tower(edit job: Job, at: Point, height: Int = 20) {
-  job.towers.push(support(job, "T{job.towers.size}", at, height))
+  job.towers.push(support("T{job.towers.size}", at, height))
 }
 
 pub fn add_anchor(edit job: Job, at: Point, height: Int = 20, is_approved: Bool = true) {
-  job.anchors.push(Anchor { support: support(job, "A{job.anchors.size}", at, height), is_approved })
+  job.anchors.push(Anchor { support: support("A{job.anchors.size}", at, height), is_approved })
 }
 
 pub fn add_stream(edit job: Job, path: [Point], buffer: Int = 0) {

@@ -21,8 +21,19 @@ pub fn Grid.centre(self, cell: Int) -> Point {
   }
 }
 
-// A point on the border between cells belongs to the one to its north or east.
+// A point on the border between cells belongs to the one to its north or east. The last column and
+// row also have the grid's rim.
+pub spec fn Grid.holds(self, cell: Int, point: Point) -> Bool {
+  (west, south) = (cell % @columns * @cell_size, cell / @columns * @cell_size)
+  (east, north) = (west + @cell_size, south + @cell_size)
+  0 <= cell < @columns * @rows
+    and (west <= point.x < east or point.x == east == @columns * @cell_size)
+    and (south <= point.y < north or point.y == north == @rows * @cell_size)
+}
+
 pub fn Grid.cell_at(self, point: Point) -> Int? {
+  claim if result is some(cell) { @holds(cell, point) }
+
   if not (0 <= point.x <= @columns * @cell_size and 0 <= point.y <= @rows * @cell_size) {
     return none
   }

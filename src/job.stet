@@ -2,7 +2,7 @@
 import ./geometry { Point }
 import ./input { Origin }
 import ./terrain { Terrain }
-import ./units { CellVolume, Coordinate, Length, Percent }
+import ./units { CellVolume, Length, Percent }
 
 // The machine's limits and the engineer's allowances.
 pub data Rig {
@@ -15,9 +15,12 @@ pub data Rig {
 } where clearance <= stream_clearance
 
 // A tower or an anchor, which holds the cable `height` above the ground.
-pub data Support { name: Text, at: Point, ground: Coordinate, height: Length }
+pub data Support { name: Text, at: Point, height: Length }
 
-pub fn Support.top(self) -> Int { @ground + @height }
+pub fn Support.top(self, terrain: Terrain) -> Int {
+  ground = terrain.ground_at(@at) else panic("a job's supports stand on known ground")
+  ground + @height
+}
 
 pub data Anchor { support: Support, is_approved: Bool }
 

@@ -94,8 +94,8 @@ fn place(
 ) -> Support {
   at = grid_point(elevation.origin, position) else fail invalid("{kind} {name} is outside the grid")
   cell = elevation.grid.cell_at(at) else fail invalid("{kind} {name} is outside the grid")
-  ground = elevation.values[cell] else fail invalid("{kind} {name} is on a cell with no elevation")
-  Support { name, at, ground, height: height.units }
+  if elevation.values[cell] is none { fail invalid("{kind} {name} is on a cell with no elevation") }
+  Support { name, at, height: height.units }
 }
 
 fn StreamEntry.placed(self, origin: Origin) -> Stream {

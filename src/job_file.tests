@@ -31,10 +31,11 @@ test "a job is placed on its grid, in millimetres" {
     lateral_reach: 15_000,
   }
 
-  expect found.towers
-    == [Support { name: "T", at: Point { x: 5000, y: 5000 }, ground: 50_000, height: 20_000 }]
+  expect found.towers == [Support { name: "T", at: Point { x: 5000, y: 5000 }, height: 20_000 }]
   expect found.anchors[0].support
-    == Support { name: "A", at: Point { x: 25_000, y: 2000 }, ground: 30_000, height: 4000 }
+    == Support { name: "A", at: Point { x: 25_000, y: 2000 }, height: 4000 }
+  expect found.terrain.ground_at(found.towers[0].at) == 50_000
+  expect found.terrain.ground_at(found.anchors[0].support.at) == 30_000
   expect found.anchors.map(anchor => anchor.is_approved) == [true, false]
   expect found.terrain.streams[0].buffer == 1000
   expect found.terrain.stream_at == [none, 0, none]

@@ -89,7 +89,7 @@ pub fn string(job: Job, tower: Size, anchor: Size) -> Line {
     tower,
     anchor,
     track,
-    cable: hang(head.top(), tail.top(), track.length(), job.rig.sag),
+    cable: hang(head.top(job.terrain), tail.top(job.terrain), track.length(), job.rig.sag),
   }
 
   if line.cable_needed(job) > job.rig.cable { fail Refusal.too_long }

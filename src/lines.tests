@@ -1,4 +1,5 @@
 import ./blocks { add_anchor, add_stream, add_tower, point }
+import ./job { Support }
 
 // A span of 100 m, with both ends 20 m up, and the given ground in the cell at its middle.
 fn span_over(middle: Int?) -> Job {
@@ -67,11 +68,17 @@ test "a survey accounts for every anchor" {
   expect found.refusals == [:unapproved, :no_span]
 }
 
+// A random block has 10 columns and 8 rows.
+fn top(job: Job, support: Support) -> F64 {
+  cell = min(support.at.y / 10_000, 7) * 10 + min(support.at.x / 10_000, 9)
+  F64(support.height + (job.terrain.elevation[cell] else panic("a random block has no holes")))
+}
+
 // Walks along the cable in floats, and returns the least clearance to spare and the cable to spare.
 pub fn walk(job: Job, tower: Size, anchor: Size) -> (F64, F64) {
   (head, tail) = (job.towers[tower], job.anchors[anchor].support)
   (east, north) = (F64(tail.at.x - head.at.x), F64(tail.at.y - head.at.y))
-  (start, end) = (F64(head.ground + head.height), F64(tail.ground + tail.height))
+  (start, end) = (top(job, head), top(job, tail))
   sag = east.hypot(north) * F64(job.rig.sag) / 100.0
 
   // The walk also stops at each border between cells.

@@ -3,16 +3,16 @@ import ./job { Job }
 import ./lines { Line }
 import ./cable { scale }
 
-// The line runs from the top of one of the job's towers to the top of one of its anchors, and sags
-// by at least the engineer's allowance.
+// The line runs from the top of one of the job's towers to the top of one of its anchors, each of
+// which stands on the elevation grid. It sags by at least the engineer's allowance.
 pub spec fn is_strung(job: Job, line: Line) -> Bool {
   tower = job.towers.get(line.tower) else return false
   anchor = job.anchors.get(line.anchor)?.support else return false
   (east, north) = (anchor.at.x - tower.at.x, anchor.at.y - tower.at.y)
   line.track.start == tower.at
     and line.track.end == anchor.at
-    and line.cable.start == tower.ground + tower.height
-    and line.cable.end == anchor.ground + anchor.height
+    and job.terrain.has_ground(tower.at, line.cable.start - tower.height)
+    and job.terrain.has_ground(anchor.at, line.cable.end - anchor.height)
     and line.cable.span * line.cable.span >= east * east + north * north
     and line.cable.sag * 10_000 >= line.cable.span * job.rig.sag.units
 }

@@ -32,6 +32,20 @@ pub fn Terrain.new(
   Terrain { grid, elevation, streams, stream_at }
 }
 
+// Whether the point stands on a cell whose elevation is `ground`.
+pub spec fn Terrain.has_ground(self, point: Point, ground: Int) -> Bool {
+  any cell, listed in @elevation {
+    @grid.holds(cell, point) and listed is some(z) and z == ground
+  }
+}
+
+// Returns none if the point is off the grid, or on a cell with no elevation.
+pub fn Terrain.ground_at(self, point: Point) -> Coordinate? {
+  claim if result is some(ground) { @has_ground(point, ground) }
+
+  @elevation[try @grid.cell_at(point)]
+}
+
 pub fn Terrain.is_protected(self, cell: Int) -> Bool { @stream_at[cell] is not none }
 
 pub fn Terrain.touches_stream(self, path: Segment) -> Bool {
