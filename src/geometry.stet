@@ -1,4 +1,6 @@
 // Points and straight segments, seen from above.
+part proofs/geometry
+
 import ./units { Coordinate, Length, Step, ceil_sqrt, steps }
 
 pub data Point { x: Coordinate, y: Coordinate }
@@ -9,6 +11,9 @@ pub data Travel { start: Coordinate, end: Coordinate }
 
 // A part of a segment, including both of these steps.
 pub data Stretch { first: Step, last: Step } where first <= last
+
+// An exact place on a segment, `part / whole` of the way from its start. It may be between steps.
+pub spec data Fraction { part: Int, whole: Int } where 0 <= part <= whole and whole > 0
 
 pub fn Segment.x(self) -> Travel { Travel { start: @start.x, end: @end.x } }
 pub fn Segment.y(self) -> Travel { Travel { start: @start.y, end: @end.y } }
@@ -29,6 +34,19 @@ pub spec fn Travel.is_between(self, step: Int, low: Int, high: Int) -> Bool {
 
 pub spec fn Stretch.has(self, step: Int) -> Bool { @first <= step <= @last }
 
+pub spec fn Stretch.spans(self, at: Fraction) -> Bool {
+  @first * at.whole <= at.part * steps <= @last * at.whole
+}
+
+// How far the segment is past a coordinate, times `at.whole`.
+pub spec fn Travel.offset(self, at: Fraction, coordinate: Int) -> Int {
+  (@start - coordinate) * at.whole + (@end - @start) * at.part
+}
+
+pub spec fn Travel.lies_between(self, at: Fraction, low: Int, high: Int) -> Bool {
+  @offset(at, low) >= 0 and @offset(at, high) <= 0
+}
+
 // Returns where the coordinate is from `low` to `high`. The ends are rounded outward, so that
 // nothing slips through between two steps.
 pub fn Travel.stretch_between(self, low: Int, high: Int) -> Stretch? {
@@ -37,12 +55,26 @@ pub fn Travel.stretch_between(self, low: Int, high: Int) -> Stretch? {
     if @is_between(step, low, high) { result is some(stretch) and stretch.has(step) }
   }
 
+  claim every at: Fraction {
+    if @lies_between(at, low, high) { result is some(stretch) and stretch.spans(at) }
+  }
+
   if max(@start, @end) < low or min(@start, @end) > high { return none }
   if @start == @end { return Stretch { first: 0, last: steps } }
 
   distance = (@end - @start).abs()
   near = if @start < @end { low - @start } else { @start - high }
   far = near + high - low
+  prove every at: Fraction {
+    if @lies_between(at, low, high) {
+      (max(near, 0) * steps).floor_div(distance) * at.whole
+        <= at.part * steps
+        <= (min(far, distance) * steps).ceil_div(distance) * at.whole
+    }
+  } by {
+    rounds_outward(at, near, far, distance)
+  }
+
   Stretch {
     first: (max(near, 0) * steps).floor_div(distance),
     last: (min(far, distance) * steps).ceil_div(distance),
@@ -55,23 +87,67 @@ pub fn Stretch.overlap(self, other: Stretch) -> Stretch? {
   if first <= last { Stretch { first, last } } else { none }
 }
 
+// It may also be true of a segment that misses the box by a step.
+pub fn Segment.meets_box(self, west: Int, east: Int, south: Int, north: Int) -> Bool {
+  claim every at: Fraction {
+    if @x().lies_between(at, west, east) and @y().lies_between(at, south, north) { result }
+  }
+
+  in_columns = @x().stretch_between(west, east) else return false
+  in_rows = @y().stretch_between(south, north) else return false
+  in_columns.overlap(in_rows) is not none
+}
+
 // Returns how far along the segment a point lies, times the segment's length.
 fn Segment.projection(self, point: Point) -> Int {
   (point.x - @start.x) * (@end.x - @start.x) + (point.y - @start.y) * (@end.y - @start.y)
 }
 
+// The square of the distance from a place on the segment to a point, times `at.whole` squared.
+pub spec fn Segment.squared_gap(self, at: Fraction, point: Point) -> Int {
+  (east, north) = (@x().offset(at, point.x), @y().offset(at, point.y))
+  east * east + north * north
+}
+
+pub spec fn Segment.is_within(self, at: Fraction, distance: Int, point: Point) -> Bool {
+  @squared_gap(at, point) <= distance * distance * (at.whole * at.whole)
+}
+
 // Returns the square of the distance to the segment's nearest point, rounded up.
 pub fn Segment.squared_distance(self, point: Point) -> Int {
+  claim every at: Fraction {
+    (result - 1) * (at.whole * at.whole) < @squared_gap(at, point)
+  } by {
+    none_is_closer(self, point, at)
+  }
+
   along = @projection(point)
   squared_length = @start.squared_distance(@end)
   if along <= 0 { return @start.squared_distance(point) }
   if along >= squared_length { return @end.squared_distance(point) }
 
   across = (point.x - @start.x) * (@end.y - @start.y) - (point.y - @start.y) * (@end.x - @start.x)
+  prove every at: Fraction {
+    ((across * across + squared_length - 1) / squared_length - 1) * (at.whole * at.whole)
+      < @squared_gap(at, point)
+  } by {
+    none_is_closer(self, point, at)
+    rounds_up_by_less_than_one(
+      across * across,
+      squared_length,
+      @squared_gap(at, point),
+      at.whole * at.whole,
+    )
+  }
+
   Int((i128(across) * i128(across) + squared_length - 1) / squared_length)
 }
 
 pub fn Segment.passes_within(self, distance: Length, point: Point) -> Bool {
+  claim every at: Fraction {
+    if @is_within(at, distance, point) { result }
+  }
+
   @squared_distance(point) <= distance * distance
 }
 

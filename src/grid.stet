@@ -1,5 +1,7 @@
 // A rectangle of square cells, and the cells that a segment passes over.
-import ./geometry { Point, Segment, Stretch, Travel }
+part proofs/grid
+
+import ./geometry { Fraction, Point, Segment, Stretch, Travel }
 import ./units { Length, max_length, steps }
 
 pub type Extent = Int where 1 <= it <= max_length
@@ -59,16 +61,32 @@ pub spec fn includes(crossings: [Crossing], cell: Int, step: Int) -> Bool {
   any crossing in crossings { crossing.cell == cell and crossing.stretch.has(step) }
 }
 
-// Returns the lowest and the highest band that a stretch touches, which may be off the grid.
-fn Grid.bands(self, travel: Travel, stretch: Stretch) -> (Int, Int) {
+// Returns the lowest and the highest band that a stretch comes within `distance` of. They may be
+// off the grid.
+fn Grid.bands(self, travel: Travel, stretch: Stretch, distance: Length = 0) -> (Int, Int) {
   claim every step: Int, band: Int {
     if stretch.has(step) and @is_in_band(travel, step, band) { result.0 <= band <= result.1 }
+  }
+
+  claim every at: Fraction, band: Int {
+    if stretch.spans(at) and @is_near_band(travel, at, distance, band) {
+      result.0 <= band <= result.1
+    }
+  } by {
+    stays_between(
+      travel,
+      stretch,
+      at,
+      band * @cell_size - distance,
+      (band + 1) * @cell_size + distance,
+    )
   }
 
   a = travel.scaled_at(stretch.first)
   b = travel.scaled_at(stretch.last)
   width = @cell_size * steps
-  (min(a, b).ceil_div(width) - 1, max(a, b).floor_div(width))
+  margin = distance * steps
+  ((min(a, b) - margin).ceil_div(width) - 1, (max(a, b) + margin).floor_div(width))
 }
 
 fn Grid.crossing(self, segment: Segment, column: Int, row: Int) -> Crossing? {
@@ -127,44 +145,113 @@ pub fn Grid.crossings(self, segment: Segment) -> List<Crossing> {
   crossings
 }
 
-// Visits every cell that has any part within `distance` of the segment, along with some that are a
-// little farther off, in the grid's order.
-pub fn Grid.each_cell_around(self, segment: Segment, distance: Length, visit: fn(Int)) {
-  margin = distance.ceil_div(@cell_size)
-  (south, north) = @bands(segment.y(), Stretch { first: 0, last: steps })
-  for row in max(south - margin, 0)..min(north + margin + 1, @rows) {
-    edge = row * @cell_size
-    nearby =
-      segment.y().stretch_between(edge - distance, edge + @cell_size + distance) else continue
-    (west, east) = @bands(segment.x(), nearby)
-    for column in max(west - margin, 0)..min(east + margin + 1, @columns) {
-      visit(@cell(column, row))
-    }
-  }
+// Whether a place on the segment is within `distance` of any part of the cell.
+pub spec fn Grid.is_near(self, segment: Segment, at: Fraction, distance: Int, cell: Int) -> Bool {
+  east = @gap_to_band(segment.x(), at, cell % @columns)
+  north = @gap_to_band(segment.y(), at, cell / @columns)
+  0 <= cell < @columns * @rows
+    and east * east + north * north <= distance * distance * (at.whole * at.whole)
 }
 
-// Returns the cells that have any part within `distance` of the segment.
-pub fn Grid.cells_within(self, segment: Segment, distance: Length) -> Set<Int> {
-  var cells = Set.of(@crossings(segment).map(crossing => crossing.cell))
-  @each_cell_around(segment, distance, cell => {
-    if @is_beside(segment, distance, cell) { cells.add(cell) }
-  })
+// How far a place is outside a band, times `at.whole`.
+pub spec fn Grid.gap_to_band(self, travel: Travel, at: Fraction, band: Int) -> Int {
+  max(max(-travel.offset(at, band * @cell_size), travel.offset(at, (band + 1) * @cell_size)), 0)
+}
+
+spec fn Grid.is_near_band(self, travel: Travel, at: Fraction, distance: Int, band: Int) -> Bool {
+  travel.lies_between(at, band * @cell_size - distance, (band + 1) * @cell_size + distance)
+}
+
+// Returns every cell that has any part within `distance` of the segment, along with some that are a
+// little farther off, in the grid's order.
+pub fn Grid.cells_around(self, segment: Segment, distance: Length) -> List<Int> {
+  claim every cell in result { 0 <= cell < @columns * @rows }
+  claim every at: Fraction, cell: Int {
+    if @is_near(segment, at, distance, cell) { result.has(cell) }
+  } by {
+    near_both_bands(self, segment, at, distance, cell)
+  }
+
+  (south, north) = @bands(segment.y(), Stretch { first: 0, last: steps }, distance)
+  var cells = List<Int>()
+  for row in max(south, 0)..min(north + 1, @rows) {
+    invariant every cell in cells { 0 <= cell < @columns * @rows }
+    invariant every at: Fraction, cell: Int {
+      if 0 <= cell
+          and cell / @columns < row
+          and @is_near_band(segment.x(), at, distance, cell % @columns)
+          and @is_near_band(segment.y(), at, distance, cell / @columns) {
+        cells.has(cell)
+      }
+    }
+
+    cells.append(@row_around(segment, distance, row))
+  }
 
   cells
 }
 
-// A segment that misses a cell comes closest at one of its own ends or one of the cell's corners.
+fn Grid.row_around(self, segment: Segment, distance: Length, row: Int) -> List<Int> {
+  require 0 <= row < @rows
+  claim every cell in result { 0 <= cell < @columns * @rows }
+  claim every at: Fraction, column: Int {
+    if 0 <= column < @columns
+        and @is_near_band(segment.x(), at, distance, column)
+        and @is_near_band(segment.y(), at, distance, row) {
+      result.has(row * @columns + column)
+    }
+  }
+
+  (low, high) = (row * @cell_size - distance, (row + 1) * @cell_size + distance)
+  nearby = segment.y().stretch_between(low, high) else return []
+  (west, east) = @bands(segment.x(), nearby, distance)
+  var cells = List<Int>()
+  for column in max(west, 0)..min(east + 1, @columns) {
+    invariant every done in max(west, 0)..column { cells.has(row * @columns + done) }
+
+    cells.push(@cell(column, row))
+  }
+
+  cells
+}
+
+// Returns the cells that have any part within `distance` of the segment.
+pub fn Grid.cells_within(self, segment: Segment, distance: Length) -> List<Int> {
+  claim every at: Fraction, cell: Int {
+    if @is_near(segment, at, distance, cell) { result.has(cell) }
+  }
+
+  around = @cells_around(segment, distance)
+  var cells = List<Int>()
+  for count, cell in around {
+    invariant every done in around[..count] {
+      every at: Fraction {
+        if @is_near(segment, at, distance, done) { cells.has(done) }
+      }
+    }
+
+    if @is_beside(segment, distance, cell) { cells.push(cell) }
+  }
+
+  cells
+}
+
+// What's within `distance` of a cell is a wide box, a tall box and a circle at each corner.
 fn Grid.is_beside(self, segment: Segment, distance: Length, cell: Int) -> Bool {
+  claim every at: Fraction {
+    if @is_near(segment, at, distance, cell) { result }
+  } by {
+    near_both_bands(self, segment, at, distance, cell)
+  }
+
   (west, south) = (cell % @columns * @cell_size, cell / @columns * @cell_size)
   (east, north) = (west + @cell_size, south + @cell_size)
-  [
-    Point { x: segment.start.x.clamp(west, east), y: segment.start.y.clamp(south, north) },
-    Point { x: segment.end.x.clamp(west, east), y: segment.end.y.clamp(south, north) },
-    Point { x: west, y: south },
-    Point { x: east, y: south },
-    Point { x: west, y: north },
-    Point { x: east, y: north },
-  ].any(point => segment.passes_within(distance, point))
+  segment.meets_box(west - distance, east + distance, south, north)
+    or segment.meets_box(west, east, south - distance, north + distance)
+    or segment.passes_within(distance, Point { x: west, y: south })
+    or segment.passes_within(distance, Point { x: east, y: south })
+    or segment.passes_within(distance, Point { x: west, y: north })
+    or segment.passes_within(distance, Point { x: east, y: north })
 }
 
 // Visits a cell and those that share an edge or a corner with it.

@@ -15,9 +15,9 @@ pub fn reaches(job: Job, line: Line, cell: Int) -> Bool {
 // Returns every cell that the line reaches.
 pub fn corridor(job: Job, line: Line) -> Area {
   var cells = Area.new()
-  job.terrain.grid.each_cell_around(line.track, job.rig.lateral_reach, cell => {
+  for cell in job.terrain.grid.cells_around(line.track, job.rig.lateral_reach) {
     if reaches(job, line, cell) { cells.add(cell) }
-  })
+  }
 
   cells
 }

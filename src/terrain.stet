@@ -1,10 +1,21 @@
 // The ground, and the protected streams that run across it.
-import ./geometry { Point, Segment }
+import ./geometry { Fraction, Point, Segment }
 import ./grid { Grid }
 import ./units { Coordinate, Length }
 
 // The protected strip reaches `buffer` to each side of the path.
 pub data Stream { name: Text, path: List<Point>, buffer: Length }
+
+// Whether any part of the cell is within the buffer of the stream's leg that ends at this bend.
+pub spec fn Stream.leg_protects(self, bend: Int, grid: Grid, cell: Int) -> Bool {
+  1 <= bend < @path.size and any at: Fraction {
+    grid.is_near(Segment { start: @path[bend - 1], end: @path[bend] }, at, @buffer, cell)
+  }
+}
+
+pub spec fn Stream.protects(self, grid: Grid, cell: Int) -> Bool {
+  any bend in 1..@path.size { @leg_protects(bend, grid, cell) }
+}
 
 pub type Terrain {
   pub readonly grid: Grid,
@@ -13,6 +24,11 @@ pub type Terrain {
   // For each cell, the first stream whose strip touches it. The whole cell is then protected.
   pub readonly stream_at: List<Size?>,
 }
+  claim every stream in @streams {
+    every cell: Int {
+      if stream.protects(@grid, cell) { @stream_at.get(cell) is some(some(_)) }
+    }
+  }
 
 pub fn Terrain.new(
   grid: Grid,
@@ -20,16 +36,50 @@ pub fn Terrain.new(
   take streams: List<Stream>,
 ) -> Terrain {
   require elevation.size == grid.cell_count()
+  claim result.grid == grid and result.elevation == old elevation and result.streams == old streams
 
   var stream_at: List<Size?> = List.filled(grid.cell_count(), none)
   for index, stream in reverse streams {
-    for bend in 1..stream.path.size {
-      segment = Segment { start: stream.path[bend - 1], end: stream.path[bend] }
-      for cell in grid.cells_within(segment, stream.buffer) { stream_at[cell] = index }
+    invariant every done in streams[index..] {
+      every cell: Int {
+        if done.protects(grid, cell) { stream_at.get(cell) is some(some(_)) }
+      }
     }
+
+    stream.mark(index, grid, edit stream_at)
   }
 
   Terrain { grid, elevation, streams, stream_at }
+}
+
+fn Stream.mark(self, index: Size, grid: Grid, edit stream_at: [Size?]) {
+  claim every cell: Int {
+    if @protects(grid, cell) or (old stream_at).get(cell) is some(some(_)) {
+      stream_at.get(cell) is some(some(_))
+    }
+  }
+
+  for bend in 1..@path.size {
+    invariant every cell: Int {
+      if (any done in 1..bend { @leg_protects(done, grid, cell) })
+          or (old stream_at).get(cell) is some(some(_)) {
+        stream_at.get(cell) is some(some(_))
+      }
+    }
+
+    segment = Segment { start: @path[bend - 1], end: @path[bend] }
+    cells = grid.cells_within(segment, @buffer)
+    spec before = stream_at
+    for count, cell in cells {
+      invariant every other: Int {
+        if cells[..count].has(other) or before.get(other) is some(some(_)) {
+          stream_at.get(other) is some(some(_))
+        }
+      }
+
+      stream_at[cell] = index
+    }
+  }
 }
 
 // Whether the point stands on a cell whose elevation is `ground`.
