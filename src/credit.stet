@@ -3,7 +3,7 @@ import parallel
 import ./job { Job }
 import ./lines { Line }
 import ./plan { Plan }
-import ./reach { reaches }
+import ./reach { is_in_reach, is_out_of_reach, reaches }
 import ./units { CellVolume }
 
 pub table Reason | text: Str {
@@ -20,8 +20,8 @@ pub spec fn is_fair(job: Job, lines: [Line], cell: Int, fate: Fate) -> Bool {
   volume = job.timber.get(cell) else return false
   match fate {
     :bare => volume == 0
-    :credited(line) => volume > 0 and line < lines.size and reaches(job, lines[line], cell)
-    :unreachable(_) => volume > 0 and every line in lines { not reaches(job, line, cell) }
+    :credited(line) => volume > 0 and line < lines.size and is_in_reach(job, lines[line], cell)
+    :unreachable(_) => volume > 0 and every line in lines { is_out_of_reach(job, line, cell) }
   }
 }
 
@@ -44,9 +44,9 @@ fn fate(job: Job, plan: Plan, cell: Int) -> Fate {
 // Of the lines that reach the cell, returns the first with the shortest sideways pull.
 fn nearest_line(job: Job, lines: [Line], cell: Int) -> Size? {
   claim if result is some(index) {
-    index < lines.size and reaches(job, lines[index], cell)
+    index < lines.size and is_in_reach(job, lines[index], cell)
   } else {
-    every line in lines { not reaches(job, line, cell) }
+    every line in lines { is_out_of_reach(job, line, cell) }
   }
 
   centre = job.terrain.grid.centre(cell)

@@ -32,6 +32,12 @@ pub spec fn Travel.is_between(self, step: Int, low: Int, high: Int) -> Bool {
   low * steps <= @start * steps + (@end - @start) * step <= high * steps
 }
 
+// The same, or out by no more than the coordinate changes in one step.
+pub spec fn Travel.is_almost_between(self, step: Int, low: Int, high: Int) -> Bool {
+  slack = (@end - @start).abs()
+  low * steps - slack <= @start * steps + (@end - @start) * step <= high * steps + slack
+}
+
 pub spec fn Stretch.has(self, step: Int) -> Bool { @first <= step <= @last }
 
 pub spec fn Stretch.spans(self, at: Fraction) -> Bool {
@@ -59,22 +65,17 @@ pub fn Travel.stretch_between(self, low: Int, high: Int) -> Stretch? {
     if @lies_between(at, low, high) { result is some(stretch) and stretch.spans(at) }
   }
 
+  claim every step: Int {
+    if result is some(stretch) and stretch.has(step) { @is_almost_between(step, low, high) }
+  }
+
   if max(@start, @end) < low or min(@start, @end) > high { return none }
   if @start == @end { return Stretch { first: 0, last: steps } }
 
   distance = (@end - @start).abs()
   near = if @start < @end { low - @start } else { @start - high }
   far = near + high - low
-  prove every at: Fraction {
-    if @lies_between(at, low, high) {
-      (max(near, 0) * steps).floor_div(distance) * at.whole
-        <= at.part * steps
-        <= (min(far, distance) * steps).ceil_div(distance) * at.whole
-    }
-  } by {
-    rounds_outward(at, near, far, distance)
-  }
-
+  proof rounds_outward(near, far, distance)
   Stretch {
     first: (max(near, 0) * steps).floor_div(distance),
     last: (min(far, distance) * steps).ceil_div(distance),
@@ -113,6 +114,27 @@ pub spec fn Segment.is_within(self, at: Fraction, distance: Int, point: Point) -
   @squared_gap(at, point) <= distance * distance * (at.whole * at.whole)
 }
 
+// No other place on the segment is closer to the point.
+pub spec fn Segment.is_closest(self, at: Fraction, point: Point) -> Bool {
+  every other: Fraction {
+    @squared_gap(at, point) * (other.whole * other.whole)
+      <= @squared_gap(other, point) * (at.whole * at.whole)
+  }
+}
+
+// `foot` is the segment's closest place to the point, to within a millimetre each way.
+pub spec fn Segment.has_foot(self, point: Point, foot: Point) -> Bool {
+  any at: Fraction {
+    @is_closest(at, point)
+      and @x().offset(at, foot.x).abs() < at.whole
+      and @y().offset(at, foot.y).abs() < at.whole
+  }
+}
+
+pub spec fn Segment.comes_within(self, distance: Int, point: Point) -> Bool {
+  any at: Fraction { @is_within(at, distance, point) }
+}
+
 // Returns the square of the distance to the segment's nearest point, rounded up.
 pub fn Segment.squared_distance(self, point: Point) -> Int {
   claim every at: Fraction {
@@ -121,46 +143,42 @@ pub fn Segment.squared_distance(self, point: Point) -> Int {
     none_is_closer(self, point, at)
   }
 
+  claim any at: Fraction { @squared_gap(at, point) <= result * (at.whole * at.whole) }
+
+  proof ends_are_closest(self, point)
   along = @projection(point)
   squared_length = @start.squared_distance(@end)
   if along <= 0 { return @start.squared_distance(point) }
   if along >= squared_length { return @end.squared_distance(point) }
 
   across = (point.x - @start.x) * (@end.y - @start.y) - (point.y - @start.y) * (@end.x - @start.x)
-  prove every at: Fraction {
-    ((across * across + squared_length - 1) / squared_length - 1) * (at.whole * at.whole)
-      < @squared_gap(at, point)
-  } by {
-    none_is_closer(self, point, at)
-    rounds_up_by_less_than_one(
-      across * across,
-      squared_length,
-      @squared_gap(at, point),
-      at.whole * at.whole,
-    )
-  }
-
+  proof rounds_distance_across(self, point, across, squared_length)
   Int((i128(across) * i128(across) + squared_length - 1) / squared_length)
 }
 
 pub fn Segment.passes_within(self, distance: Length, point: Point) -> Bool {
-  claim every at: Fraction {
-    if @is_within(at, distance, point) { result }
-  }
+  claim result == @comes_within(distance, point)
 
   @squared_distance(point) <= distance * distance
 }
 
 // Returns the segment's nearest point, to within a millimetre each way.
 pub fn Segment.nearest_to(self, point: Point) -> Point {
+  claim @has_foot(point, result)
+
+  proof ends_are_closest(self, point)
   along = @projection(point)
   squared_length = @start.squared_distance(@end)
   if along <= 0 { return @start }
   if along >= squared_length { return @end }
+  proof projection_is_closest(self, point, Fraction { part: along, whole: squared_length })
   Point { x: @x().at_fraction(along, squared_length), y: @y().at_fraction(along, squared_length) }
 }
 
 fn Travel.at_fraction(self, numerator: Int, denominator: Int) -> Coordinate {
+  require denominator > 0
+  claim ((@start - result) * denominator + (@end - @start) * numerator).abs() < denominator
+
   @start + Int(i128(@end - @start) * numerator / denominator)
 }
 

@@ -16,7 +16,15 @@ pub data Crossing { cell: Int, stretch: Stretch }
 pub fn Grid.cell_count(self) -> Int { @columns * @rows }
 pub fn Grid.cell(self, column: Int, row: Int) -> Int { row * @columns + column }
 
+// The point is midway between the cell's edges, or half a millimetre short of that.
+pub spec fn Grid.has_centre(self, cell: Int, point: Point) -> Bool {
+  0 <= (2 * (cell % @columns) + 1) * @cell_size - 2 * point.x <= 1
+    and 0 <= (2 * (cell / @columns) + 1) * @cell_size - 2 * point.y <= 1
+}
+
 pub fn Grid.centre(self, cell: Int) -> Point {
+  claim @has_centre(cell, result)
+
   Point {
     x: cell % @columns * @cell_size + @cell_size / 2,
     y: cell / @columns * @cell_size + @cell_size / 2,
@@ -55,6 +63,14 @@ pub spec fn Grid.is_over(self, segment: Segment, step: Int, column: Int, row: In
     and 0 <= row < @rows
     and @is_in_band(segment.x(), step, column)
     and @is_in_band(segment.y(), step, row)
+}
+
+// The segment is over the cell, or misses it by no more than a step each way.
+pub spec fn Grid.is_almost_over(self, segment: Segment, step: Int, cell: Int) -> Bool {
+  (west, south) = (cell % @columns * @cell_size, cell / @columns * @cell_size)
+  0 <= step <= steps
+    and segment.x().is_almost_between(step, west, west + @cell_size)
+    and segment.y().is_almost_between(step, south, south + @cell_size)
 }
 
 pub spec fn includes(crossings: [Crossing], cell: Int, step: Int) -> Bool {
@@ -98,6 +114,10 @@ fn Grid.crossing(self, segment: Segment, column: Int, row: Int) -> Crossing? {
     }
   }
 
+  claim if 0 <= column < @columns and row >= 0 and result is some(crossing) {
+    @is_almost_over(segment, crossing.stretch.first, crossing.cell)
+  }
+
   in_row = try segment.y().stretch_between(row * @cell_size, (row + 1) * @cell_size)
   in_column = try segment.x().stretch_between(column * @cell_size, (column + 1) * @cell_size)
   Crossing { cell: @cell(column, row), stretch: try in_row.overlap(in_column) }
@@ -106,6 +126,10 @@ fn Grid.crossing(self, segment: Segment, column: Int, row: Int) -> Crossing? {
 fn Grid.row_crossings(self, segment: Segment, row: Int) -> List<Crossing> {
   claim every step: Int, column: Int {
     if @is_over(segment, step, column, row) { includes(result, row * @columns + column, step) }
+  }
+
+  claim every found in result {
+    if row >= 0 { @is_almost_over(segment, found.stretch.first, found.cell) }
   }
 
   in_row = segment.y().stretch_between(row * @cell_size, (row + 1) * @cell_size) else return []
@@ -129,6 +153,8 @@ pub fn Grid.crossings(self, segment: Segment) -> List<Crossing> {
   claim every step: Int, column: Int, row: Int {
     if @is_over(segment, step, column, row) { includes(result, row * @columns + column, step) }
   }
+
+  claim every found in result { @is_almost_over(segment, found.stretch.first, found.cell) }
 
   (south, north) = @bands(segment.y(), Stretch { first: 0, last: steps })
   var crossings = List<Crossing>()

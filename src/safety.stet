@@ -17,17 +17,11 @@ pub spec fn is_strung(job: Job, line: Line) -> Bool {
     and line.cable.sag * 10_000 >= line.cable.span * job.rig.sag.units
 }
 
-// The program may protect more than the job's streams and buffers ask for, but never less.
-pub spec fn is_protected(job: Job, cell: Int) -> Bool {
-  job.terrain.stream_at.get(cell) is some(some(_))
-    or any stream in job.terrain.streams { stream.protects(job.terrain.grid, cell) }
-}
-
 pub spec fn is_high_enough(job: Job, line: Line, step: Int, cell: Int) -> Bool {
   some(some(ground)) = job.terrain.elevation.get(cell) else return false
   height = line.cable.scaled_height(step)
   height >= (ground + job.rig.clearance) * scale
-    and if is_protected(job, cell) { height >= (ground + job.rig.stream_clearance) * scale }
+    and if job.terrain.is_in_strip(cell) { height >= (ground + job.rig.stream_clearance) * scale }
 }
 
 // All along its span, the line is high enough above each cell that it's over.

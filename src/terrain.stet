@@ -98,6 +98,26 @@ pub fn Terrain.ground_at(self, point: Point) -> Coordinate? {
 
 pub fn Terrain.is_protected(self, cell: Int) -> Bool { @stream_at[cell] is not none }
 
+// The program may protect more than the streams and their buffers ask for, but never less.
+pub spec fn Terrain.is_in_strip(self, cell: Int) -> Bool {
+  @stream_at.get(cell) is some(some(_)) or any stream in @streams { stream.protects(@grid, cell) }
+}
+
+pub spec fn Terrain.avoids_strips(self, path: Segment) -> Bool {
+  every step: Int, column: Int, row: Int {
+    if @grid.is_over(path, step, column, row) { not @is_in_strip(row * @grid.columns + column) }
+  }
+}
+
+// The path is over a strip, or misses one by no more than a step.
+pub spec fn Terrain.grazes_strip(self, path: Segment) -> Bool {
+  any step: Int, cell: Int {
+    @grid.is_almost_over(path, step, cell) and @is_in_strip(cell)
+  }
+}
+
 pub fn Terrain.touches_stream(self, path: Segment) -> Bool {
+  claim if result { @grazes_strip(path) } else { @avoids_strips(path) }
+
   @grid.crossings(path).any(crossing => @is_protected(crossing.cell))
 }

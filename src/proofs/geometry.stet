@@ -1,7 +1,21 @@
 part of geometry
 
 // Rounding a range outward to whole steps loses no place in it.
-proof fn rounds_outward(at: Fraction, near: Int, far: Int, distance: Int) {
+proof fn rounds_outward(near: Int, far: Int, distance: Int) {
+  require distance > 0
+
+  spec first = (max(near, 0) * steps).floor_div(distance)
+  spec last = (min(far, distance) * steps).ceil_div(distance)
+  claim every at: Fraction {
+    if near * at.whole <= distance * at.part <= far * at.whole {
+      first * at.whole <= at.part * steps <= last * at.whole
+    }
+  } by {
+    keeps_place(at, near, far, distance)
+  }
+}
+
+proof fn keeps_place(at: Fraction, near: Int, far: Int, distance: Int) {
   require distance > 0, near * at.whole <= distance * at.part <= far * at.whole
 
   spec first = (max(near, 0) * steps).floor_div(distance)
@@ -18,37 +32,130 @@ proof fn rounds_outward(at: Fraction, near: Int, far: Int, distance: Int) {
   prove (last * at.whole) * distance >= (at.part * steps) * distance
 }
 
-// Of all the places on a segment, the closest to a point is where it projects, or else an end.
-proof fn none_is_closer(segment: Segment, point: Point, at: Fraction) {
-  spec (east, north) = (segment.end.x - segment.start.x, segment.end.y - segment.start.y)
-  spec (x, y) = (point.x - segment.start.x, point.y - segment.start.y)
-  spec along = x * east + y * north
-  spec across = x * north - y * east
-  spec length = east * east + north * north
+// These are how far along a segment a point is, and how far to its side, each times its length.
+spec fn along_of(segment: Segment, point: Point) -> Int {
+  (point.x - segment.start.x) * (segment.end.x - segment.start.x)
+    + (point.y - segment.start.y) * (segment.end.y - segment.start.y)
+}
+
+spec fn across_of(segment: Segment, point: Point) -> Int {
+  (point.x - segment.start.x) * (segment.end.y - segment.start.y)
+    - (point.y - segment.start.y) * (segment.end.x - segment.start.x)
+}
+
+spec fn squared(a: Point, b: Point) -> Int { (b.x - a.x) * (b.x - a.x) + (b.y - a.y) * (b.y - a.y) }
+
+// An end is the closest place to a point that lies beyond it.
+proof fn ends_are_closest(segment: Segment, point: Point) {
+  spec (along, length) = (along_of(segment, point), squared(segment.start, segment.end))
+  spec (start, end) = (Fraction { part: 0, whole: 1 }, Fraction { part: 1, whole: 1 })
+  claim segment.squared_gap(start, point) == squared(segment.start, point)
+  claim segment.squared_gap(end, point) == squared(segment.end, point)
+  claim if along <= 0 { segment.is_closest(start, point) }
+  claim if along >= length { segment.is_closest(end, point) }
+
+  prove every other: Fraction {
+    (along > 0
+        or squared(segment.start, point) * (other.whole * other.whole)
+          <= segment.squared_gap(other, point))
+      and (along < length
+        or squared(segment.end, point) * (other.whole * other.whole)
+          <= segment.squared_gap(other, point))
+  } by {
+    none_is_closer(segment, point, other)
+  }
+}
+
+proof fn projection_is_closest(segment: Segment, point: Point, at: Fraction) {
+  require at.part == along_of(segment, point), at.whole == squared(segment.start, segment.end)
+
+  spec across = across_of(segment, point)
   spec gap = segment.squared_gap(at, point)
-  spec unit = at.whole * at.whole
-  claim if along <= 0 { (x * x + y * y) * unit <= gap }
-  claim if along >= length {
-    ((x - east) * (x - east) + (y - north) * (y - north)) * unit <= gap
+  claim gap == across * across * at.whole
+  claim segment.is_closest(at, point)
+
+  spec (east, north) = (segment.end.x - segment.start.x, segment.end.y - segment.start.y)
+  prove segment.x().offset(at, point.x) == -north * across
+  prove segment.y().offset(at, point.y) == east * across
+  sideways(
+    segment.x().offset(at, point.x),
+    segment.y().offset(at, point.y),
+    east,
+    north,
+    across,
+    at.whole,
+  )
+  prove every other: Fraction {
+    gap * (other.whole * other.whole) <= segment.squared_gap(other, point) * (at.whole * at.whole)
+  } by {
+    none_is_closer(segment, point, other)
+    scales(
+      across * across,
+      gap,
+      at.whole,
+      segment.squared_gap(other, point),
+      other.whole * other.whole,
+    )
+  }
+}
+
+// Beside a segment, the distance across it is the least, and rounding adds less than one.
+proof fn rounds_distance_across(segment: Segment, point: Point, across: Int, length: Int) {
+  require across == across_of(segment, point), length == squared(segment.start, segment.end)
+  require 0 < along_of(segment, point) < length
+
+  spec rounded = (across * across + length - 1) / length
+  claim any at: Fraction {
+    segment.squared_gap(at, point) <= rounded * (at.whole * at.whole)
   }
 
+  claim every at: Fraction {
+    (rounded - 1) * (at.whole * at.whole) < segment.squared_gap(at, point)
+  } by {
+    none_is_closer(segment, point, at)
+    rounds_up_by_less_than_one(
+      across * across,
+      length,
+      segment.squared_gap(at, point),
+      at.whole * at.whole,
+    )
+  }
+
+  spec foot = Fraction { part: along_of(segment, point), whole: length }
+  projection_is_closest(segment, point, foot)
+  rounds_up(across * across, length)
+  prove segment.squared_gap(foot, point) <= rounded * (foot.whole * foot.whole)
+}
+
+proof fn sideways(x: Int, y: Int, east: Int, north: Int, across: Int, length: Int) {
+  require x == -north * across, y == east * across, length == east * east + north * north
+  claim x * x + y * y == across * across * length
+}
+
+proof fn scales(square: Int, gap: Int, length: Int, other_gap: Int, unit: Int) {
+  require length > 0, gap == square * length, square * unit <= other_gap * length
+  claim gap * unit <= other_gap * (length * length)
+
+  prove square * unit * length <= other_gap * length * length
+}
+
+proof fn none_is_closer(segment: Segment, point: Point, at: Fraction) {
+  spec (along, across) = (along_of(segment, point), across_of(segment, point))
+  spec length = squared(segment.start, segment.end)
+  spec (gap, unit) = (segment.squared_gap(at, point), at.whole * at.whole)
+  claim if along <= 0 { squared(segment.start, point) * unit <= gap }
+  claim if along >= length { squared(segment.end, point) * unit <= gap }
   claim across * across * unit <= gap * length
 
+  spec (east, north) = (segment.end.x - segment.start.x, segment.end.y - segment.start.y)
+  spec (x, y) = (point.x - segment.start.x, point.y - segment.start.y)
   if along <= 0 { moves_away(x, y, east, north, at.part, at.whole) }
   if along >= length {
     moves_away(x - east, y - north, -east, -north, at.whole - at.part, at.whole)
   }
 
-  spec past = at.part * length - at.whole * along
-  split_gap(
-    segment.x().offset(at, point.x),
-    segment.y().offset(at, point.y),
-    east,
-    north,
-    past,
-    across,
-    at.whole,
-  )
+  spec (dx, dy) = (segment.x().offset(at, point.x), segment.y().offset(at, point.y))
+  split_gap(dx, dy, east, north, at.part * length - at.whole * along, across, at.whole)
 }
 
 // A walk that doesn't set out toward a point never gets closer to it.
@@ -74,7 +181,7 @@ proof fn split_gap(x: Int, y: Int, east: Int, north: Int, along: Int, across: In
   prove across * across * (whole * whole) == (across * whole) * (across * whole)
 }
 
-// If a / b is at most c / d, then rounding it up adds less than one.
+// If a / b is at most c / d, then its rounded value is less than one above that.
 proof fn rounds_up_by_less_than_one(a: Int, b: Int, c: Int, d: Int) {
   require a >= 0, b > 0, d > 0, a * d <= c * b
 
@@ -84,4 +191,11 @@ proof fn rounds_up_by_less_than_one(a: Int, b: Int, c: Int, d: Int) {
   prove (rounded - 1) * b < a
   prove (rounded - 1) * b * d < a * d
   prove ((rounded - 1) * d) * b < c * b
+}
+
+proof fn rounds_up(a: Int, b: Int) {
+  require a >= 0, b > 0
+  claim a * b <= (a + b - 1) / b * (b * b)
+
+  prove a <= (a + b - 1) / b * b
 }
