@@ -8,10 +8,11 @@ test "a union has each of its parts' cells once" (parts: List<List<Cell>>) {
   }))
 
   var visits = [0; 12]
-  merged.each_cell(cell => visits[cell] += 1)
+  merged.update(edit visits, count => count + 1)
   for cell in 0..12 {
     is_member = parts.any(cells => cells.has(cell))
     expect merged.has(cell) == is_member
+    expect merged.sum(12, other => if other == cell { 1 } else { 0 }) == visits[cell]
     expect visits[cell] == if is_member { 1 } else { 0 }
   }
 }

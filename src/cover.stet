@@ -82,22 +82,21 @@ fn Problem.weakest(self, choice: Choice, except: Size? = none) -> Size? {
 
 // Returns the timber in one area that exactly `depth` picks cover.
 fn Problem.volume_at_depth(self, choice: Choice, index: Size, depth: u32) -> Int {
-  var volume = 0
-  @areas[index].each_cell(cell => {
-    if choice.depth[cell] == depth { volume += @timber[cell] }
+  @areas[index].sum(@timber.size, cell => if choice.depth[cell] == depth {
+    @timber[cell]
+  } else {
+    0
   })
-
-  volume
 }
 
 fn Problem.add(self, edit choice: Choice, index: Size) {
   choice.volume += @volume_at_depth(choice, index, 0)
   choice.picks.push(index)
-  @areas[index].each_cell(cell => choice.depth[cell] += 1)
+  @areas[index].update(edit choice.depth, depth => depth + 1)
 }
 
 fn Problem.remove(self, edit choice: Choice, index: Size) {
   choice.volume -= @volume_at_depth(choice, index, 1)
   choice.picks.retain(pick => pick != index)
-  @areas[index].each_cell(cell => choice.depth[cell] -= 1)
+  @areas[index].update(edit choice.depth, depth => depth - 1)
 }

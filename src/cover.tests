@@ -44,9 +44,11 @@ test "every pick is worthwhile, and no other area would be" (
   for picks in [problem.pick(), problem.pick_with_exchanges()] {
     for index, cells in areas {
       var added = 0
-      cells.each_cell(cell => {
-        if not picks.any(pick => pick != index and areas[pick].has(cell)) { added += timber[cell] }
-      })
+      for cell in 0..8 {
+        if cells.has(cell) and not picks.any(pick => pick != index and areas[pick].has(cell)) {
+          added += timber[cell]
+        }
+      }
 
       expect picks.has(index) == (added >= problem.minimum)
     }

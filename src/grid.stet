@@ -184,6 +184,17 @@ pub spec fn Grid.gap_to_band(self, travel: Travel, at: Fraction, band: Int) -> I
   max(max(-travel.offset(at, band * @cell_size), travel.offset(at, (band + 1) * @cell_size)), 0)
 }
 
+// A segment that comes within `distance` of a cell's centre is that near to the cell.
+pub proof fn near_centre(grid: Grid, segment: Segment, distance: Length, cell: Int, centre: Point) {
+  require 0 <= cell < grid.columns * grid.rows, grid.has_centre(cell, centre)
+  claim every at: Fraction {
+    if segment.is_within(at, distance, centre) { grid.is_near(segment, at, distance, cell) }
+  } by {
+    band_is_nearer(grid, segment.x(), at, cell % grid.columns, centre.x)
+    band_is_nearer(grid, segment.y(), at, cell / grid.columns, centre.y)
+  }
+}
+
 spec fn Grid.is_near_band(self, travel: Travel, at: Fraction, distance: Int, band: Int) -> Bool {
   travel.lies_between(at, band * @cell_size - distance, (band + 1) * @cell_size + distance)
 }

@@ -87,13 +87,12 @@ fn Search.add_if_sound(self, edit plan: Progress, picks: [Size]) {
 
 fn Search.add(self, edit plan: Progress, picks: [Size]) {
   plan.picks.extend(picks)
-  for pick in picks { @corridors[pick].each_cell(cell => plan.left[cell] = 0) }
+  for pick in picks { @corridors[pick].update(edit plan.left, _ => 0) }
 }
 
 // Whether a line would meet its own minimums. It spares nearly every line the slow `is_sound`.
 fn Search.would_pay(self, plan: Progress, line: Size) -> Bool {
-  var gain = 0
-  @corridors[line].each_cell(cell => gain += plan.left[cell])
+  gain = @corridors[line].sum(plan.left.size, cell => plan.left[cell])
   gain >= max(@minimums.line, 1)
     and (gain >= @minimums.setup or @is_used(@lines[line].tower, plan.picks))
 }

@@ -1,6 +1,7 @@
 // Which cells a line can take logs from.
 import ./area { Area }
-import ./geometry { Point, Segment }
+import ./geometry { Fraction, Point, Segment }
+import ./grid
 import ./job { Job }
 import ./lines { Line }
 
@@ -39,10 +40,45 @@ pub fn reaches(job: Job, line: Line, cell: Int) -> Bool {
   not job.terrain.touches_stream(Segment { start: centre, end: line.track.nearest_to(centre) })
 }
 
+// The claim on `reaches` settles this, except for a drag that all but touches a strip.
+pub spec fn is_reached(job: Job, line: Line, cell: Int) -> Bool {
+  opaque
+  0 <= cell < job.terrain.grid.columns * job.terrain.grid.rows
+    and reaches(job, line, cell) returns _
+    and reaches(job, line, cell)
+}
+
+proof fn reached_is_near(job: Job, line: Line, cell: Int) {
+  claim if is_reached(job, line, cell) {
+    any at: Fraction {
+      job.terrain.grid.is_near(line.track, at, job.rig.lateral_reach, cell)
+    }
+  }
+
+  if is_reached(job, line, cell) {
+    grid.near_centre(
+      job.terrain.grid,
+      line.track,
+      job.rig.lateral_reach,
+      cell,
+      job.terrain.grid.centre(cell),
+    )
+  }
+}
+
 // Returns every cell that the line reaches.
 pub fn corridor(job: Job, line: Line) -> Area {
+  claim every cell: Int { result.holds(cell) == is_reached(job, line, cell) } by {
+    reached_is_near(job, line, cell)
+  }
+
+  around = job.terrain.grid.cells_around(line.track, job.rig.lateral_reach)
   var cells = Area.new()
-  for cell in job.terrain.grid.cells_around(line.track, job.rig.lateral_reach) {
+  for count, cell in around {
+    invariant every done: Int {
+      cells.holds(done) == (around[..count].has(done) and is_reached(job, line, done))
+    }
+
     if reaches(job, line, cell) { cells.add(cell) }
   }
 

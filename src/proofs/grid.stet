@@ -13,6 +13,18 @@ proof fn near_both_bands(grid: Grid, segment: Segment, at: Fraction, distance: L
   }
 }
 
+proof fn band_is_nearer(grid: Grid, travel: Travel, at: Fraction, band: Int, inside: Int) {
+  require band * grid.cell_size <= inside <= (band + 1) * grid.cell_size
+
+  spec (gap, offset) = (grid.gap_to_band(travel, at, band), travel.offset(at, inside))
+  claim gap * gap <= offset * offset
+
+  prove travel.offset(at, (band + 1) * grid.cell_size)
+    <= offset
+    <= travel.offset(at, band * grid.cell_size)
+  prove 0 <= gap <= offset.abs()
+}
+
 proof fn legs_are_shorter(east: Int, north: Int, length: Int) {
   require length >= 0, east * east + north * north <= length * length
   claim east <= length and north <= length
