@@ -1,0 +1,21 @@
+part of cover
+
+proof fn order_is_ignored(problem: Problem, a: [Size], b: [Size]) {
+  require is_permutation(a, b)
+  claim problem.each_pays(a) == problem.each_pays(b)
+  claim problem.no_other_pays(a) == problem.no_other_pays(b)
+
+  prove every cell: Int { problem.depth_of(a, cell) == problem.depth_of(b, cell) }
+  prove every index: Int { problem.share(a, index, 0) == problem.share(b, index, 0) }
+  prove every index: Int { problem.share(a, index, 1) == problem.share(b, index, 1) }
+}
+
+proof fn gains_shrink(problem: Problem, picks: [Size], added: Size) {
+  claim every index: Int {
+    problem.share(picks + [added], index, 0) <= problem.share(picks, index, 0)
+  }
+
+  prove every cell: Int {
+    problem.depth_of(picks + [added], cell) >= problem.depth_of(picks, cell) >= 0
+  }
+}
