@@ -4,6 +4,7 @@ import ./job { Job }
 import ./patches { Patch }
 import ./plan { Minimums, Plan, draft }
 import ./safety
+import ./soundness
 
 // `fates` has one entry for each cell of the grid.
 pub data Harvest { plan: Plan, fates: List<Fate>, volumes: Volumes, patches: List<Patch> }
@@ -11,6 +12,9 @@ pub data Harvest { plan: Plan, fates: List<Fate>, volumes: Volumes, patches: Lis
 pub fn work_out(job: Job, minimums: Minimums) -> Harvest {
   // Every line keeps its clearances, fits the cable and is tied to an approved anchor.
   claim every line in result.plan.lines { safety.is_safe(job, line) }
+
+  // Each line and each setup adds timber that no other reaches, and at least its minimum.
+  claim soundness.is_sound(job, minimums, result.plan.lines)
 
   // Each timber cell is credited to exactly one line or marked unreachable.
   claim result.fates.size == job.timber.size

@@ -102,7 +102,7 @@ pub data Survey { lines: List<Line>, refusals: List<Refusal> }
 
 pub fn survey(job: Job, tower: Size) -> Survey {
   require tower < job.towers.size
-  claim every line in result.lines { safety.is_safe(job, line) }
+  claim every line in result.lines { line.tower == tower and safety.is_safe(job, line) }
 
   var lines = List<Line>(), refusals = List<Refusal>()
   for anchor in 0..job.anchors.size {
