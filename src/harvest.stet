@@ -2,7 +2,7 @@
 import ./credit { Fate, Volumes }
 import ./job { Job }
 import ./patches { Patch }
-import ./plan { Minimums, Plan, draft }
+import ./plan { Minimums, Plan, draft, lacks_no_fan, lacks_no_line }
 import ./safety
 import ./soundness
 
@@ -15,6 +15,9 @@ pub fn work_out(job: Job, minimums: Minimums) -> Harvest {
 
   // Each line and each setup adds timber that no other reaches, and at least its minimum.
   claim soundness.is_sound(job, minimums, result.plan.lines)
+
+  // It wouldn't be sound with one more safe line, or with an unused site's fan.
+  claim lacks_no_line(job, minimums, result.plan.lines) and lacks_no_fan(job, minimums, result.plan)
 
   // Each timber cell is credited to exactly one line or marked unreachable.
   claim result.fates.size == job.timber.size

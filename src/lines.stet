@@ -103,6 +103,11 @@ pub data Survey { lines: List<Line>, refusals: List<Refusal> }
 pub fn survey(job: Job, tower: Size) -> Survey {
   require tower < job.towers.size
   claim every line in result.lines { line.tower == tower and safety.is_safe(job, line) }
+  claim every anchor: Size {
+    if anchor < job.anchors.size {
+      if string(job, tower, anchor) returns line { result.lines.has(line) }
+    }
+  }
 
   var lines = List<Line>(), refusals = List<Refusal>()
   for anchor in 0..job.anchors.size {

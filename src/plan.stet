@@ -1,11 +1,11 @@
 // Chooses the tower sites, and then the fan of lines at each.
-part proofs/plan
+part proofs/plan, proofs/finished
 
 import parallel
 import ./area { Area }
 import ./cover { Problem }
 import ./job { Job }
-import ./lines { Line, Survey, survey }
+import ./lines { Line, Survey, string, survey }
 import ./reach
 import ./safety
 import ./soundness
@@ -20,9 +20,36 @@ pub data Plan {
   within_reach: Area,     // What all the safe lines would reach, whether they're chosen or not.
 }
 
+// The plan wouldn't be sound with one more line, from any site to any anchor, that `string` allows.
+pub spec fn lacks_no_line(job: Job, minimums: Minimums, chosen: [Line]) -> Bool {
+  opaque
+  every tower: Size, anchor: Size {
+    if tower < job.towers.size and anchor < job.anchors.size {
+      if string(job, tower, anchor) returns line {
+        not soundness.is_sound(job, minimums, chosen + [line])
+      }
+    }
+  }
+}
+
+// Nor with the fan that a search of all the safe lines picks at an unused site, for what's left.
+pub spec fn lacks_no_fan(job: Job, minimums: Minimums, plan: Plan) -> Bool {
+  opaque
+  any search: Search, picks: List<Size> {
+    identical(search.job, job)
+      and search.minimums == minimums
+      and search.lines == plan.surveys.flat_map(found => found.lines)
+      and search.has_true_corridors()
+      and search.are_at(picks, plan.lines)
+      and search.is_finished(picks)
+  }
+}
+
 pub fn draft(job: Job, minimums: Minimums) -> Plan {
   claim every line in result.lines { safety.is_safe(job, line) }
   claim soundness.is_sound(job, minimums, result.lines)
+  claim lacks_no_line(job, minimums, result.lines)
+  claim lacks_no_fan(job, minimums, result)
 
   surveys = parallel.filled_by(job.towers.size, tower => survey(job, tower))
   safe_lines = surveys.flat_map(found => found.lines)
@@ -31,6 +58,7 @@ pub fn draft(job: Job, minimums: Minimums) -> Plan {
   picks = search.choose()
   lines = picks.map(pick => safe_lines[pick])
   proof same_soundness(search, picks, lines)
+  proof no_line_is_missed(search, picks, lines)
   Plan { lines, surveys, within_reach: area.union(corridors) }
 }
 
@@ -39,12 +67,15 @@ type Search { job: read Job, lines: [Line], corridors: [Area], minimums: Minimum
   claim @corridors.size == @lines.size and every line in @lines { line.tower < @job.towers.size }
 
 fn Search.choose(self) -> List<Size> {
-  claim @all_pay(result)
+  claim @all_pay(result) and @is_finished(result)
+  claim every pick in @first_picks() { result.has(pick) }
+  claim if @is_finished(@first_picks()) { is_permutation(result, @first_picks()) }
 
   picks = @finish(@first_picks())
   spec finished = picks
   ordered = @working_order(picks.sorted())
   proof order_is_ignored(self, finished, ordered)
+  proof stays_finished(self, finished, ordered)
   ordered
 }
 
@@ -98,37 +129,88 @@ fn Search.finish(self, first: [Size]) -> List<Size> {
   claim every pick in first { result.has(pick) }
   claim result == first or @all_pay(result)
 
+  // It only stops once the plan is finished, and it leaves a finished plan as it is.
+  claim @is_finished(result)
+  claim if @is_finished(first) { result == first }
+
   var plan = Progress { picks: [], left: @job.timber }
   @add(edit plan, first)
 
   // An addition can make way for one that was turned down, so this goes round until there's none.
   loop {
+    invariant @are_listed(plan.picks) and @leaves(plan.picks, plan.left)
+    invariant first.is_prefix_of(plan.picks) and (plan.picks == first or @all_pay(plan.picks))
+    invariant if @is_finished(first) { plan.picks == first }
+
     count = plan.picks.size
-    for site in 0..@job.towers.size {
-      if not @is_used(site, plan.picks) { @add_if_sound(edit plan, @pick_lines([site], plan.left)) }
-    }
-
-    for line in 0..@lines.size {
-      if @would_pay(plan, line) { @add_if_sound(edit plan, [line]) }
-    }
-
+    @offer_fans(edit plan)
+    @offer_lines(edit plan)
     if plan.picks.size == count { return plan.picks }
   }
 }
 
+spec fn Search.has_grown(self, before: Progress, after: Progress) -> Bool {
+  @are_listed(after.picks)
+    and @leaves(after.picks, after.left)
+    and before.picks.is_prefix_of(after.picks)
+    and if after.picks.size == before.picks.size { after == before } else { @all_pay(after.picks) }
+}
+
+fn Search.offer_fans(self, edit plan: Progress) {
+  proved require @are_listed(plan.picks) and @leaves(plan.picks, plan.left)
+  claim @has_grown(old plan, plan)
+  claim (plan.picks.size == old plan.picks.size)
+    == @no_fan_fits(old plan.picks, old plan.left, @job.towers.size)
+
+  for site in 0..@job.towers.size {
+    invariant @has_grown(old plan, plan)
+    invariant (plan.picks.size == old plan.picks.size)
+      == @no_fan_fits(old plan.picks, old plan.left, site)
+
+    if not @is_used(site, plan.picks) { @add_if_sound(edit plan, @pick_lines([site], plan.left)) }
+  }
+}
+
+fn Search.offer_lines(self, edit plan: Progress) {
+  proved require @are_listed(plan.picks) and @leaves(plan.picks, plan.left)
+  claim @has_grown(old plan, plan)
+  claim (plan.picks.size == old plan.picks.size) == @no_line_fits(old plan.picks, @lines.size)
+
+  for line in 0..@lines.size {
+    invariant @has_grown(old plan, plan)
+    invariant (plan.picks.size == old plan.picks.size) == @no_line_fits(old plan.picks, line)
+
+    if @would_pay(plan, line) { @add_if_sound(edit plan, [line]) }
+  }
+}
+
 fn Search.add_if_sound(self, edit plan: Progress, picks: [Size]) {
-  proved require @are_listed(plan.picks) and @are_listed(picks)
+  proved require @are_listed(plan.picks) and @are_listed(picks) and @leaves(plan.picks, plan.left)
+  claim @has_grown(old plan, plan)
+  claim plan.picks
+    == if @all_pay(old plan.picks + picks) { old plan.picks + picks } else { old plan.picks }
 
   if not picks.is_empty() and @is_sound(plan.picks + picks) { @add(edit plan, picks) }
 }
 
 fn Search.add(self, edit plan: Progress, picks: [Size]) {
-  plan.picks.extend(picks)
-  for pick in picks { @corridors[pick].update(edit plan.left, _ => 0) }
+  proved require @leaves(plan.picks, plan.left)
+  claim plan.picks == old plan.picks + picks and @leaves(plan.picks, plan.left)
+
+  for count, pick in picks {
+    invariant plan.picks == old plan.picks + picks[..count] and @leaves(plan.picks, plan.left)
+
+    plan.picks.push(pick)
+    @corridors[pick].update(edit plan.left, _ => 0)
+  }
 }
 
 // Whether a line would meet its own minimums. It spares nearly every line the slow `is_sound`.
 fn Search.would_pay(self, plan: Progress, line: Size) -> Bool {
+  proved require line < @lines.size and @leaves(plan.picks, plan.left)
+  claim if @all_pay(plan.picks + [line]) { result }
+
+  proof pays_by_itself(self, plan.picks, plan.left, line)
   gain = @corridors[line].sum(plan.left.size, cell => plan.left[cell])
   gain >= max(@minimums.line, 1)
     and (gain >= @minimums.setup or @is_used(@lines[line].tower, plan.picks))
@@ -161,7 +243,12 @@ fn Search.line_problem(self, areas: [Area], timber: [CellVolume]) -> Problem {
 
 fn Search.pick_lines(self, sites: [Size], timber: [CellVolume]) -> List<Size> {
   claim every pick in result { pick < @lines.size and sites.has(@lines[pick].tower) }
+
+  // Each line that's picked pays, and no other from these sites would.
   claim @lines_pay(timber, result)
+  claim every other, line in @lines {
+    if sites.has(line.tower) { @share(timber, result, other, 0) < max(@minimums.line, 1) }
+  }
 
   offered = List
     .filled_by(@lines.size, index => Size(index))

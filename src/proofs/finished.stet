@@ -1,0 +1,94 @@
+part of plan
+
+// `left` is the timber that the picks don't reach.
+spec fn Search.leaves(self, picks: [Size], left: [CellVolume]) -> Bool {
+  left.size == @job.timber.size and every cell, volume in left {
+    volume == if @depth_of(picks, cell) == 0 { @job.timber[cell] } else { 0 }
+  }
+}
+
+spec fn Search.no_line_fits(self, picks: [Size], count: Int) -> Bool {
+  every line: Size {
+    if line < count { not @all_pay(picks + [line]) }
+  }
+}
+
+// The site is unused, and the picks would still be sound with its fan for the timber that's left.
+spec fn Search.fan_fits(self, picks: [Size], left: [CellVolume], site: Size) -> Bool {
+  not (any pick in picks { @is_from(pick, site) })
+    and @pick_lines([site], left) returns _
+    and @pick_lines([site], left).size > 0
+    and @all_pay(picks + @pick_lines([site], left))
+}
+
+spec fn Search.no_fan_fits(self, picks: [Size], left: [CellVolume], count: Int) -> Bool {
+  every site: Size {
+    if site < count { not @fan_fits(picks, left, site) }
+  }
+}
+
+spec fn Search.is_finished(self, picks: [Size]) -> Bool {
+  @no_line_fits(picks, @lines.size) and any left: List<CellVolume> {
+    @leaves(picks, left) and @no_fan_fits(picks, left, @job.towers.size)
+  }
+}
+
+// A line that leaves a plan sound adds its own minimum, and a setup's too if its site was unused.
+proof fn pays_by_itself(search: Search, picks: [Size], left: [CellVolume], line: Size) {
+  require search.leaves(picks, left), line < search.lines.size
+
+  spec gain = range_list(0, left.size)
+    .sum(cell => if search.corridors[line].holds(cell) { left[cell] } else { 0 })
+  spec (longer, site) = (picks + [line], search.lines[line].tower)
+  claim if search.all_pay(longer) { gain >= max(search.minimums.line, 1) }
+  claim if search.all_pay(longer) and not (any pick in picks { search.is_from(pick, site) }) {
+    gain >= search.minimums.setup
+  }
+
+  prove longer[picks.size] == line
+  prove every cell: Int {
+    if search.covers(line, cell) {
+      search.depth_of(longer, cell) == search.depth_of(picks, cell) + 1
+    }
+  }
+
+  prove search.share(search.job.timber, longer, line, 1) == gain
+  if not (any pick in picks { search.is_from(pick, site) }) {
+    prove every cell: Int {
+      if search.is_only_site(longer, site, cell) {
+        search.covers(line, cell) and search.depth_of(picks, cell) == 0
+      }
+    }
+
+    prove search.setup_adds(longer, site) <= gain
+  }
+}
+
+proof fn stays_finished(search: Search, a: [Size], b: [Size]) {
+  require is_permutation(a, b), search.is_finished(a)
+  claim search.is_finished(b)
+
+  prove every line: Size { search.all_pay(a + [line]) == search.all_pay(b + [line]) } by {
+    order_is_ignored(search, a + [line], b + [line])
+  }
+
+  prove every cell: Int { search.depth_of(a, cell) == search.depth_of(b, cell) }
+  prove every left: List<CellVolume>, site: Size {
+    if search.fan_fits(b, left, site) { search.fan_fits(a, left, site) }
+  } by {
+    order_is_ignored(
+      search,
+      a + search.pick_lines([site], left),
+      b + search.pick_lines([site], left),
+    )
+  }
+}
+
+proof fn no_line_is_missed(search: Search, picks: [Size], chosen: [Line]) {
+  require search.has_true_corridors(), search.are_at(picks, chosen), search.is_finished(picks)
+  claim every pick, line in search.lines {
+    not soundness.is_sound(search.job, search.minimums, chosen + [line])
+  } by {
+    same_soundness(search, picks + [Size(pick)], chosen + [line])
+  }
+}
