@@ -38,8 +38,53 @@ data TowerEntry { name: Name, x: F64, y: F64 }
 data AnchorEntry { name: Name, x: F64, y: F64, height: Measure, approved: Bool }
 data StreamEntry { name: Name, buffer: Measure, path: Vertices }
 
+spec fn is_at(origin: Origin, position: (F64, F64), point: Point) -> Bool {
+  opaque
+  map_coordinate(position.0) is some(easting)
+    and easting == origin.easting + point.x
+    and map_coordinate(position.1) is some(northing)
+    and northing == origin.northing + point.y
+}
+
+// Every tower, anchor, stream and bend in the file is in the job, with its own figures.
+spec fn JobFile.is_kept_in(self, job: Job) -> Bool {
+  job.towers.size == @towers.size
+    and job.anchors.size == @anchors.size
+    and job.terrain.streams.size == @streams.size
+    and (every index, entry in @towers {
+      tower = job.towers[index]
+      tower.name == entry.name
+        and is_at(job.origin, (entry.x, entry.y), tower.at)
+        and tower.height == @rig.tower_height.units
+    })
+    and (every index, entry in @anchors {
+      anchor = job.anchors[index]
+      anchor.support.name == entry.name
+        and is_at(job.origin, (entry.x, entry.y), anchor.support.at)
+        and anchor.support.height == entry.height.units
+        and anchor.is_approved == entry.approved
+    })
+    and every index, entry in @streams { entry.is_kept_in(job.origin, job.terrain.streams[index]) }
+}
+
+spec fn StreamEntry.is_kept_in(self, origin: Origin, stream: Stream) -> Bool {
+  stream.name == @name
+    and stream.buffer == @buffer.units
+    and stream.path.size == @path.size
+    and every bend, position in @path { is_at(origin, position, stream.path[bend]) }
+}
+
 pub fn read(source: Str, take elevation: Raster<Coordinate>, timber: Raster<CellVolume>) -> Job {
   require elevation.is_aligned_with(timber)
+  claim if succeeds {
+    result.terrain.grid == old elevation.grid
+      and result.origin == old elevation.origin
+      and result.terrain.elevation == old elevation.values
+  }
+
+  claim if succeeds {
+    if json.decode_strict<JobFile>(source) returns file { file.is_kept_in(result) }
+  }
 
   file = json.decode_strict<JobFile>(source) catch e { fail invalid("{e}") }
   check_unique("towers", file.towers.map(tower => tower.name))
@@ -77,6 +122,8 @@ fn check_unique(kind: Str, names: [Text]) {
 }
 
 fn grid_point(origin: Origin, position: (F64, F64)) -> Point? {
+  claim if result is some(point) { is_at(origin, position, point) }
+
   easting = try map_coordinate(position.0)
   northing = try map_coordinate(position.1)
   Point {
@@ -92,6 +139,12 @@ fn place(
   position: (F64, F64),
   height: Measure,
 ) -> Support {
+  claim if succeeds {
+    result.name == name
+      and is_at(elevation.origin, position, result.at)
+      and result.height == height.units
+  }
+
   at = grid_point(elevation.origin, position) else fail invalid("{kind} {name} is outside the grid")
   cell = elevation.grid.cell_at(at) else fail invalid("{kind} {name} is outside the grid")
   if elevation.values[cell] is none { fail invalid("{kind} {name} is on a cell with no elevation") }
@@ -99,6 +152,8 @@ fn place(
 }
 
 fn StreamEntry.placed(self, origin: Origin) -> Stream {
+  claim if succeeds { @is_kept_in(origin, result) }
+
   path = @path.map(position => {
     grid_point(origin, position)
       else fail invalid("stream {@name} has a point over 100 km from the grid's corner")

@@ -42,6 +42,12 @@ test "a job is placed on its grid, in millimetres" {
   expect found.timber == [1_500_000, 0, 0]
 }
 
+test "every stream is read, with every bend" {
+  second = `{"name": "R", "buffer": 0, "path": [[1700045, 5400030], [1700025, 5400030], [1700025, 5400005]]}`
+  found = read_sample(sample.replace("]]}]", "]]}, {second}]"))
+  expect found.terrain.stream_at == [none, 0, 1]
+}
+
 fn refusal(source: Str) -> Text? {
   _ = read_sample(source) catch Invalid(problem) { return problem.message }
   none
@@ -50,6 +56,7 @@ fn refusal(source: Str) -> Text? {
 test "each mistake is named" {
   (good, bad, message) = each(
     (`"B"`, `"A "`, "two anchors are named A"),
+    (`5400005}]`, `5400005}, {"name": "T", "x": 1700025, "y": 5400005}]`, "two towers are named T"),
     (`"B"`, `"B\n"`, `"anchors[1].name": can't be blank or have control characters`),
     (`, "approved": false`, "", `"anchors[1].approved": is needed`),
     (`"streams"`, `"creeks"`, "line 7: the name at column 1 isn't allowed here"),

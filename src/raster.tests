@@ -26,6 +26,18 @@ test "-9999 means no data unless the header says otherwise" {
   expect read_elevation(text).values[5] is none
 }
 
+test "grids only line up if their shapes, cell sizes and corners agree" {
+  (good, bad) = each(
+    ("ncols 3\nNROWS 2", "ncols 2\nNROWS 3"),
+    ("5400005\ncellsize 10", "5400010\ncellsize 20"),
+    ("1750000.5", "1750000.501"),
+    ("5400005", "5400004"),
+  )
+
+  expect read_elevation(sample).is_aligned_with(read_timber(sample))
+  expect not read_elevation(sample).is_aligned_with(read_timber(sample.replace(good, bad)))
+}
+
 test "a trace of timber is still timber" {
   expect read_timber(sample.replace("6e1", "1e-9")).values[2] == 1
 }
