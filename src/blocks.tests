@@ -50,7 +50,8 @@ pub fn add_anchor(edit job: Job, at: Point, height: Int = 20, is_approved: Bool 
 }
 
 pub fn add_stream(edit job: Job, path: [Point], buffer: Int = 0) {
-  streams = job.terrain.streams + [Stream { name: "Creek", path, buffer: buffer * metre }]
+  streams = job.terrain.streams
+    + [Stream { name: "S{job.terrain.streams.size}", path, buffer: buffer * metre }]
   job.terrain = Terrain.new(job.terrain.grid, job.terrain.elevation, streams)
 }
 

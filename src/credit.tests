@@ -28,3 +28,23 @@ test "an unreachable cell has its reason" {
   expect fates(job, draft(job, Minimums { line: 2 * cubic_metre }))
     == [:unreachable(:below_minimum), :unreachable(:protected), :unreachable(:no_safe_line)]
 }
+
+test "each cell goes to the nearest line that reaches it, or has the true reason" (seed: u32) {
+  job = if seed % 2 == 0 { blocks.random_block(seed) } else { blocks.crowded_block(seed) }
+  chosen = draft(job, Minimums { line: 4 * cubic_metre })
+  safe_lines = chosen.surveys.flat_map(found => found.lines)
+  for cell, found in fates(job, chosen) {
+    centre = point(cell % 10 * 10 + 5, cell / 10 * 10 + 5)
+    if found is :credited(index) {
+      pull = chosen.lines[index].track.squared_distance(centre)
+      for other, line in chosen.lines {
+        if reaches(job, line, cell) {
+          expect (pull, index) <= (line.track.squared_distance(centre), other)
+        }
+      }
+    } else if found is :unreachable(reason) {
+      expect (reason == :protected) == job.terrain.is_protected(cell)
+      expect (reason == :below_minimum) == safe_lines.any(line => reaches(job, line, cell))
+    }
+  }
+}

@@ -31,6 +31,7 @@ test "a job at the limits of every range is planned and printed" {
   outcome = work_out(job, Minimums {})
   expect report.text(job, outcome).contains("All timber     20,000.0 m³")
   expect report.cells_csv(job, outcome).lines().size == 1 + 3
+  expect report.cells_csv(job, outcome).contains(",0.000001,")
 }
 
 test "the printed lines and patches account for all the timber" (seed: u32) {

@@ -1,4 +1,7 @@
-import ./blocks
+import ./blocks { add_anchor, add_stream, add_tower, point }
+import ./plan { Minimums, draft }
+import ./work_order { number }
+import ./terrain
 
 test "a table never hides a line's tightest place, or its tightest over a stream" (seed: u32) {
   job = blocks.random_block(seed)
@@ -13,4 +16,45 @@ test "a table never hides a line's tightest place, or its tightest over a stream
       expect sketch(line, gaps).count("*") == sketch_width
     }
   }
+}
+
+test "each printed profile is its own line's" (seed: u32) {
+  job = blocks.random_block(seed)
+  chosen = draft(job, Minimums {}).lines
+  sections = text(job, chosen).split_text("\nLine ").list()[1..]
+  expect sections.size == chosen.size
+  for index, line in chosen {
+    printed = sections[index].lines()
+    tail = job.anchors[line.anchor].support
+    ends = "T{line.tower} (20 m up) to A{line.anchor} ({tail.height / 1000} m up)"
+    place = "E {F64(tail.at.x) / 1000.0} N {F64(tail.at.y) / 1000.0}"
+    expect printed[0] == "{index + 1}: {ends}, at {place}"
+
+    var least = F64.infinity()
+    for printed_row in printed[sketch_height + 2..] {
+      row = printed_row.words().list()
+      expect (number(row[2]) - number(row[1]) - number(row[3])).abs() < 1e-6
+      expect row[4] == if row.size == 6 { "8" } else { "2" }
+      least = min(least, number(row[3]) - number(row[4]))
+    }
+
+    (margin, _) = lines.walk(job, line.tower, line.anchor)
+    expect -1e-6 < margin / 1000.0 - least < 0.013
+  }
+}
+
+test "each stream crossing has its own name, and no height looks better than it is" {
+  var job = blocks.level(3, 1)
+  job.terrain = terrain.Terrain.new(job.terrain.grid, [0, 1001, 2009], [])
+  add_stream(edit job, [point(25, 0), point(25, 10)])
+  add_stream(edit job, [point(15, 0), point(15, 10)])
+  add_tower(edit job, point(5, 5))
+  add_anchor(edit job, point(25, 5))
+  expect text(job, [lines.string(job, 0, 0)]).ends_with("""
+      From tower  Ground  Cable  Clearance  Required  Stream
+            0.00    0.00  20.00      20.00         2
+            5.00    1.01  20.50      19.50         8  S1
+           15.00    2.01  21.50      19.49         8  S0
+
+    """)
 }

@@ -39,7 +39,7 @@ test "a work order that can be checked by hand" {
     """
 }
 
-fn number(word: Str) -> F64 {
+pub fn number(word: Str) -> F64 {
   word.trim_suffix("°").replace(",", "").to_float() else panic("{word} isn't a number")
 }
 
