@@ -96,27 +96,7 @@ pub fn Area.update<T: Plain + Equal>(self, edit values: [T], change: fn(T) -> T)
     value == if @holds(cell) { change((old values)[cell]) } else { (old values)[cell] }
   }
 
-  for count, run in @runs {
-    invariant every cell, value in values {
-      value
-        == if covers(@runs[..count], cell) {
-          change((old values)[cell])
-        } else {
-          (old values)[cell]
-        }
-    }
-
-    for at in run.start..run.end {
-      invariant every cell, value in values {
-        value
-          == if covers(@runs[..count], cell) or run.start <= cell < at {
-            change((old values)[cell])
-          } else {
-            (old values)[cell]
-          }
-      }
-
-      values[at] = change(values[at])
-    }
+  for run in @runs {
+    for at in run.start..run.end { values[at] = change(values[at]) }
   }
 }

@@ -65,16 +65,10 @@ pub fn Problem.pick_with_exchanges(self) -> List<Size> {
 
     has_improved = false
     for newcomer in 0..@areas.size {
-      invariant @is_settled(best)
-
       if best.picks.has(newcomer) { continue }
       var trial = best
       @add(edit trial, newcomer)
-      while @weakest(trial, except: newcomer) is some(pick) {
-        invariant @is_tallied(trial)
-
-        @remove(edit trial, pick)
-      }
+      while @weakest(trial, except: newcomer) is some(pick) { @remove(edit trial, pick) }
 
       @settle(edit trial)
       if @merit(trial) > @merit(best) {
@@ -99,13 +93,8 @@ pub fn Problem.are_worthwhile(self, picks: [Size]) -> Bool {
   claim result == @each_pays(picks)
 
   var choice = @empty_choice()
-  for count, pick in picks {
-    invariant @is_tallied(choice) and choice.picks == picks[..count]
+  for pick in picks { @add(edit choice, pick) }
 
-    @add(edit choice, pick)
-  }
-
-  prove choice.picks == picks
   @weakest(choice) is none
 }
 
@@ -135,8 +124,6 @@ fn Problem.settle(self, edit choice: Choice) {
 
   @add_greedily(edit choice)
   while @weakest(choice) is not none {
-    invariant @is_tallied(choice) and @no_other_pays(choice.picks)
-
     while @weakest(choice) is some(pick) {
       invariant @is_tallied(choice)
 
@@ -154,7 +141,6 @@ fn Problem.add_greedily(self, edit choice: Choice) {
   // Gains only shrink as areas are added, so just the leader's has to be brought up to date.
   var gains = List.filled_by(@areas.size, index => @volume_at_depth(choice, index, 0))
   while gains.find_max_by(gain => gain) is some(leader) and gains[leader] >= @minimum {
-    invariant @is_tallied(choice) and gains.size == @areas.size
     invariant every index, bound in gains { @share(choice.picks, index, 0) <= bound }
 
     gain = @volume_at_depth(choice, leader, 0)

@@ -138,7 +138,6 @@ fn Search.finish(self, first: [Size]) -> List<Size> {
 
   // An addition can make way for one that was turned down, so this goes round until there's none.
   loop {
-    invariant @are_listed(plan.picks) and @leaves(plan.picks, plan.left)
     invariant first.is_prefix_of(plan.picks) and (plan.picks == first or @all_pay(plan.picks))
     invariant if @is_finished(first) { plan.picks == first }
 
@@ -163,10 +162,6 @@ fn Search.offer_fans(self, edit plan: Progress) {
     == @no_fan_fits(old plan.picks, old plan.left, @job.towers.size)
 
   for site in 0..@job.towers.size {
-    invariant @has_grown(old plan, plan)
-    invariant (plan.picks.size == old plan.picks.size)
-      == @no_fan_fits(old plan.picks, old plan.left, site)
-
     if not @is_used(site, plan.picks) { @add_if_sound(edit plan, @pick_lines([site], plan.left)) }
   }
 }
@@ -177,9 +172,6 @@ fn Search.offer_lines(self, edit plan: Progress) {
   claim (plan.picks.size == old plan.picks.size) == @no_line_fits(old plan.picks, @lines.size)
 
   for line in 0..@lines.size {
-    invariant @has_grown(old plan, plan)
-    invariant (plan.picks.size == old plan.picks.size) == @no_line_fits(old plan.picks, line)
-
     if @would_pay(plan, line) { @add_if_sound(edit plan, [line]) }
   }
 }
@@ -197,9 +189,7 @@ fn Search.add(self, edit plan: Progress, picks: [Size]) {
   proved require @leaves(plan.picks, plan.left)
   claim plan.picks == old plan.picks + picks and @leaves(plan.picks, plan.left)
 
-  for count, pick in picks {
-    invariant plan.picks == old plan.picks + picks[..count] and @leaves(plan.picks, plan.left)
-
+  for pick in picks {
     plan.picks.push(pick)
     @corridors[pick].update(edit plan.left, _ => 0)
   }

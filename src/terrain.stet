@@ -39,15 +39,7 @@ pub fn Terrain.new(
   claim result.grid == grid and result.elevation == old elevation and result.streams == old streams
 
   var stream_at: List<Size?> = List.filled(grid.cell_count(), none)
-  for index, stream in reverse streams {
-    invariant every done in streams[index..] {
-      every cell: Int {
-        if done.protects(grid, cell) { stream_at.get(cell) is some(some(_)) }
-      }
-    }
-
-    stream.mark(index, grid, edit stream_at)
-  }
+  for index, stream in reverse streams { stream.mark(index, grid, edit stream_at) }
 
   Terrain { grid, elevation, streams, stream_at }
 }

@@ -6,8 +6,6 @@ proof fn order_is_ignored(problem: Problem, a: [Size], b: [Size]) {
   claim problem.no_other_pays(a) == problem.no_other_pays(b)
 
   prove every cell: Int { problem.depth_of(a, cell) == problem.depth_of(b, cell) }
-  prove every index: Int { problem.share(a, index, 0) == problem.share(b, index, 0) }
-  prove every index: Int { problem.share(a, index, 1) == problem.share(b, index, 1) }
 }
 
 proof fn gains_shrink(problem: Problem, picks: [Size], added: Size) {

@@ -45,7 +45,6 @@ proof fn pays_by_itself(search: Search, picks: [Size], left: [CellVolume], line:
     gain >= search.minimums.setup
   }
 
-  prove longer[picks.size] == line
   prove every cell: Int {
     if search.covers(line, cell) {
       search.depth_of(longer, cell) == search.depth_of(picks, cell) + 1
@@ -72,7 +71,6 @@ proof fn stays_finished(search: Search, a: [Size], b: [Size]) {
     order_is_ignored(search, a + [line], b + [line])
   }
 
-  prove every cell: Int { search.depth_of(a, cell) == search.depth_of(b, cell) }
   prove every left: List<CellVolume>, site: Size {
     if search.fan_fits(b, left, site) { search.fan_fits(a, left, site) }
   } by {

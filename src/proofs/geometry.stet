@@ -26,10 +26,7 @@ proof fn keeps_place(at: Fraction, near: Int, far: Int, distance: Int) {
   prove max(near, 0) * at.whole <= distance * at.part
   prove first * distance * at.whole <= max(near, 0) * steps * at.whole
   prove (first * at.whole) * distance <= (at.part * steps) * distance
-  prove last * distance >= min(far, distance) * steps
   prove min(far, distance) * at.whole >= distance * at.part
-  prove last * distance * at.whole >= min(far, distance) * steps * at.whole
-  prove (last * at.whole) * distance >= (at.part * steps) * distance
 }
 
 // These are how far along a segment a point is, and how far to its side, each times its length.
@@ -76,15 +73,6 @@ proof fn projection_is_closest(segment: Segment, point: Point, at: Fraction) {
 
   spec (east, north) = (segment.end.x - segment.start.x, segment.end.y - segment.start.y)
   prove segment.x().offset(at, point.x) == -north * across
-  prove segment.y().offset(at, point.y) == east * across
-  sideways(
-    segment.x().offset(at, point.x),
-    segment.y().offset(at, point.y),
-    east,
-    north,
-    across,
-    at.whole,
-  )
   prove every other: Fraction {
     gap * (other.whole * other.whole) <= segment.squared_gap(other, point) * (at.whole * at.whole)
   } by {
@@ -112,7 +100,6 @@ proof fn rounds_distance_across(segment: Segment, point: Point, across: Int, len
   claim every at: Fraction {
     (rounded - 1) * (at.whole * at.whole) < segment.squared_gap(at, point)
   } by {
-    none_is_closer(segment, point, at)
     rounds_up_by_less_than_one(
       across * across,
       length,
@@ -124,19 +111,11 @@ proof fn rounds_distance_across(segment: Segment, point: Point, across: Int, len
   spec foot = Fraction { part: along_of(segment, point), whole: length }
   projection_is_closest(segment, point, foot)
   rounds_up(across * across, length)
-  prove segment.squared_gap(foot, point) <= rounded * (foot.whole * foot.whole)
-}
-
-proof fn sideways(x: Int, y: Int, east: Int, north: Int, across: Int, length: Int) {
-  require x == -north * across, y == east * across, length == east * east + north * north
-  claim x * x + y * y == across * across * length
 }
 
 proof fn scales(square: Int, gap: Int, length: Int, other_gap: Int, unit: Int) {
   require length > 0, gap == square * length, square * unit <= other_gap * length
   claim gap * unit <= other_gap * (length * length)
-
-  prove square * unit * length <= other_gap * length * length
 }
 
 proof fn none_is_closer(segment: Segment, point: Point, at: Fraction) {
@@ -164,9 +143,6 @@ proof fn moves_away(x: Int, y: Int, east: Int, north: Int, part: Int, whole: Int
 
   spec (dx, dy) = (east * part - x * whole, north * part - y * whole)
   claim (x * x + y * y) * (whole * whole) <= dx * dx + dy * dy
-
-  prove (x * east + y * north) * (part * whole) <= 0
-  prove (east * part) * (east * part) >= 0 and (north * part) * (north * part) >= 0
 }
 
 // Pythagoras, with one side along the segment and the other across it.
@@ -174,11 +150,6 @@ proof fn split_gap(x: Int, y: Int, east: Int, north: Int, along: Int, across: In
   require along == x * east + y * north, across * whole == y * east - x * north
   claim (x * x + y * y) * (east * east + north * north)
     == across * across * (whole * whole) + along * along
-
-  prove (x * x + y * y) * (east * east + north * north)
-    == (y * east - x * north) * (y * east - x * north)
-      + (x * east + y * north) * (x * east + y * north)
-  prove across * across * (whole * whole) == (across * whole) * (across * whole)
 }
 
 // If a / b is at most c / d, then its rounded value is less than one above that.
@@ -187,15 +158,9 @@ proof fn rounds_up_by_less_than_one(a: Int, b: Int, c: Int, d: Int) {
 
   spec rounded = (a + b - 1) / b
   claim (rounded - 1) * d < c
-
-  prove (rounded - 1) * b < a
-  prove (rounded - 1) * b * d < a * d
-  prove ((rounded - 1) * d) * b < c * b
 }
 
 proof fn rounds_up(a: Int, b: Int) {
   require a >= 0, b > 0
   claim a * b <= (a + b - 1) / b * (b * b)
-
-  prove a <= (a + b - 1) / b * b
 }

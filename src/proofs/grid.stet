@@ -18,11 +18,6 @@ proof fn band_is_nearer(grid: Grid, travel: Travel, at: Fraction, band: Int, ins
 
   spec (gap, offset) = (grid.gap_to_band(travel, at, band), travel.offset(at, inside))
   claim gap * gap <= offset * offset
-
-  prove travel.offset(at, (band + 1) * grid.cell_size)
-    <= offset
-    <= travel.offset(at, band * grid.cell_size)
-  prove 0 <= gap <= offset.abs()
 }
 
 proof fn legs_are_shorter(east: Int, north: Int, length: Int) {
@@ -42,8 +37,5 @@ proof fn stays_between(travel: Travel, stretch: Stretch, at: Fraction, low: Int,
   spec here = travel.offset(at, 0) * steps
   prove here - a * at.whole
     == (travel.end - travel.start) * (at.part * steps - stretch.first * at.whole)
-  prove b * at.whole - here
-    == (travel.end - travel.start) * (stretch.last * at.whole - at.part * steps)
   prove min(a, b) * at.whole <= here <= max(a, b) * at.whole
-  prove low * steps * at.whole <= here <= high * steps * at.whole
 }

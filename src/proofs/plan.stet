@@ -76,16 +76,6 @@ spec fn Search.are_at(self, picks: [Size], chosen: [Line]) -> Bool {
     and every at, pick in picks { pick < @lines.size and chosen[at] == @lines[pick] }
 }
 
-proof fn same_depth(search: Search, picks: [Size], chosen: [Line], cell: Int) {
-  require search.has_true_corridors(), search.are_at(picks, chosen)
-  claim search.depth_of(picks, cell)
-    == chosen.count(line => reach.is_reached(search.job, line, cell))
-
-  if picks.size > 0 {
-    same_depth(search, picks[..picks.size - 1], chosen[..picks.size - 1], cell)
-  }
-}
-
 proof fn same_soundness(search: Search, picks: [Size], chosen: [Line]) {
   require search.has_true_corridors(), search.are_at(picks, chosen)
   claim search.all_pay(picks) == soundness.is_sound(search.job, search.minimums, chosen)
@@ -93,8 +83,6 @@ proof fn same_soundness(search: Search, picks: [Size], chosen: [Line]) {
   spec job = search.job
   prove every cell: Int {
     search.depth_of(picks, cell) == chosen.count(line => reach.is_reached(job, line, cell))
-  } by {
-    same_depth(search, picks, chosen, cell)
   }
 
   prove every at, pick in picks {
@@ -115,15 +103,10 @@ proof fn order_is_ignored(search: Search, a: [Size], b: [Size]) {
   claim search.all_pay(a) == search.all_pay(b)
 
   prove every cell: Int { search.depth_of(a, cell) == search.depth_of(b, cell) }
-  prove every pick: Int {
-    search.share(search.job.timber, a, pick, 1) == search.share(search.job.timber, b, pick, 1)
-  }
 
   prove every site: Int, cell: Int {
     search.is_only_site(a, site, cell) == search.is_only_site(b, site, cell)
   }
-
-  prove every site: Int { search.setup_adds(a, site) == search.setup_adds(b, site) }
 }
 
 // A problem that has just the corridors that are `offered` gives each the same share.
@@ -148,27 +131,6 @@ proof fn same_shares(
 
   prove every cell: Int {
     problem.depth_of(local, cell) == search.depth_of(picks, cell)
-  } by {
-    same_offered_depth(search, problem, local, picks, cell)
-  }
-}
-
-proof fn same_offered_depth(
-  search: Search,
-  problem: Problem,
-  local: [Size],
-  picks: [Size],
-  cell: Int,
-) {
-  require picks.size == local.size,
-    every at, index in local {
-      problem.covers(index, cell) == search.covers(picks[at], cell)
-    }
-
-  claim problem.depth_of(local, cell) == search.depth_of(picks, cell)
-
-  if picks.size > 0 {
-    same_offered_depth(search, problem, local[..picks.size - 1], picks[..picks.size - 1], cell)
   }
 }
 
@@ -195,33 +157,6 @@ proof fn only_site(
   spec is_alone = problem.covers(site, cell) and problem.depth_of(sites, cell) == 1
   claim if is_alone { search.is_only_site(picks, site, cell) }
   claim if is_rising(sites) and search.is_only_site(picks, site, cell) { is_alone }
-
-  prove every other: Int {
-    problem.covers(other, cell) == search.fan_covers(picks, other, cell)
-  }
-
-  counts_one(problem, sites, site, cell)
-}
-
-proof fn counts_one(problem: Problem, sites: [Size], site: Size, cell: Int) {
-  require sites.has(site)
-
-  spec is_only = every other in sites {
-    if problem.covers(other, cell) { other == site }
-  }
-
-  claim if problem.covers(site, cell) and problem.depth_of(sites, cell) == 1 { is_only }
-  claim if problem.covers(site, cell) and is_rising(sites) and is_only {
-    problem.depth_of(sites, cell) == 1
-  }
-
-  if sites.find(site) is some(at) {
-    prove sites == sites[..at] + [site] + sites[at + 1..]
-    prove problem.depth_of(sites, cell)
-      == problem.depth_of(sites[..at], cell)
-        + problem.depth_of([site], cell)
-        + problem.depth_of(sites[at + 1..], cell)
-  }
 }
 
 proof fn same_setups(search: Search, problem: Problem, picks: [Size], sites: [Size]) {
@@ -250,8 +185,6 @@ proof fn same_setups(search: Search, problem: Problem, picks: [Size], sites: [Si
     prove every cell: Int {
       (problem.covers(site, cell) and problem.depth_of(sites, cell) == 1)
         == search.is_only_site(picks, site, cell)
-    } by {
-      only_site(search, problem, picks, sites, site, cell)
     }
   }
 }
