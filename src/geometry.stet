@@ -15,8 +15,18 @@ pub data Stretch { first: Step, last: Step } where first <= last
 // An exact place on a segment, `part / whole` of the way from its start. It may be between steps.
 pub spec data Fraction { part: Int, whole: Int } where 0 <= part <= whole and whole > 0
 
-pub fn Segment.x(self) -> Travel { Travel { start: @start.x, end: @end.x } }
-pub fn Segment.y(self) -> Travel { Travel { start: @start.y, end: @end.y } }
+// The claims about where a segment goes call these two, so each has a claim of its own.
+pub fn Segment.x(self) -> Travel {
+  claim result.start == @start.x and result.end == @end.x
+
+  Travel { start: @start.x, end: @end.x }
+}
+
+pub fn Segment.y(self) -> Travel {
+  claim result.start == @start.y and result.end == @end.y
+
+  Travel { start: @start.y, end: @end.y }
+}
 
 pub fn Point.squared_distance(self, other: Point) -> Int {
   (other.x - @x) * (other.x - @x) + (other.y - @y) * (other.y - @y)

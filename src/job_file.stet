@@ -46,9 +46,11 @@ spec fn is_at(origin: Origin, position: (F64, F64), point: Point) -> Bool {
     and northing == origin.northing + point.y
 }
 
-// Every tower, anchor, stream and bend in the file is in the job, with its own figures.
+// The rig, and every tower, anchor, stream and bend in the file, is in the job with its own
+// figures.
 spec fn JobFile.is_kept_in(self, job: Job) -> Bool {
-  job.towers.size == @towers.size
+  @rig.is_kept_in(job.rig)
+    and job.towers.size == @towers.size
     and job.anchors.size == @anchors.size
     and job.terrain.streams.size == @streams.size
     and (every index, entry in @towers {
@@ -67,6 +69,15 @@ spec fn JobFile.is_kept_in(self, job: Job) -> Bool {
     and every index, entry in @streams { entry.is_kept_in(job.origin, job.terrain.streams[index]) }
 }
 
+spec fn RigEntry.is_kept_in(self, rig: Rig) -> Bool {
+  rig.cable == @cable.units
+    and rig.rigging == @rigging.units
+    and rig.sag == @sag_percent
+    and rig.clearance == @clearance.units
+    and rig.stream_clearance == @stream_clearance.units
+    and rig.lateral_reach == @lateral_reach.units
+}
+
 spec fn StreamEntry.is_kept_in(self, origin: Origin, stream: Stream) -> Bool {
   stream.name == @name
     and stream.buffer == @buffer.units
@@ -80,6 +91,8 @@ pub fn read(source: Str, take elevation: Raster<Coordinate>, timber: Raster<Cell
     result.terrain.grid == old elevation.grid
       and result.origin == old elevation.origin
       and result.terrain.elevation == old elevation.values
+      and result.timber.size == timber.values.size
+      and every cell, volume in timber.values { result.timber[cell] == (volume else 0) }
   }
 
   claim if succeeds {

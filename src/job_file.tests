@@ -43,7 +43,8 @@ test "a job is placed on its grid, in millimetres" {
 }
 
 test "every stream is read, with every bend" {
-  second = `{"name": "R", "buffer": 0, "path": [[1700045, 5400030], [1700025, 5400030], [1700025, 5400005]]}`
+  path = "[[1700045, 5400030], [1700025, 5400030], [1700025, 5400005]]"
+  second = `{"name": "R", "buffer": 0, "path": ` + path + "}"
   found = read_sample(sample.replace("]]}]", "]]}, {second}]"))
   expect found.terrain.stream_at == [none, 0, 1]
 }

@@ -128,21 +128,31 @@ proof fn none_is_closer(segment: Segment, point: Point, at: Fraction) {
 
   spec (east, north) = (segment.end.x - segment.start.x, segment.end.y - segment.start.y)
   spec (x, y) = (point.x - segment.start.x, point.y - segment.start.y)
-  if along <= 0 { moves_away(x, y, east, north, at.part, at.whole) }
+  spec (dx, dy) = (segment.x().offset(at, point.x), segment.y().offset(at, point.y))
+
+  // With this, the rest is algebra on plain numbers.
+  prove gap == dx * dx + dy * dy
+  if along <= 0 { moves_away((x, y), (east, north), at, (dx, dy)) }
+
+  // Past the far end, the same holds of a walk in the other direction.
   if along >= length {
-    moves_away(x - east, y - north, -east, -north, at.whole - at.part, at.whole)
+    spec back = Fraction { part: at.whole - at.part, whole: at.whole }
+    moves_away((point.x - segment.end.x, point.y - segment.end.y), (-east, -north), back, (dx, dy))
   }
 
-  spec (dx, dy) = (segment.x().offset(at, point.x), segment.y().offset(at, point.y))
   split_gap(dx, dy, east, north, at.part * length - at.whole * along, across, at.whole)
 }
 
 // A walk that doesn't set out toward a point never gets closer to it.
-proof fn moves_away(x: Int, y: Int, east: Int, north: Int, part: Int, whole: Int) {
-  require x * east + y * north <= 0, part >= 0, whole > 0
+proof fn moves_away(point: (Int, Int), walk: (Int, Int), at: Fraction, gap: (Int, Int)) {
+  require point.0 * walk.0 + point.1 * walk.1 <= 0
+  require gap.0 == walk.0 * at.part - point.0 * at.whole,
+    gap.1 == walk.1 * at.part - point.1 * at.whole
+  claim (point.0 * point.0 + point.1 * point.1) * (at.whole * at.whole)
+    <= gap.0 * gap.0 + gap.1 * gap.1
 
-  spec (dx, dy) = (east * part - x * whole, north * part - y * whole)
-  claim (x * x + y * y) * (whole * whole) <= dx * dx + dy * dy
+  // Once the squares are multiplied out, this is the only term that could bring it closer.
+  prove (point.0 * walk.0 + point.1 * walk.1) * (at.part * at.whole) <= 0
 }
 
 // Pythagoras, with one side along the segment and the other across it.
