@@ -34,7 +34,8 @@ None.
 - A tower or an anchor that's off the grid or on a cell with no elevation is a mistake in the
   input. So is a repeated name, or a stream clearance below the ordinary one.
 - A tower or an anchor on a border between cells stands on the cell to its north or east.
-- A whole cell is protected if any part of it is within a stream's buffer.
+- A whole cell is protected if any part of it is within a stream's buffer. Rounding errs toward
+  protecting it, by up to two millionths of the length of that leg of the stream.
 - Lateral reach is measured horizontally, from a cell's centre to the nearest point of the line,
   so it also extends past the line's ends. Only a protected cell blocks the pull.
 - A cell that several chosen lines reach goes to the nearest, and a tie to the earlier line.
