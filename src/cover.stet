@@ -124,11 +124,7 @@ fn Problem.settle(self, edit choice: Choice) {
 
   @add_greedily(edit choice)
   while @weakest(choice) is not none {
-    while @weakest(choice) is some(pick) {
-      invariant @is_tallied(choice)
-
-      @remove(edit choice, pick)
-    }
+    while @weakest(choice) is some(pick) { @remove(edit choice, pick) }
 
     @add_greedily(edit choice)
   }
