@@ -77,3 +77,8 @@ test "each mistake is named" {
 
   expect refusal(sample.replace(good, bad)) == message
 }
+
+test "an approved anchor can't share a name by typing its macron another way" {
+  source = sample.replace(`"A"`, "\"T\u{14d}tara\"").replace(`"B"`, "\"To\u{304}tara\"")
+  expect refusal(source) == "two anchors are named Tōtara"
+}
