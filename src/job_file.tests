@@ -1,3 +1,4 @@
+import random
 import ./input { Invalid }
 
 const header = "ncols 3\nnrows 1\nxllcorner 1700000\nyllcorner 5400000\ncellsize 10\n"
@@ -81,4 +82,38 @@ test "each mistake is named" {
 test "an approved anchor can't share a name by typing its macron another way" {
   source = sample.replace(`"A"`, "\"T\u{14d}tara\"").replace(`"B"`, "\"To\u{304}tara\"")
   expect refusal(source) == "two anchors are named Tōtara"
+}
+
+// Returns text that's read as `plain`, with each macron typed either way, with any kinds of space
+// and with characters that don't show.
+fn disguised(plain: Str, edit rng: random.Rng) -> Text {
+  spaces = [" ", "  ", "\u{a0}", "\u{2009}", "\u{3000}"]
+  hidden = ["\u{ad}", "\u{200b}", "\u{200d}", "\u{3164}", "\u{fe0f}", "\u{feff}"]
+  var typed = ""
+  for char in "{" ".repeat(rng.below(2))}{plain}{" ".repeat(rng.below(2))}".chars {
+    match char {
+      ' ' => typed += spaces[rng.below(spaces.size)]
+      'ō' if rng.chance(0.5) => typed += "o\u{304}"
+      else => typed.push_char(char)
+    }
+
+    if rng.chance(0.2) { typed += hidden[rng.below(hidden.size)] }
+  }
+
+  typed
+}
+
+test "names are told apart by how they read, however they're typed" (seed: u32) {
+  var rng = random.new(seed)
+  names = ["Tōtara 1", "Totara 1", "Tōtara 11", "Tōtara 1 1"]
+  for first in names {
+    source = sample.replace(`"A"`, "\"{disguised(first, edit rng)}\"")
+    for second in names {
+      found = refusal(source.replace(`"B"`, "\"{disguised(second, edit rng)}\""))
+      expect found == if first == second { "two anchors are named {first}" } else { none }
+    }
+  }
+
+  expect refusal(sample.replace(`"B"`, "\"{disguised(" ", edit rng)}\""))
+    == `"anchors[1].name": can't be blank or have control characters`
 }
