@@ -32,7 +32,9 @@ None.
   may share an anchor.
 - No line passes over a cell with no elevation. A timber cell with no data has no timber.
 - A tower or an anchor that's off the grid or on a cell with no elevation is a mistake in the
-  input. So is a repeated name, or a stream clearance below the ordinary one.
+  input. So is a stream clearance below the ordinary one.
+- No two towers, and no two anchors, may have the same name. Hidden characters, the kind and number
+  of spaces, and how a macron was typed don't make names differ. Streams may share a name.
 - A tower or an anchor on a border between cells stands on the cell to its north or east.
 - A whole cell is protected if any part of it is within a stream's buffer. Rounding errs toward
   protecting it, by up to two millionths of the length of that leg of the stream.

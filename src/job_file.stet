@@ -1,5 +1,6 @@
 // Reads the job's JSON, and places what it lists on the grids.
 import json { Json }
+import unicode
 import ./geometry { Point }
 import ./input { Origin, invalid, map_coordinate }
 import ./job { Anchor, Job, Rig, Support }
@@ -12,7 +13,14 @@ type Name = Text where is_name(it), "can't be blank or have control characters"
 type Vertices = List<(F64, F64)> where it.size >= 2, "needs at least two points"
 
 fn is_name(text: Str) -> Bool {
-  not text.is_blank() and not text.chars.any(char => char < ' ' or char.is_unsafe_to_print())
+  not as_seen(text).is_empty() and not text.chars.any(char => char.is_unsafe_to_print())
+}
+
+// Leaves out what a reader can't see: hidden characters, the kind and number of spaces, and whether
+// a macron is a character of its own.
+fn as_seen(name: Str) -> Text {
+  visible = unicode.split_where(name, unicode.is_default_ignorable).join("")
+  unicode.nfc(unicode.words(visible).join(" "))
 }
 
 // Nothing here has a default, since each field bears on safety.
@@ -128,9 +136,8 @@ pub fn read(source: Str, take elevation: Raster<Coordinate>, timber: Raster<Cell
 // The crew goes by names, so an approved anchor mustn't share one with another.
 fn check_unique(kind: Str, names: [Text]) {
   var seen = Set<Text>()
-  for name in names {
-    if seen.has(name.trim()) { fail invalid("two {kind} are named {name.trim()}") }
-    seen.add(name.trim())
+  for name in names.map(typed => as_seen(typed)) {
+    if not seen.add(name) { fail invalid("two {kind} are named {name}") }
   }
 }
 
