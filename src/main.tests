@@ -178,3 +178,12 @@ test "a line that meets the minimums isn't used if it's unsafe" with scenarios {
     expect cell_rows("100", "100") == "5,5,200,1, 15,5,200,1, 35,5,60,,1 55,5,60,,2"
   })
 }
+
+test "no line passes over a hole whose marker was stored as a 32-bit float" with scenarios {
+  with_tool(() => {
+    rows = "50 40 30 20 30 40\n50 -9999.900390625 30 20 30 40\n"
+    write_file("ground.asc", "{header}NODATA_value -9999.9\n{rows}")
+    printed = run_command(arguments).stdout
+    expect printed.contains("Lines          0") and printed.contains("2 over unknown ground")
+  })
+}
