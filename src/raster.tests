@@ -26,6 +26,32 @@ test "-9999 means no data unless the header says otherwise" {
   expect read_elevation(text).values[5] is none
 }
 
+fn height_with_marker(marker: Str, word: Str) -> Coordinate? {
+  read_elevation(sample.replace("-1", marker).replace("4 5 ", "{word} 5 ")).values[0]
+}
+
+test "a marker is known when either copy of it has been through a 32-bit float" (tenths: i16) {
+  marker = F64(tenths) / 10.0
+  stored = F64(F32(marker))
+  expect height_with_marker("{marker}", "{stored}") is none
+  expect height_with_marker("{stored}", "{marker}") is none
+
+  // Ground that's a centimetre from the marker is still ground.
+  for height in [Int(tenths) * 100 - 10, Int(tenths) * 100 + 10] {
+    expect height_with_marker("{marker}", Metres.units(height).text()) == height
+  }
+}
+
+test "the usual markers are known in each of their spellings" {
+  spellings = each(
+    ["-3.4028234663852886e+38", "-3.4028235e38", "-3.402823e+038"],
+    ["-3.4e38", "-3.4e+38", "-3.3999999521443642e+38"],
+    ["nan", "NaN", "-nan"],
+  )
+
+  expect height_with_marker(each(spellings), each(spellings)) is none
+}
+
 test "grids only line up if their shapes, cell sizes and corners agree" {
   (good, bad) = each(
     ("ncols 3\nNROWS 2", "ncols 2\nNROWS 3"),
