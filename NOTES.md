@@ -31,6 +31,8 @@ None.
 - A line is a single span, with no intermediate supports. Lines of different setups may cross, and
   may share an anchor.
 - No line passes over a cell with no elevation. A timber cell with no data has no timber.
+- A cell has no data if its value is the grid's NODATA_value to within one part in a million. That
+  marker is -9999 if the header gives none.
 - A tower or an anchor that's off the grid or on a cell with no elevation is a mistake in the
   input. So is a stream clearance below the ordinary one.
 - No two towers, and no two anchors, may have the same name. Hidden characters, the kind and number

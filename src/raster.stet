@@ -55,7 +55,7 @@ fn read<T: Plain>(text: Str, expected: Str, convert: fn(F64) -> T?) -> Raster<T>
   for index in header.line_count..lines.size {
     for word in lines[index].words() {
       number = parse_number(word) else fail invalid("line {index + 1}: {word} isn't a number")
-      if number == no_data or (number.is_nan() and no_data.is_nan()) {
+      if is_marker(number, no_data) {
         values.push(none)
       } else {
         value = convert(number) else fail invalid("line {index + 1}: {word} isn't {expected}")
@@ -74,9 +74,15 @@ fn read<T: Plain>(text: Str, expected: Str, convert: fn(F64) -> T?) -> Raster<T>
   Raster { grid, origin, values }
 }
 
-// GDAL writes "nan" where a grid of floats has no data.
+// The header's or a cell's copy of the marker may have been through a 32-bit float, which keeps
+// only about seven digits.
+fn is_marker(number: F64, marker: F64) -> Bool {
+  if marker.is_nan() { number.is_nan() } else { (number - marker).abs() <= marker.abs() * 1e-6 }
+}
+
+// GDAL writes "nan" or "-nan" where a grid of floats has no data.
 fn parse_number(word: Str) -> F64? {
-  if word.equals_no_case_ascii("nan") { F64.nan() } else { word.to_float() }
+  if word.trim_prefix("-").equals_no_case_ascii("nan") { F64.nan() } else { word.to_float() }
 }
 
 fn read_header(lines: [Str]) -> Header {
