@@ -2,6 +2,7 @@ import ./blocks { add_anchor, add_stream, add_tower, point }
 import ./plan { Minimums, draft }
 import ./work_order { number }
 import ./terrain
+import ./grid
 
 test "a table never hides a line's tightest place, or its tightest over a stream" (seed: u32) {
   job = blocks.random_block(seed)
@@ -57,4 +58,27 @@ test "each stream crossing has its own name, and no height looks better than it 
            15.00    2.01  21.50      19.49         8  S0
 
     """)
+}
+
+// A level block, 320 m by 4 m in cells of 1 m, with one cell raised to `height` metres.
+fn block_with_crest(crest: Int, height: Int) -> Job {
+  var job =
+    blocks.block(320, 4, (column, row) => if row * 320 + column == crest { height } else { 0 })
+  fine = grid.Grid { ..job.terrain.grid, cell_size: 1000 }
+  job.terrain = terrain.Terrain.new(fine, job.terrain.elevation, [])
+  job
+}
+
+// Returns each column of the sketch of the job's first line, from the top down.
+fn sketch_columns(job: Job) -> List<Text> {
+  line = lines.string(job, 0, 0)
+  rows = sketch(line, line.profile(job)).lines().map(row => row.pad_end(2 + sketch_width))
+  List.filled_by(sketch_width, column => rows.map(row => row[column + 2..column + 3]).join(""))
+}
+
+test "a sketch shows a ridge that's narrower than one of its columns" {
+  var job = block_with_crest(160, 17)
+  add_tower(edit job, point(0, 0))
+  add_anchor(edit job, point(320, 0))
+  expect sketch_columns(job)[32] == "* ############"
 }
