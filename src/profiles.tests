@@ -1,3 +1,4 @@
+import random
 import ./blocks { add_anchor, add_stream, add_tower, point }
 import ./plan { Minimums, draft }
 import ./work_order { number }
@@ -81,4 +82,36 @@ test "a sketch shows a ridge that's narrower than one of its columns" {
   add_tower(edit job, point(0, 0))
   add_anchor(edit job, point(320, 0))
   expect sketch_columns(job)[32] == "* ############"
+}
+
+test "any cell that a line touches is drawn, in its place and at its height" (seed: u32) {
+  var rng = random.new(seed)
+  track = geometry.Segment {
+    start: point(rng.below(100), rng.below(5)),
+    end: point(rng.between(200, 320), rng.below(5)),
+  }
+
+  crossings = block_with_crest(0, 0).terrain.grid.crossings(track)
+  crest = crossings[rng.below(crossings.size)]
+  height = rng.between(2, 18)
+  var job = block_with_crest(crest.cell, height)
+
+  // The cable is level at 20 m, which is the top of the sketch, even if an end is on the crest.
+  ends = [track.start, track.end].map(at => if job.terrain.ground_at(at) == 0 {
+    20
+  } else {
+    20 - height
+  })
+
+  add_tower(edit job, track.start, ends[0])
+  add_anchor(edit job, track.end, ends[1])
+
+  columns = sketch_columns(job)
+  expect columns.any(marks => marks.count("#") == (height * sketch_height).ceil_div(20))
+  for column, marks in columns {
+    expect marks.starts_with("*")
+    if marks.count("#") != 1 {
+      expect (column - crest.stretch.first * sketch_width / steps).abs() <= 1
+    }
+  }
 }
