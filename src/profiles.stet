@@ -4,7 +4,7 @@ import ./geometry { Stretch }
 import ./job { Job }
 import ./lines { Gap, Line }
 import ./show
-import ./units { steps }
+import ./units { Step, steps }
 
 pub fn text(job: Job, lines: [Line]) -> Text {
   if lines.is_empty() { return "CLEARANCE PROFILES\n  None.\n" }
@@ -78,8 +78,14 @@ fn gap_row(job: Job, line: Line, gap: Gap) -> List<Text> {
 const sketch_width = 64
 const sketch_height = 14
 
-// What one column of a sketch shows.
+// What one column of a sketch shows, which is the cell there that comes closest to the cable.
 data Sample { ground: Int, cable: Int, is_protected: Bool }
+
+fn middle(stretch: Stretch) -> Step { (stretch.first + stretch.last) / 2 }
+
+fn has_middle_of(stretch: Stretch, other: Stretch) -> Bool {
+  stretch.first <= middle(other) <= stretch.last
+}
 
 fn sample(line: Line, gaps: [Gap], column: Int) -> Sample {
   slice = Stretch {
@@ -87,11 +93,17 @@ fn sample(line: Line, gaps: [Gap], column: Int) -> Sample {
     last: (column + 1) * steps / sketch_width,
   }
 
-  middle = (slice.first + slice.last) / 2
-  below = gaps.first_where(gap => gap.stretch.last >= middle) else panic("gaps cover the span")
+  // A cell that's narrower than a column may be under no column's middle, and may be a ridge.
+  below = gaps.filter(gap => has_middle_of(gap.stretch, slice) or has_middle_of(slice, gap.stretch))
+  heights = below.map(gap => {
+    step = middle(slice).clamp(gap.stretch.first, gap.stretch.last)
+    (gap.ground, line.cable.height_at(step))
+  })
+
+  (ground, cable) = heights.min_by(((low, high)) => high - low) else panic("gaps cover the span")
   Sample {
-    ground: below.ground,
-    cable: line.cable.height_at(middle),
+    ground,
+    cable,
     is_protected: gaps.any(
       gap => gap.stream is not none and gap.stretch.overlap(slice) is not none
     ),
