@@ -115,3 +115,11 @@ test "any cell that a line touches is drawn, in its place and at its height" (se
     }
   }
 }
+
+test "one crossing of a stream has one row, even if the line touches dry cells on the way" {
+  var job = blocks.level(5, 2)
+  add_stream(edit job, [point(15, 20), point(15, 15), point(35, 15), point(35, 0)])
+  add_tower(edit job, point(5, 10))
+  add_anchor(edit job, point(45, 10))
+  expect text(job, [lines.string(job, 0, 0)]).count("S0") == 1
+}
