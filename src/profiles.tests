@@ -123,3 +123,29 @@ test "one crossing of a stream has one row, even if the line touches dry cells o
   add_anchor(edit job, point(45, 10))
   expect text(job, [lines.string(job, 0, 0)]).count("S0") == 1
 }
+
+test "a stream has a row for each time that the line enters its strip" (seed: u32) {
+  var rng = random.new(seed)
+  var job = blocks.level(6, 6)
+  places = List.filled_by(12, _ => point(5 * rng.between(0, 12), 5 * rng.between(0, 12)))
+  for path in places[..6].chunks(3) { add_stream(edit job, path) }
+  for at in places[6..] {
+    add_tower(edit job, at)
+    add_anchor(edit job, at)
+  }
+
+  for tower in 0..job.towers.size {
+    for line in lines.survey(job, tower).lines {
+      gaps = line.profile(job)
+      rows = tightest(gaps)
+      expect rows.map(row => row.stretch.first).is_sorted()
+      for stream in 0..2 {
+        wet = gaps.filter(gap => gap.stream == stream).map(gap => gap.stretch)
+        entries = wet
+          .map(over => over.first)
+          .filter(step => not wet.any(over => over.first < step <= over.last))
+        expect rows.count(row => row.stream == stream) == Set.of(entries).size
+      }
+    }
+  }
+}
