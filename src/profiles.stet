@@ -37,9 +37,23 @@ const parts = 10
 // Splits the span into equal parts, keeping each stream crossing whole and apart from them, and
 // returns the tightest gap of each.
 fn tightest(gaps: [Gap]) -> List<Gap> {
-  gaps.chunks_by(section)
-    .map(run => run.min_by(gap => gap.margin()) else panic("a run isn't empty"))
+  var runs = List<Run>()
+  for gap in gaps {
+    // At a border the line is over several cells at once, so other runs may have begun since.
+    if edit runs.last_where(run => section(run.tightest) == section(gap)) is some(run)
+        and gap.stretch.first <= run.end {
+      run.end = max(run.end, gap.stretch.last)
+      if gap.margin() < run.tightest.margin() { run.tightest = gap }
+    } else {
+      runs.push(Run { tightest: gap, end: gap.stretch.last })
+    }
+  }
+
+  runs.map(run => run.tightest).sorted_by(gap => (gap.stretch.first, gap.stretch.last))
 }
+
+// Gaps of one section, which follow each other with no break.
+data Run { tightest: Gap, end: Step }
 
 type Section = part(Int) | stream(Size)
 
