@@ -73,6 +73,13 @@ pub spec fn Grid.is_almost_over(self, segment: Segment, step: Int, cell: Int) ->
     and segment.y().is_almost_between(step, south, south + @cell_size)
 }
 
+// The segment is over the crossing's cell, or almost, for the whole of its stretch.
+pub spec fn Grid.is_real(self, segment: Segment, crossing: Crossing) -> Bool {
+  0 <= crossing.cell < @columns * @rows and every step: Int {
+    if crossing.stretch.has(step) { @is_almost_over(segment, step, crossing.cell) }
+  }
+}
+
 pub spec fn includes(crossings: [Crossing], cell: Int, step: Int) -> Bool {
   any crossing in crossings { crossing.cell == cell and crossing.stretch.has(step) }
 }
@@ -114,8 +121,8 @@ fn Grid.crossing(self, segment: Segment, column: Int, row: Int) -> Crossing? {
     }
   }
 
-  claim if 0 <= column < @columns and row >= 0 and result is some(crossing) {
-    @is_almost_over(segment, crossing.stretch.first, crossing.cell)
+  claim if 0 <= column < @columns and 0 <= row < @rows and result is some(crossing) {
+    @is_real(segment, crossing)
   }
 
   in_row = try segment.y().stretch_between(row * @cell_size, (row + 1) * @cell_size)
@@ -129,7 +136,7 @@ fn Grid.row_crossings(self, segment: Segment, row: Int) -> List<Crossing> {
   }
 
   claim every found in result {
-    if row >= 0 { @is_almost_over(segment, found.stretch.first, found.cell) }
+    if 0 <= row < @rows { @is_real(segment, found) }
   }
 
   in_row = segment.y().stretch_between(row * @cell_size, (row + 1) * @cell_size) else return []
@@ -154,7 +161,7 @@ pub fn Grid.crossings(self, segment: Segment) -> List<Crossing> {
     if @is_over(segment, step, column, row) { includes(result, row * @columns + column, step) }
   }
 
-  claim every found in result { @is_almost_over(segment, found.stretch.first, found.cell) }
+  claim every found in result { @is_real(segment, found) }
 
   (south, north) = @bands(segment.y(), Stretch { first: 0, last: steps })
   var crossings = List<Crossing>()

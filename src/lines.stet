@@ -39,6 +39,8 @@ pub fn Line.gap(self, job: Job, crossing: Crossing) -> Gap? {
     every step in crossing.stretch.first..=crossing.stretch.last {
       safety.is_high_enough(job, self, step, crossing.cell)
     }
+  } else if job.terrain.grid.is_real(@track, crossing) {
+    safety.is_obstructed(job, self)
   }
 
   step = @cable.lowest_step(crossing.stretch.first, crossing.stretch.last)
@@ -61,7 +63,11 @@ pub fn Line.profile(self, job: Job) -> List<Gap> {
 }
 
 fn Line.obstruction(self, job: Job) -> Refusal? {
-  claim if result is none { safety.keeps_clearance(job, self) }
+  claim if result is none {
+    safety.keeps_clearance(job, self)
+  } else {
+    safety.is_obstructed(job, self)
+  }
 
   gaps = job.terrain.grid.crossings(@track).map(crossing => @gap(job, crossing))
   if gaps.any(found => found is none) { return :unknown_ground }
@@ -78,6 +84,7 @@ pub fn string(job: Job, tower: Size, anchor: Size) -> Line {
   require tower < job.towers.size, anchor < job.anchors.size
   claim if succeeds { result.tower == tower and result.anchor == anchor }
   claim if succeeds { safety.is_safe(job, result) }
+  claim if fails { safety.may_be_refused(job, tower, anchor) }
 
   if not job.anchors[anchor].is_approved { fail Refusal.unapproved }
   head = job.towers[tower]

@@ -40,3 +40,34 @@ pub spec fn is_safe(job: Job, line: Line) -> Bool {
     and line.cable.fits_in(job.rig.cable - job.rig.rigging)
     and keeps_clearance(job, line)
 }
+
+// The span and the sag are each rounded up by less than a millimetre.
+pub spec fn is_strung_exactly(job: Job, line: Line) -> Bool {
+  (east, north) = (line.track.end.x - line.track.start.x, line.track.end.y - line.track.start.y)
+  is_strung(job, line)
+    and (line.cable.span - 1) * (line.cable.span - 1) < east * east + north * north
+    and (line.cable.sag - 1) * 10_000 < line.cable.span * job.rig.sag.units
+}
+
+// Some cell that the line is over, or misses by only a step, is too close to it or has no
+// elevation.
+pub spec fn is_obstructed(job: Job, line: Line) -> Bool {
+  any step: Int, cell: Int {
+    0 <= cell < job.terrain.grid.columns * job.terrain.grid.rows
+      and job.terrain.grid.is_almost_over(line.track, step, cell)
+      and not is_high_enough(job, line, step, cell)
+  }
+}
+
+// These are the only grounds for refusing a line.
+pub spec fn may_be_refused(job: Job, tower: Size, anchor: Size) -> Bool {
+  opaque
+  head = job.towers.get(tower) else return false
+  tail = job.anchors.get(anchor) else return false
+  not tail.is_approved or head.at == tail.support.at or any line: Line {
+    line.tower == tower
+      and line.anchor == anchor
+      and is_strung_exactly(job, line)
+      and (not line.cable.fits_in(job.rig.cable - job.rig.rigging) or is_obstructed(job, line))
+  }
+}

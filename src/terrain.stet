@@ -111,5 +111,7 @@ pub spec fn Terrain.grazes_strip(self, path: Segment) -> Bool {
 pub fn Terrain.touches_stream(self, path: Segment) -> Bool {
   claim if result { @grazes_strip(path) } else { @avoids_strips(path) }
 
-  @grid.crossings(path).any(crossing => @is_protected(crossing.cell))
+  crossings = @grid.crossings(path)
+  prove every found in crossings { @grid.is_almost_over(path, found.stretch.first, found.cell) }
+  crossings.any(crossing => @is_protected(crossing.cell))
 }
