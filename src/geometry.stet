@@ -104,6 +104,12 @@ pub fn Segment.meets_box(self, west: Int, east: Int, south: Int, north: Int) -> 
     if @x().lies_between(at, west, east) and @y().lies_between(at, south, north) { result }
   }
 
+  claim if result {
+    any step: Step {
+      @x().is_almost_between(step, west, east) and @y().is_almost_between(step, south, north)
+    }
+  }
+
   in_columns = @x().stretch_between(west, east) else return false
   in_rows = @y().stretch_between(south, north) else return false
   in_columns.overlap(in_rows) is not none

@@ -2,7 +2,7 @@
 part proofs/grid
 
 import ./geometry { Fraction, Point, Segment, Stretch, Travel }
-import ./units { Length, max_length, steps }
+import ./units { Length, Step, max_length, steps }
 
 pub type Extent = Int where 1 <= it <= max_length
 
@@ -186,6 +186,16 @@ pub spec fn Grid.is_near(self, segment: Segment, at: Fraction, distance: Int, ce
     and east * east + north * north <= distance * distance * (at.whole * at.whole)
 }
 
+// The segment comes within `distance` of the cell, or misses by no more than a step each way,
+// rounded up to a millimetre.
+pub spec fn Grid.is_almost_near(self, segment: Segment, distance: Int, cell: Int) -> Bool {
+  opaque
+  travel = (segment.end.x - segment.start.x).abs() + (segment.end.y - segment.start.y).abs()
+  any at: Fraction {
+    @is_near(segment, at, distance + travel.ceil_div(steps), cell)
+  }
+}
+
 // How far a place is outside a band, times `at.whole`.
 pub spec fn Grid.gap_to_band(self, travel: Travel, at: Fraction, band: Int) -> Int {
   max(max(-travel.offset(at, band * @cell_size), travel.offset(at, (band + 1) * @cell_size)), 0)
@@ -265,6 +275,8 @@ pub fn Grid.cells_within(self, segment: Segment, distance: Length) -> List<Int> 
     if @is_near(segment, at, distance, cell) { result.has(cell) }
   }
 
+  claim every cell in result { @is_almost_near(segment, distance, cell) }
+
   around = @cells_around(segment, distance)
   var cells = List<Int>()
   for count, cell in around {
@@ -282,14 +294,18 @@ pub fn Grid.cells_within(self, segment: Segment, distance: Length) -> List<Int> 
 
 // What's within `distance` of a cell is a wide box, a tall box and a circle at each corner.
 fn Grid.is_beside(self, segment: Segment, distance: Length, cell: Int) -> Bool {
+  proved require 0 <= cell < @columns * @rows
   claim every at: Fraction {
     if @is_near(segment, at, distance, cell) { result }
   } by {
     near_both_bands(self, segment, at, distance, cell)
   }
 
+  claim if result { @is_almost_near(segment, distance, cell) }
+
   (west, south) = (cell % @columns * @cell_size, cell / @columns * @cell_size)
   (east, north) = (west + @cell_size, south + @cell_size)
+  proof only_what_is_near(self, segment, distance, cell)
   segment.meets_box(west - distance, east + distance, south, north)
     or segment.meets_box(west, east, south - distance, north + distance)
     or segment.passes_within(distance, Point { x: west, y: south })

@@ -17,6 +17,13 @@ pub spec fn Stream.protects(self, grid: Grid, cell: Int) -> Bool {
   any bend in 1..@path.size { @leg_protects(bend, grid, cell) }
 }
 
+// The same, or out by no more than rounding.
+pub spec fn Stream.may_protect(self, grid: Grid, cell: Int) -> Bool {
+  any bend in 1..@path.size {
+    grid.is_almost_near(Segment { start: @path[bend - 1], end: @path[bend] }, @buffer, cell)
+  }
+}
+
 pub type Terrain {
   pub readonly grid: Grid,
   pub readonly elevation: List<Coordinate?>,
@@ -27,6 +34,12 @@ pub type Terrain {
   claim every stream in @streams {
     every cell: Int {
       if stream.protects(@grid, cell) { @stream_at.get(cell) is some(some(_)) }
+    }
+  }
+
+  claim every cell, found in @stream_at {
+    if found is some(index) {
+      index < @streams.size and @streams[index].may_protect(@grid, cell)
     }
   }
 
@@ -49,6 +62,10 @@ fn Stream.mark(self, index: Size, grid: Grid, edit stream_at: [Size?]) {
     if @protects(grid, cell) or (old stream_at).get(cell) is some(some(_)) {
       stream_at.get(cell) is some(some(_))
     }
+  }
+
+  claim every cell, found in stream_at {
+    found == (old stream_at)[cell] or (found == index and @may_protect(grid, cell))
   }
 
   for bend in 1..@path.size {
@@ -90,7 +107,7 @@ pub fn Terrain.ground_at(self, point: Point) -> Coordinate? {
 
 pub fn Terrain.is_protected(self, cell: Int) -> Bool { @stream_at[cell] is not none }
 
-// The program may protect more than the streams and their buffers ask for, but never less.
+// The program may protect more than the streams' buffers ask for, by rounding, but never less.
 pub spec fn Terrain.is_in_strip(self, cell: Int) -> Bool {
   @stream_at.get(cell) is some(some(_)) or any stream in @streams { stream.protects(@grid, cell) }
 }
