@@ -15,6 +15,11 @@ pub data Stretch { first: Step, last: Step } where first <= last
 // An exact place on a segment, `part / whole` of the way from its start. It may be between steps.
 pub spec data Fraction { part: Int, whole: Int } where 0 <= part <= whole and whole > 0
 
+// The place is at this step, or between it and the next on either side.
+pub spec fn Fraction.rounds_to(self, step: Int) -> Bool {
+  (step - 1) * @whole < @part * steps < (step + 1) * @whole
+}
+
 // The claims about where a segment goes call these two, so each has a claim of its own.
 pub fn Segment.x(self) -> Travel {
   claim result.start == @start.x and result.end == @end.x
@@ -38,11 +43,7 @@ pub fn Segment.length(self) -> Int { ceil_sqrt(@start.squared_distance(@end)) }
 // Returns the exact coordinate at a step, times `steps`.
 pub fn Travel.scaled_at(self, step: Step) -> Int { @start * steps + (@end - @start) * step }
 
-pub spec fn Travel.is_between(self, step: Int, low: Int, high: Int) -> Bool {
-  low * steps <= @start * steps + (@end - @start) * step <= high * steps
-}
-
-// The same, or out by no more than the coordinate changes in one step.
+// The coordinate is from `low` to `high`, or out by no more than it changes in one step.
 pub spec fn Travel.is_almost_between(self, step: Int, low: Int, high: Int) -> Bool {
   slack = (@end - @start).abs()
   low * steps - slack <= @start * steps + (@end - @start) * step <= high * steps + slack
@@ -67,10 +68,6 @@ pub spec fn Travel.lies_between(self, at: Fraction, low: Int, high: Int) -> Bool
 // nothing slips through between two steps.
 pub fn Travel.stretch_between(self, low: Int, high: Int) -> Stretch? {
   require low <= high
-  claim every step in 0..=steps {
-    if @is_between(step, low, high) { result is some(stretch) and stretch.has(step) }
-  }
-
   claim every at: Fraction {
     if @lies_between(at, low, high) { result is some(stretch) and stretch.spans(at) }
   }

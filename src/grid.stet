@@ -52,17 +52,18 @@ pub fn Grid.cell_at(self, point: Point) -> Int? {
 }
 
 // A band is a column or a row.
-pub spec fn Grid.is_in_band(self, travel: Travel, step: Int, band: Int) -> Bool {
-  travel.is_between(step, band * @cell_size, (band + 1) * @cell_size)
+pub spec fn Grid.is_in_band(self, travel: Travel, at: Fraction, band: Int) -> Bool {
+  travel.lies_between(at, band * @cell_size, (band + 1) * @cell_size)
 }
 
-// A segment that only touches a cell's edge or corner is over it too.
+// A segment that only touches a cell's edge or corner is over it too. If that happens between two
+// steps, it counts at both.
 pub spec fn Grid.is_over(self, segment: Segment, step: Int, column: Int, row: Int) -> Bool {
-  0 <= step <= steps
-    and 0 <= column < @columns
-    and 0 <= row < @rows
-    and @is_in_band(segment.x(), step, column)
-    and @is_in_band(segment.y(), step, row)
+  0 <= step <= steps and 0 <= column < @columns and 0 <= row < @rows and any at: Fraction {
+    at.rounds_to(step)
+      and @is_in_band(segment.x(), at, column)
+      and @is_in_band(segment.y(), at, row)
+  }
 }
 
 // The segment is over the cell, or misses it by no more than a step each way.
@@ -87,10 +88,6 @@ pub spec fn includes(crossings: [Crossing], cell: Int, step: Int) -> Bool {
 // Returns the lowest and the highest band that a stretch comes within `distance` of. They may be
 // off the grid.
 fn Grid.bands(self, travel: Travel, stretch: Stretch, distance: Length = 0) -> (Int, Int) {
-  claim every step: Int, band: Int {
-    if stretch.has(step) and @is_in_band(travel, step, band) { result.0 <= band <= result.1 }
-  }
-
   claim every at: Fraction, band: Int {
     if stretch.spans(at) and @is_near_band(travel, at, distance, band) {
       result.0 <= band <= result.1
