@@ -51,6 +51,13 @@ pub fn draft(job: Job, minimums: Minimums) -> Plan {
   claim lacks_no_line(job, minimums, result.lines)
   claim lacks_no_fan(job, minimums, result)
 
+  // The surveys, from which those fans are picked, have every safe line.
+  claim every tower: Size, anchor: Size {
+    if tower < job.towers.size and anchor < job.anchors.size {
+      if string(job, tower, anchor) returns line { result.surveys[tower].lines.has(line) }
+    }
+  }
+
   surveys = parallel.filled_by(job.towers.size, tower => survey(job, tower))
   safe_lines = surveys.flat_map(found => found.lines)
   corridors = parallel.map(safe_lines, line => reach.corridor(job, line))
