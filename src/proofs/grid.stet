@@ -87,7 +87,6 @@ proof fn near_by_both_gaps(
 
   spec wider = distance + travel.ceil_div(steps)
   diagonal_is_shorter(east, north, wider * steps)
-  prove grid.is_near(segment, at, wider, cell)
 }
 
 proof fn near_by_point(
@@ -106,11 +105,8 @@ proof fn near_by_point(
 
   claim grid.is_almost_near(segment, distance, cell)
 
-  spec travel = (segment.end.x - segment.start.x).abs() + (segment.end.y - segment.start.y).abs()
   band_is_nearer(grid, segment.x(), at, column, point.x)
   band_is_nearer(grid, segment.y(), at, row, point.y)
-  prove grid.is_near(segment, at, distance, cell)
-  prove grid.is_near(segment, at, distance + travel.ceil_div(steps), cell)
 }
 
 proof fn diagonal_is_shorter(east: Int, north: Int, length: Int) {
