@@ -1,7 +1,14 @@
 # Notes
 
 ## Open questions
-None.
+- **Should a coarse grid still be accepted with only README.md's warning?** Each cell is level, as
+  was settled. But with 25 m cells, a line is printed with 1.25 m to spare where it would run 5.5 m
+  below a sharp crest. The work order could carry the warning, or such a grid could be refused.
+- **Should a height that no land has be refused?** If a grid's holes are -32768 and its header
+  doesn't say so, they're read as deep pits, and lines over them pass as safe. Refusing heights
+  below, say, -500 m would catch that.
+- **Are "A1" and "a1" the same name?** They count as two, as do names with look-alike letters from
+  different alphabets. A crew could still take an unapproved one for the other.
 
 ## Rules that must always hold
 1. No line comes closer to the ground than the clearance, anywhere from tower to anchor.
