@@ -1,9 +1,6 @@
 # Notes
 
 ## Open questions
-- **Should a coarse grid still be accepted with only README.md's warning?** Each cell is level, as
-  was settled. But with 25 m cells, a line is printed with 1.25 m to spare where it would run 5.5 m
-  below a sharp crest. The work order could carry the warning, or such a grid could be refused.
 - **Should a height that no land has be refused?** If a grid's holes are -32768 and its header
   doesn't say so, they're read as deep pits, and lines over them pass as safe. Refusing heights
   below, say, -500 m would catch that.
@@ -25,6 +22,8 @@
      and only the timber that the plan leaves.
 8. Finishing a plan only adds to it, so it never lowers the timber that's credited, and a plan that
    isn't unfinished stays as it is.
+9. Every work order from cells of over 2 m warns of the coarse grid in its third line, even if the
+   plan has no lines.
 
 ## Other rules
 - The clearance applies right up to the anchor. An anchor that holds the cable lower than the
