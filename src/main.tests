@@ -187,3 +187,61 @@ test "no line passes over a hole whose marker was stored as a 32-bit float" with
     expect printed.contains("Lines          0") and printed.contains("2 over unknown ground")
   })
 }
+
+// One row of cells, each with 10 m³ of timber. Towers are (name, x, y), and so are anchors.
+fn write_saddle(
+  heights: Str,
+  towers: [(Str, Int, Int)],
+  approved: [(Str, Int, Int)],
+  unapproved: [(Str, Int, Int)] = [],
+  cell_size: Str = "10",
+  marker: Str = "-9999",
+) {
+  columns = heights.words().count()
+  top = "ncols {columns}\nnrows 1\nxllcorner 0\nyllcorner 0\ncellsize {cell_size}\n"
+  write_file("ground.asc", "{top}NODATA_value {marker}\n{heights}\n")
+  write_file("timber.asc", top + "10 ".repeat(columns))
+  anchors = [
+    places(approved, `, "height": 20, "approved": true`),
+    places(unapproved, `, "height": 20, "approved": false`),
+  ].filter(listed => not listed.is_empty())
+
+  write_file(
+    "job.json",
+    """
+      \{"block": "Saddle",
+      "rig": \{"tower_height": 20, "cable": 200, "rigging": 0, "sag_percent": 5,
+        "clearance": 2, "stream_clearance": 8, "lateral_reach": 0.5},
+      "towers": [{places(towers, "")}],
+      "anchors": [{anchors.join(", ")}],
+      "streams": []}
+      """,
+  )
+}
+
+const level_row = "100 100 100 100 100"
+const fine_report: Str = embed "../test/saddle_fine.txt"
+const coarse_report: Str = embed "../test/saddle_coarse.txt"
+
+test "cells of 2 m get no warning" with scenarios {
+  with_tool(() => {
+    write_saddle(level_row, [("Top", 1, 1)], approved: [("A1", 9, 1)], cell_size: "2")
+    expect run_command(arguments) == CommandResult { stdout: fine_report }
+  })
+}
+
+test "cells of just over 2 m get a warning, even if the plan has no lines" with scenarios {
+  with_tool(() => {
+    write_saddle(level_row, [("Top", 1, 1)], [], unapproved: [("A1", 9, 1)], cell_size: "2.001")
+    expect run_command(arguments) == CommandResult { stdout: coarse_report }
+  })
+}
+
+test "the warning gives the cell size exactly, with no trailing zeros" with scenarios {
+  (typed, size) = each(("12.500", "12.5"), ("25.0", "25"), ("2.05", "2.05"), ("1e3", "1000"))
+  with_tool(() => {
+    write_saddle(level_row, [("Top", 1, 1)], approved: [("A1", 9, 1)], cell_size: typed)
+    expect run_command(arguments).stdout.lines()[2]
+      == "Coarse grid: {size} m cells can hide a crest and overstate clearance. Survey each line."
+  })
+}

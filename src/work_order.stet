@@ -3,22 +3,39 @@ import ./harvest { Harvest }
 import ./job { Job, Rig }
 import ./lines { Line }
 import ./show
+import ./units { metre }
+
+// Each cell is taken as level, so a larger one can hide too much of a crest.
+const max_fine_cell_size = 2 * metre
 
 pub fn text(job: Job, harvest: Harvest) -> Text {
   var sites = harvest.plan.lines.map(line => line.tower)
   sites.dedup()
 
-  var sections: List<Text> = [heading(job.block, job.rig), totals(job, harvest, sites.size)]
+  var sections: List<Text> = [
+    heading(job.block, job.terrain.grid.cell_size),
+    allowances(job.rig),
+    totals(job, harvest, sites.size),
+  ]
+
   for index, site in sites { sections.push(setup(job, harvest, index + 1, site)) }
   sections.join("\n")
 }
 
-fn heading(block: Str, rig: Rig) -> Text {
-  """
-    DRAFT WORK ORDER: {block}
-    For the engineer to review. Tension, payload and anchor strength aren't checked.
-    Lengths are in metres, and bearings are from grid north.
+fn heading(block: Str, cell_size: Int) -> Text {
+  var printed = "DRAFT WORK ORDER: {block}\n"
+  printed += "For the engineer to review. Tension, payload and anchor strength aren't checked.\n"
+  if cell_size > max_fine_cell_size { printed += coarse_grid_warning(cell_size) }
+  printed + "Lengths are in metres, and bearings are from grid north.\n"
+}
 
+fn coarse_grid_warning(cell_size: Int) -> Text {
+  size = show.exact(cell_size)
+  "Coarse grid: {size} m cells can hide a crest and overstate clearance. Survey each line.\n"
+}
+
+fn allowances(rig: Rig) -> Text {
+  """
       Cable          {show.exact(rig.cable)}, of which {show.exact(rig.rigging)} is for rigging
       Sag allowance  {rig.sag.text().without_trailing_zeros()}% of the span
       Clearance      {show.exact(rig.clearance)} over ground, {show.exact(rig.stream_clearance)} over streams

@@ -1,5 +1,6 @@
 DRAFT WORK ORDER: Gully
 For the engineer to review. Tension, payload and anchor strength aren't checked.
+Coarse grid: 10 m cells can hide a crest and overstate clearance. Survey each line.
 Lengths are in metres, and bearings are from grid north.
 
   Cable          100, of which 20 is for rigging
