@@ -4,10 +4,14 @@ import ./job { Job }
 import ./profiles
 import ./shortfall
 import ./show
-import ./units { CubicMetres }
+import ./units { CubicMetres, metre }
 import ./work_order
 
 pub fn text(job: Job, harvest: Harvest) -> Text {
+  // Every report from cells of over 2 m carries the warning, whatever its plan is.
+  spec cell_size = job.terrain.grid.cell_size
+  claim if cell_size > 2 * metre { result.contains(work_order.coarse_grid_warning(cell_size)) }
+
   [
     work_order.text(job, harvest),
     profiles.text(job, harvest.plan.lines),

@@ -9,6 +9,9 @@ import ./units { metre }
 const max_fine_cell_size = 2 * metre
 
 pub fn text(job: Job, harvest: Harvest) -> Text {
+  spec cell_size = job.terrain.grid.cell_size
+  claim if cell_size > 2 * metre { result.contains(coarse_grid_warning(cell_size)) }
+
   var sites = harvest.plan.lines.map(line => line.tower)
   sites.dedup()
 
@@ -23,13 +26,15 @@ pub fn text(job: Job, harvest: Harvest) -> Text {
 }
 
 fn heading(block: Str, cell_size: Int) -> Text {
+  claim if cell_size > 2 * metre { result.contains(coarse_grid_warning(cell_size)) }
+
   var printed = "DRAFT WORK ORDER: {block}\n"
   printed += "For the engineer to review. Tension, payload and anchor strength aren't checked.\n"
   if cell_size > max_fine_cell_size { printed += coarse_grid_warning(cell_size) }
   printed + "Lengths are in metres, and bearings are from grid north.\n"
 }
 
-fn coarse_grid_warning(cell_size: Int) -> Text {
+pub fn coarse_grid_warning(cell_size: Int) -> Text {
   size = show.exact(cell_size)
   "Coarse grid: {size} m cells can hide a crest and overstate clearance. Survey each line.\n"
 }
