@@ -245,3 +245,24 @@ test "the warning gives the cell size exactly, with no trailing zeros" with scen
       == "Coarse grid: {size} m cells can hide a crest and overstate clearance. Survey each line."
   })
 }
+
+fn refused_height(word: Str) -> CommandResult {
+  advice = "If it marks a hole, NODATA_value should say so"
+  refused("ground.asc: line 7: {word} isn't a height from -500 to 9,000 m. {advice}")
+}
+
+test "no line passes over a hole that the header doesn't declare" with scenarios {
+  hole = each("-32768", "-999")
+  with_tool(() => {
+    write_saddle("100 100 {hole} 100 100", [("Top", 5, 5)], approved: [("A1", 45, 5)])
+    expect run_command(arguments) == refused_height(hole)
+  })
+}
+
+test "an impossible height is refused even where no line would cross it" with scenarios {
+  height = each("9000.001", "-500.0001")
+  with_tool(() => {
+    write_saddle("{level_row} {height}", [("Top", 5, 5)], approved: [("A1", 45, 5)])
+    expect run_command("{arguments} --cells") == refused_height(height)
+  })
+}
