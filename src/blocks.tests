@@ -12,7 +12,7 @@ pub fn point(x: Int, y: Int) -> Point { Point { x: x * metre, y: y * metre } }
 // Each cell has 1 m³ of timber.
 pub fn block(columns: Int, rows: Int, height: fn(Int, Int) -> Int?) -> Job {
   grid = Grid { columns, rows, cell_size: 10 * metre }
-  var elevation = List<units.Coordinate?>()
+  var elevation = List<units.Elevation?>()
   for cell in 0..grid.cell_count() {
     elevation.push(if height(cell % columns, cell / columns) is some(z) { z * metre } else { none })
   }

@@ -6,7 +6,7 @@ import ./input { Origin, invalid, map_coordinate }
 import ./job { Anchor, Job, Rig, Support }
 import ./raster { Raster }
 import ./terrain { Stream, Terrain }
-import ./units { CellVolume, Coordinate, Metres, Percent }
+import ./units { CellVolume, Coordinate, Elevation, Metres, Percent }
 
 type Measure = Metres where 0 <= it <= 100_000
 type Name = Text where is_name(it), "can't be blank or have control characters"
@@ -93,7 +93,7 @@ spec fn StreamEntry.is_kept_in(self, origin: Origin, stream: Stream) -> Bool {
     and every bend, position in @path { is_at(origin, position, stream.path[bend]) }
 }
 
-pub fn read(source: Str, take elevation: Raster<Coordinate>, timber: Raster<CellVolume>) -> Job {
+pub fn read(source: Str, take elevation: Raster<Elevation>, timber: Raster<CellVolume>) -> Job {
   require elevation.is_aligned_with(timber)
   claim if succeeds {
     result.terrain.grid == old elevation.grid
@@ -153,7 +153,7 @@ fn grid_point(origin: Origin, position: (F64, F64)) -> Point? {
 }
 
 fn place(
-  elevation: Raster<Coordinate>,
+  elevation: Raster<Elevation>,
   kind: Str,
   name: Str,
   position: (F64, F64),

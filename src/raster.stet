@@ -1,7 +1,7 @@
 // Reads the Esri ASCII grids (.asc) that a GIS exports.
 import ./grid { Extent, Grid }
 import ./input { Origin, invalid, map_coordinate }
-import ./units { CellVolume, Coordinate, CubicMetres, Metres, max_length, metre }
+import ./units { CellVolume, Coordinate, CubicMetres, Elevation, Metres, max_length, metre }
 
 // `values` is in the grid's order, with none where there's no data.
 pub data Raster<T> { grid: Grid, origin: Origin, values: List<T?> }
@@ -11,10 +11,11 @@ pub fn Raster.is_aligned_with<T, U>(self, other: Raster<U>) -> Bool {
 }
 
 // Heights are rounded up, so that rounding never adds to a clearance.
-pub fn read_elevation(text: Str) -> Raster<Coordinate> {
+pub fn read_elevation(text: Str) -> Raster<Elevation> {
   read(text, "a height within 100 km of sea level", metres => {
     height = try Metres.from_float(metres, :ceiling)
-    Coordinate.of(height.units)
+    ground: Elevation = try Coordinate.of(height.units)
+    some(ground)
   })
 }
 

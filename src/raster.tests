@@ -14,7 +14,7 @@ const sample = """
 test "a grid is read from the south, with heights rounded up" {
   text =
     each(sample, sample.replace("\n", "\r\n\r\n"), "\u{feff}" + sample, sample.replace("-1", "nan"))
-  expect read_elevation(text) == Raster<Coordinate> {
+  expect read_elevation(text) == Raster<Elevation> {
     grid: Grid { columns: 3, rows: 2, cell_size: 10_000 },
     origin: Origin { easting: 1_750_000_500, northing: 5_400_000_000 },
     values: [4000, 5000, 60_000, 1000, 2001, none],
@@ -26,7 +26,7 @@ test "-9999 means no data unless the header says otherwise" {
   expect read_elevation(text).values[5] is none
 }
 
-fn height_with_marker(marker: Str, word: Str) -> Coordinate? {
+fn height_with_marker(marker: Str, word: Str) -> Elevation? {
   read_elevation(sample.replace("-1", marker).replace("4 5 ", "{word} 5 ")).values[0]
 }
 
@@ -50,6 +50,23 @@ test "the usual markers are known in each of their spellings" {
   )
 
   expect height_with_marker(each(spellings), each(spellings)) is none
+}
+
+// Each value is in ten-thousandths of a metre, so that some are out by less than the rounding.
+test "a value is ground just if it's from -500 to 9,000 m, unless it's the marker" (offset: i32) {
+  value = each(-5_000_000, 90_000_000) + each(Int(offset), Int(offset) % 20)
+  word = "{value}e-4"
+  expect height_with_marker(word, word) is none
+  if -5_000_000 <= value <= 90_000_000 {
+    expect height_with_marker("nan", word) == value.ceil_div(10)
+  } else {
+    expect height_with_marker("nan", word) fails Invalid { .. }
+  }
+}
+
+test "a usual marker is refused if the header gives another" {
+  word = each("-999", "-9999", "-32768", "9999", "32767", "65535", "-3.4e38", "1e300", "nan")
+  expect height_with_marker("-1", word) fails Invalid { .. }
 }
 
 test "grids only line up if their shapes, cell sizes and corners agree" {

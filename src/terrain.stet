@@ -1,7 +1,7 @@
 // The ground, and the protected streams that run across it.
 import ./geometry { Fraction, Point, Segment }
 import ./grid { Grid }
-import ./units { Coordinate, Length }
+import ./units { Elevation, Length }
 
 // The protected strip reaches `buffer` to each side of the path.
 pub data Stream { name: Text, path: List<Point>, buffer: Length }
@@ -26,7 +26,7 @@ pub spec fn Stream.may_protect(self, grid: Grid, cell: Int) -> Bool {
 
 pub type Terrain {
   pub readonly grid: Grid,
-  pub readonly elevation: List<Coordinate?>,
+  pub readonly elevation: List<Elevation?>,
   pub readonly streams: List<Stream>,
   // For each cell, the first stream whose strip touches it. The whole cell is then protected.
   pub readonly stream_at: List<Size?>,
@@ -45,7 +45,7 @@ pub type Terrain {
 
 pub fn Terrain.new(
   grid: Grid,
-  take elevation: List<Coordinate?>,
+  take elevation: List<Elevation?>,
   take streams: List<Stream>,
 ) -> Terrain {
   require elevation.size == grid.cell_count()
@@ -99,7 +99,7 @@ pub spec fn Terrain.has_ground(self, point: Point, ground: Int) -> Bool {
 }
 
 // Returns none if the point is off the grid, or on a cell with no elevation.
-pub fn Terrain.ground_at(self, point: Point) -> Coordinate? {
+pub fn Terrain.ground_at(self, point: Point) -> Elevation? {
   claim if result is some(ground) { @has_ground(point, ground) }
 
   @elevation[try @grid.cell_at(point)]

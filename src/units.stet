@@ -11,8 +11,13 @@ pub const max_cell_volume = 10_000 * cubic_metre
 
 pub type Length = Int where 0 <= it <= max_length
 
-// A distance east or north of the grid's south-west corner, or above sea level.
+// A distance east or north of the grid's south-west corner.
 pub type Coordinate = Int where -max_length <= it <= max_length
+
+// The ground's height above sea level. No land is outside this range, so a value that is can't have
+// been measured.
+pub const min_elevation = -500 * metre
+pub type Elevation = Int where min_elevation <= it <= 9000 * metre
 
 pub type CellVolume = Int where 0 <= it <= max_cell_volume
 
