@@ -1,9 +1,6 @@
 # Notes
 
 ## Open questions
-- **Should a height that no land has be refused?** If a grid's holes are -32768 and its header
-  doesn't say so, they're read as deep pits, and lines over them pass as safe. Refusing heights
-  below, say, -500 m would catch that.
 - **Are "A1" and "a1" the same name?** They count as two, as do names with look-alike letters from
   different alphabets. A crew could still take an unapproved one for the other.
 
@@ -24,6 +21,7 @@
    isn't unfinished stays as it is.
 9. Every work order from cells of over 2 m warns of the coarse grid in its third line, even if the
    plan has no lines.
+10. No draft is printed from an elevation grid that has a height below -500 m or above 9,000 m.
 
 ## Other rules
 - The clearance applies right up to the anchor. An anchor that holds the cable lower than the
@@ -39,6 +37,7 @@
 - No line passes over a cell with no elevation. A timber cell with no data has no timber.
 - A cell has no data if its value is the grid's NODATA_value to within one part in a million. That
   marker is -9999 if the header gives none.
+- A height is held to its limits before it's rounded, so -500.0001 is refused.
 - A tower or an anchor that's off the grid or on a cell with no elevation is a mistake in the
   input. So is a stream clearance below the ordinary one.
 - No two towers, and no two anchors, may have the same name. Hidden characters, the kind and number
@@ -57,5 +56,5 @@
 - A patch is cells that touch, if only at a corner, and are unreachable for the same reason.
 - Positions are rounded to a millimetre, and ground heights up to one. Printed clearances are
   rounded down and lengths up. Volumes are each rounded to 0.1 m³, so they may not quite add up.
-- To keep the arithmetic exact, lengths, heights and distances from the grid's corner are limited
+- To keep the arithmetic exact, the job's lengths and distances from the grid's corner are limited
   to 100 km, a cell's timber to 10,000 m³, and the cell size to whole millimetres.

@@ -23,7 +23,7 @@ fn corner_to_corner(cell_size: F64, heights: Str, measure: Int, sag: Int) -> Job
 test "a job at the limits of every range is planned and printed" {
   job = corner_to_corner(
     cell_size: each(0.001, 30_000.0, 50_000.0),
-    heights: each("1e5 1e5 1e5 1e5", "-1e5 -1e5 -1e5 -1e5", "-9999 1e5 -1e5 0"),
+    heights: each("9000 9000 9000 9000", "-500 -500 -500 -500", "-9999 9000 -500 0"),
     measure: each(0, 100_000),
     sag: each(0, 100),
   )

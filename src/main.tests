@@ -266,3 +266,11 @@ test "an impossible height is refused even where no line would cross it" with sc
     expect run_command("{arguments} --cells") == refused_height(height)
   })
 }
+
+test "heights of exactly -500 and 9000 are accepted, as is a declared hole" with scenarios {
+  with_tool(() => {
+    anchors = [("Ōtara", 45, 5), ("Otara", 5, 5)]
+    write_saddle("100 -32768 100 -500 100 9000", [("Top", 25, 5)], anchors, marker: "-32768")
+    expect cell_rows("0", "0") == "25,5,10,1, 35,5,10,1, 45,5,10,1, 5,5,10,,1 15,5,10,,1 55,5,10,,2"
+  })
+}

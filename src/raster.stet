@@ -1,7 +1,7 @@
 // Reads the Esri ASCII grids (.asc) that a GIS exports.
 import ./grid { Extent, Grid }
 import ./input { Origin, invalid, map_coordinate }
-import ./units { CellVolume, Coordinate, CubicMetres, Elevation, Metres, max_length, metre }
+import ./units { CellVolume, CubicMetres, Elevation, Metres, max_length, metre, min_elevation }
 
 // `values` is in the grid's order, with none where there's no data.
 pub data Raster<T> { grid: Grid, origin: Origin, values: List<T?> }
@@ -12,10 +12,12 @@ pub fn Raster.is_aligned_with<T, U>(self, other: Raster<U>) -> Bool {
 
 // Heights are rounded up, so that rounding never adds to a clearance.
 pub fn read_elevation(text: Str) -> Raster<Elevation> {
-  read(text, "a height within 100 km of sea level", metres => {
+  expected = "a height from -500 to 9,000 m. If it marks a hole, NODATA_value should say so"
+  read(text, expected, metres => {
+    // Rounding would lift a height that's just too low into range.
+    if metres < F64(min_elevation) / F64(metre) { return none }
     height = try Metres.from_float(metres, :ceiling)
-    ground: Elevation = try Coordinate.of(height.units)
-    some(ground)
+    Elevation.of(height.units)
   })
 }
 

@@ -36,9 +36,14 @@ test "a marker is known when either copy of it has been through a 32-bit float" 
   expect height_with_marker("{marker}", "{stored}") is none
   expect height_with_marker("{stored}", "{marker}") is none
 
-  // Ground that's a centimetre from the marker is still ground.
+  // A value that's a centimetre from the marker is never taken for a hole.
   for height in [Int(tenths) * 100 - 10, Int(tenths) * 100 + 10] {
-    expect height_with_marker("{marker}", Metres.units(height).text()) == height
+    word = Metres.units(height).text()
+    if height >= -500_000 {
+      expect height_with_marker("{marker}", word) == height
+    } else {
+      expect height_with_marker("{marker}", word) fails Invalid { .. }
+    }
   }
 }
 
