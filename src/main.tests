@@ -274,3 +274,12 @@ test "heights of exactly -500 and 9000 are accepted, as is a declared hole" with
     expect cell_rows("0", "0") == "25,5,10,1, 35,5,10,1, 45,5,10,1, 5,5,10,,1 15,5,10,,1 55,5,10,,2"
   })
 }
+
+test "two anchors, or two towers, can't have names that differ only in capitals" with scenarios {
+  with_tool(() => {
+    write_saddle(level_row, [("Top", 5, 5)], approved: [("A1", 45, 5)], unapproved: [("a1", 35, 5)])
+    expect run_command(arguments) == refused("job.json: two anchors are named a1")
+    write_saddle(level_row, [("Ōtara", 5, 5), ("o\u{304}tara", 15, 5)], approved: [("A1", 45, 5)])
+    expect run_command(arguments) == refused("job.json: two towers are named ōtara")
+  })
+}
