@@ -94,6 +94,7 @@ fn disguised(plain: Str, edit rng: random.Rng) -> Text {
     match char {
       ' ' => typed += spaces[rng.below(spaces.size)]
       'ō' if rng.chance(0.5) => typed += "o\u{304}"
+      'Ō' if rng.chance(0.5) => typed += "O\u{304}"
       else => typed.push_char(char)
     }
 
@@ -103,17 +104,43 @@ fn disguised(plain: Str, edit rng: random.Rng) -> Text {
   typed
 }
 
+fn with_any_capitals(name: Str, edit rng: random.Rng) -> Text {
+  var typed = ""
+  for char in name.chars {
+    typed.push_char(
+      if rng.chance(0.5) { unicode.upper_char(char) } else { unicode.lower_char(char) }
+    )
+  }
+
+  typed
+}
+
 test "names are told apart by how they read, however they're typed" (seed: u32) {
   var rng = random.new(seed)
   names = ["Tōtara 1", "Totara 1", "Tōtara 11", "Tōtara 1 1"]
   for first in names {
-    source = sample.replace(`"A"`, "\"{disguised(first, edit rng)}\"")
+    approved = with_any_capitals(first, edit rng)
+    source = sample.replace(`"A"`, "\"{disguised(approved, edit rng)}\"")
     for second in names {
-      found = refusal(source.replace(`"B"`, "\"{disguised(second, edit rng)}\""))
-      expect found == if first == second { "two anchors are named {first}" } else { none }
+      unapproved = with_any_capitals(second, edit rng)
+      found = refusal(source.replace(`"B"`, "\"{disguised(unapproved, edit rng)}\""))
+      expect found == if first == second { "two anchors are named {unapproved}" } else { none }
     }
   }
 
   expect refusal(sample.replace(`"B"`, "\"{disguised(" ", edit rng)}\""))
     == `"anchors[1].name": can't be blank or have control characters`
+}
+
+test "each vowel with a macron is the same as its capital, however either is typed" {
+  (capital, small) = each(("Ā", "ā"), ("Ē", "ē"), ("Ī", "ī"), ("Ō", "ō"), ("Ū", "ū"))
+  first = each(unicode.nfc(capital), unicode.nfd(capital))
+  second = each(unicode.nfc(small), unicode.nfd(small))
+  expect refusal(sample.replace(`"A"`, "\"{first}\"").replace(`"B"`, "\"{second}\""))
+    == "two anchors are named {small}"
+}
+
+test "an anchor may have a tower's name, or a look-alike from another alphabet" {
+  name = each("T", "t", "\u{391}", "\u{410}", "\u{430}")
+  expect read_sample(sample.replace(`"B"`, "\"{name}\"")).anchors[1].support.name == name
 }
