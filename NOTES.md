@@ -1,8 +1,7 @@
 # Notes
 
 ## Open questions
-- **Are "A1" and "a1" the same name?** They count as two, as do names with look-alike letters from
-  different alphabets. A crew could still take an unapproved one for the other.
+None.
 
 ## Rules that must always hold
 1. No line comes closer to the ground than the clearance, anywhere from tower to anchor.
@@ -40,8 +39,9 @@
 - A height is held to its limits before it's rounded, so -500.0001 is refused.
 - A tower or an anchor that's off the grid or on a cell with no elevation is a mistake in the
   input. So is a stream clearance below the ordinary one.
-- No two towers, and no two anchors, may have the same name. Hidden characters, the kind and number
-  of spaces, and how a macron was typed don't make names differ. Streams may share a name.
+- No two towers, and no two anchors, may have the same name. Capitals, hidden characters, the kind
+  and number of spaces, and how a macron was typed don't make names differ. A letter whose capital
+  is two letters counts as those two, so "ß" is "ss". Streams may share a name.
 - A tower or an anchor on a border between cells stands on the cell to its north or east.
 - A whole cell is protected if any part of it is within a stream's buffer. Rounding errs toward
   protecting it, by up to two millionths of the length of that leg of the stream.

@@ -133,11 +133,12 @@ pub fn read(source: Str, take elevation: Raster<Elevation>, timber: Raster<CellV
   }
 }
 
-// The crew goes by names, so an approved anchor mustn't share one with another.
+// The crew goes by names, so an approved anchor mustn't share one with another. Capitals can't be
+// heard over the radio.
 fn check_unique(kind: Str, names: [Text]) {
   var seen = Set<Text>()
   for name in names.map(typed => as_seen(typed)) {
-    if not seen.add(name) { fail invalid("two {kind} are named {name}") }
+    if not seen.add(unicode.name_key(name)) { fail invalid("two {kind} are named {name}") }
   }
 }
 
