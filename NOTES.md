@@ -4,9 +4,10 @@
 None.
 
 ## Rules that must always hold
-1. No line comes closer to the ground than the clearance, anywhere from tower to anchor.
+1. No line comes closer to the ground than the clearance, anywhere from tower to anchor. That
+   goes for each of its spans, and at its jacks.
 2. No line comes closer to a protected stream than the stream clearance.
-3. No line needs more cable than we have.
+3. No line needs more cable than we have, for all of its spans together and the rigging.
 4. No line is tied to an anchor that isn't approved.
 5. Each timber cell is credited to exactly one line, which reaches it, or is marked unreachable.
    No timber is lost or counted twice.
@@ -21,6 +22,10 @@ None.
 9. Every work order from cells of over 2 m warns of the coarse grid in its third line, even if the
    plan has no lines.
 10. No draft is printed from an elevation grid that has a height below -500 m or above 9,000 m.
+11. No line rests on a tree that isn't approved, or on a jack whose break is below 0 or above the
+    limit.
+12. Where two lines from one site reach exactly the same timber cells, no plan uses the one with
+    more jacks.
 
 ## Other rules
 - The clearance applies right up to the anchor. An anchor that holds the cable lower than the
@@ -31,18 +36,23 @@ None.
 - Logs aren't dragged sideways through a stream's protected strip, and timber that stands in one is
   marked unreachable.
 - Any timber at all is worth a tower move, unless the planner gives a minimum.
-- A line is a single span, with no intermediate supports. Lines of different setups may cross, and
-  may share an anchor.
+- Lines of different setups may cross, and may share an anchor or a tree.
+- Each line gets the fewest jacks that make it safe, up to two. Among equals, the jack nearest the
+  tower takes the earliest listed tree, and then the other does. If no choice is safe, the line is
+  refused for the reason that it has as a single span.
+- A jack's place on its line isn't rounded. Its break is worked out with the line's length rounded
+  up to a millimetre, so one that's just under the limit may be refused. A break of 0 never is.
+- In rule 7, the fan for the timber that's left goes by that timber alone when it applies rule 12.
 - No line passes over a cell with no elevation. A timber cell with no data has no timber.
 - A cell has no data if its value is the grid's NODATA_value to within one part in a million. That
   marker is -9999 if the header gives none.
 - A height is held to its limits before it's rounded, so -500.0001 is refused.
-- A tower or an anchor that's off the grid or on a cell with no elevation is a mistake in the
-  input. So is a stream clearance below the ordinary one.
-- No two towers, and no two anchors, may have the same name. Capitals, hidden characters, the kind
-  and number of spaces, and how a macron was typed don't make names differ. A letter whose capital
-  is two letters counts as those two, so "ß" is "ss". Streams may share a name.
-- A tower or an anchor on a border between cells stands on the cell to its north or east.
+- A tower, an anchor or a tree that's off the grid or on a cell with no elevation is a mistake in
+  the input. So is a stream clearance below the ordinary one, and `"supports": null`.
+- No two towers may have the same name, nor any two of the anchors and trees. Capitals, hidden
+  characters, the kind and number of spaces, and how a macron was typed don't make names differ. A
+  letter whose capital is two letters counts as those two, so "ß" is "ss". Streams may share a name.
+- A tower, an anchor or a tree on a border between cells stands on the cell to its north or east.
 - A whole cell is protected if any part of it is within a stream's buffer. Rounding errs toward
   protecting it, by up to two millionths of the length of that leg of the stream.
 - Lateral reach is measured horizontally, from a cell's centre to the nearest point of the line,
