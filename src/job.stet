@@ -14,7 +14,7 @@ pub data Rig {
   lateral_reach: Length,  // How far a log can be pulled sideways to the line.
 } where clearance <= stream_clearance
 
-// A tower or an anchor, which holds the cable `height` above the ground.
+// A tower, an anchor or a tree, which holds the cable `height` above the ground.
 pub data Support { name: Text, at: Point, height: Length }
 
 pub fn Support.top(self, terrain: Terrain) -> Int {
@@ -23,6 +23,14 @@ pub fn Support.top(self, terrain: Terrain) -> Int {
 }
 
 pub data Anchor { support: Support, is_approved: Bool }
+pub data Tree { support: Support, is_approved: Bool }
+
+// The trees from which a jack may be hung, to carry a line between its ends.
+pub data IntermediateSupports {
+  max_offset: Length = 0,  // How far a tree may be from the line.
+  max_break: Percent = 0,  // How much the slope may drop at a jack.
+  trees: List<Tree> = [],
+}
 
 pub data Job {
   block: Text,
@@ -32,4 +40,5 @@ pub data Job {
   rig: Rig,
   towers: List<Support>,
   anchors: List<Anchor>,
+  supports: IntermediateSupports = IntermediateSupports {},
 }

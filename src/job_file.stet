@@ -3,7 +3,7 @@ import json { Json }
 import unicode
 import ./geometry { Point }
 import ./input { Origin, invalid, map_coordinate }
-import ./job { Anchor, Job, Rig, Support }
+import ./job { Anchor, IntermediateSupports, Job, Rig, Support, Tree }
 import ./raster { Raster }
 import ./terrain { Stream, Terrain }
 import ./units { CellVolume, Coordinate, Elevation, Metres, Percent }
@@ -23,13 +23,14 @@ fn as_seen(name: Str) -> Text {
   unicode.nfc(unicode.words(visible).join(" "))
 }
 
-// Nothing here has a default, since each field bears on safety.
+// Each field bears on safety, so the only default is that there are no trees to rest a line on.
 data JobFile is Json {
   block: Name,
   rig: RigEntry,
   towers: List<TowerEntry>,
   anchors: List<AnchorEntry>,
   streams: List<StreamEntry>,
+  supports: SupportsEntry = SupportsEntry { max_offset: 0, max_break_percent: 0, trees: [] },
 }
 
 data RigEntry {
@@ -45,6 +46,7 @@ data RigEntry {
 data TowerEntry { name: Name, x: F64, y: F64 }
 data AnchorEntry { name: Name, x: F64, y: F64, height: Measure, approved: Bool }
 data StreamEntry { name: Name, buffer: Measure, path: Vertices }
+data SupportsEntry { max_offset: Measure, max_break_percent: Percent, trees: List<AnchorEntry> }
 
 spec fn is_at(origin: Origin, position: (F64, F64), point: Point) -> Bool {
   opaque
@@ -54,10 +56,11 @@ spec fn is_at(origin: Origin, position: (F64, F64), point: Point) -> Bool {
     and northing == origin.northing + point.y
 }
 
-// The rig, and every tower, anchor, stream and bend in the file, is in the job with its own
+// The rig, and every tower, anchor, tree, stream and bend in the file, is in the job with its own
 // figures.
 spec fn JobFile.is_kept_in(self, job: Job) -> Bool {
   @rig.is_kept_in(job.rig)
+    and @supports.is_kept_in(job.origin, job.supports)
     and job.towers.size == @towers.size
     and job.anchors.size == @anchors.size
     and job.terrain.streams.size == @streams.size
@@ -86,6 +89,19 @@ spec fn RigEntry.is_kept_in(self, rig: Rig) -> Bool {
     and rig.lateral_reach == @lateral_reach.units
 }
 
+spec fn SupportsEntry.is_kept_in(self, origin: Origin, supports: IntermediateSupports) -> Bool {
+  supports.max_offset == @max_offset.units
+    and supports.max_break == @max_break_percent
+    and supports.trees.size == @trees.size
+    and every index, entry in @trees {
+      tree = supports.trees[index]
+      tree.support.name == entry.name
+        and is_at(origin, (entry.x, entry.y), tree.support.at)
+        and tree.support.height == entry.height.units
+        and tree.is_approved == entry.approved
+    }
+}
+
 spec fn StreamEntry.is_kept_in(self, origin: Origin, stream: Stream) -> Bool {
   stream.name == @name
     and stream.buffer == @buffer.units
@@ -110,6 +126,8 @@ pub fn read(source: Str, take elevation: Raster<Elevation>, timber: Raster<CellV
   file = json.decode_strict<JobFile>(source) catch e { fail invalid("{e}") }
   check_unique("towers", file.towers.map(tower => tower.name))
   check_unique("anchors", file.anchors.map(anchor => anchor.name))
+  check_unique("trees", file.supports.trees.map(tree => tree.name))
+  check_unique("anchors or trees", (file.anchors + file.supports.trees).map(entry => entry.name))
 
   origin = elevation.origin
   towers = file.towers.map(tower => {
@@ -121,6 +139,7 @@ pub fn read(source: Str, take elevation: Raster<Elevation>, timber: Raster<CellV
     is_approved: anchor.approved,
   })
 
+  supports = file.supports.placed(elevation)
   streams = file.streams.map(stream => stream.placed(origin))
   Job {
     block: file.block,
@@ -130,6 +149,7 @@ pub fn read(source: Str, take elevation: Raster<Elevation>, timber: Raster<CellV
     rig: file.rig.in_millimetres(),
     towers,
     anchors,
+    supports,
   }
 }
 
@@ -170,6 +190,17 @@ fn place(
   cell = elevation.grid.cell_at(at) else fail invalid("{kind} {name} is outside the grid")
   if elevation.values[cell] is none { fail invalid("{kind} {name} is on a cell with no elevation") }
   Support { name, at, height: height.units }
+}
+
+fn SupportsEntry.placed(self, elevation: Raster<Elevation>) -> IntermediateSupports {
+  claim if succeeds { @is_kept_in(elevation.origin, result) }
+
+  trees = @trees.map(tree => Tree {
+    support: place(elevation, "tree", tree.name, (tree.x, tree.y), tree.height),
+    is_approved: tree.approved,
+  })
+
+  IntermediateSupports { max_offset: @max_offset.units, max_break: @max_break_percent, trees }
 }
 
 fn StreamEntry.placed(self, origin: Origin) -> Stream {

@@ -144,3 +144,51 @@ test "an anchor may have a tower's name, or a look-alike from another alphabet" 
   name = each("T", "t", "\u{391}", "\u{410}", "\u{430}")
   expect read_sample(sample.replace(`"B"`, "\"{name}\"")).anchors[1].support.name == name
 }
+
+const trees: Text = [
+  `[{"name": "Kauri", "x": 1700002, "y": 5400003, "height": 10.5, "approved": true},`,
+  ` {"name": "T", "x": 1700028, "y": 5400004, "height": 12, "approved": false}]`,
+].join("\n")
+
+const supports: Text = `{"max_offset": 7.5, "max_break_percent": 29.99, "trees": ` + trees + "}"
+
+fn with_supports(field: Str) -> Text { sample.replace(`"rig"`, "\"supports\": {field}, \"rig\"") }
+
+test "supports are placed on the grid, and a tree may have a tower's name" {
+  kauri = Support { name: "Kauri", at: Point { x: 2000, y: 3000 }, height: 10_500 }
+  other = Support { name: "T", at: Point { x: 28_000, y: 4000 }, height: 12_000 }
+  expect read_sample(with_supports(supports)).supports == IntermediateSupports {
+    max_offset: 7500,
+    max_break: 29.99,
+    trees: [
+      Tree { support: kauri, is_approved: true },
+      Tree { support: other, is_approved: false },
+    ],
+  }
+}
+
+expect read_sample(sample).supports.trees.is_empty()
+expect read_sample(with_supports(supports.replace(trees, "[]"))).supports.trees.is_empty()
+
+test "each mistake in the supports is named" {
+  (good, bad, message) = each(
+    (`"T"`, `"kauri "`, "two trees are named kauri"),
+    (`"T"`, `"b"`, "two anchors or trees are named b"),
+    (`"T"`, `" "`, `"supports.trees[1].name": can't be blank or have control characters`),
+    ("1700028", "1700031", "tree T is outside the grid"),
+    ("1700028", "1700015", "tree T is on a cell with no elevation"),
+    (`, "approved": false`, "", `"supports.trees[1].approved": is needed`),
+    (`"max_offset": 7.5, `, "", `"supports.max_offset": is needed`),
+    (`"max_break_percent": 29.99, `, "", `"supports.max_break_percent": is needed`),
+    ("10.5", "-1", `"supports.trees[0].height": must be 0 to 100000`),
+    ("7.5", "-1", `"supports.max_offset": must be 0 to 100000`),
+    ("29.99", "100.01", `"supports.max_break_percent": must be 0 to 100`),
+  )
+
+  expect refusal(with_supports(supports.replace(good, bad))) == message
+}
+
+expect refusal(with_supports(`{"max_offset": 7, "max_break_percent": 30}`))
+  == `"supports.trees": is needed`
+
+expect refusal(with_supports("null")) == `"supports": is null`
