@@ -56,14 +56,18 @@ pub spec fn Grid.is_in_band(self, travel: Travel, at: Fraction, band: Int) -> Bo
   travel.lies_between(at, band * @cell_size, (band + 1) * @cell_size)
 }
 
-// A segment that only touches a cell's edge or corner is over it too. If that happens between two
-// steps, it counts at both.
+// A place that only touches a cell's edge or corner is in it too.
+pub spec fn Grid.is_in_cell(self, segment: Segment, at: Fraction, column: Int, row: Int) -> Bool {
+  0 <= column < @columns
+    and 0 <= row < @rows
+    and @is_in_band(segment.x(), at, column)
+    and @is_in_band(segment.y(), at, row)
+}
+
+// If the segment is in a cell between two steps, it's over it at both.
 pub spec fn Grid.is_over(self, segment: Segment, step: Int, column: Int, row: Int) -> Bool {
-  0 <= step <= steps and 0 <= column < @columns and 0 <= row < @rows and any at: Fraction {
-    at.rounds_to(step)
-      and @is_in_band(segment.x(), at, column)
-      and @is_in_band(segment.y(), at, row)
-  }
+  0 <= step <= steps
+    and any at: Fraction { at.rounds_to(step) and @is_in_cell(segment, at, column, row) }
 }
 
 // The segment is over the cell, or misses it by no more than a step each way.

@@ -1,13 +1,13 @@
 // Decides whether a cable may be strung from a tower to an anchor.
-import ./cable { Cable, hang }
 import ./geometry { Segment, Stretch }
-import ./grid { Crossing }
 import ./job { Job }
+import ./portion
 import ./safety
-import ./units { Length, Step }
+import ./spans { Gap, Span, hang_over }
+import ./units { Step }
 
 // `tower` and `anchor` are positions in the job's lists, and `track` is the line seen from above.
-pub data Line { tower: Size, anchor: Size, track: Segment, cable: Cable }
+pub data Line { tower: Size, anchor: Size, track: Segment, spans: List<Span> }
 
 // If several of these apply to a line, it's refused for the first.
 pub type Refusal =
@@ -18,58 +18,41 @@ pub type Refusal =
   | low_over_ground
   | low_over_stream
 
-// The cable is over one cell for `stretch`, and comes closest to it at `step`.
-pub data Gap {
-  stretch: Stretch,
-  step: Step,
-  ground: Int,
-  cable: Int,
-  required: Length,
-  stream: Size?,
+pub fn Line.cable_needed(self, job: Job) -> Int {
+  @spans.sum(span => span.cable.length()) + job.rig.rigging
 }
 
-pub fn Gap.clearance(self) -> Int { @cable - @ground }
-pub fn Gap.margin(self) -> Int { @clearance() - @required }
+pub fn Line.largest_sag(self) -> Int {
+  @spans.map(span => span.cable.sag).max() else panic("a line has a span")
+}
 
-pub fn Line.cable_needed(self, job: Job) -> Int { @cable.length() + job.rig.rigging }
-
-// Returns none if the cell has no elevation.
-pub fn Line.gap(self, job: Job, crossing: Crossing) -> Gap? {
-  claim if result is some(gap) and gap.cable - gap.ground >= gap.required {
-    every step in crossing.stretch.first..=crossing.stretch.last {
-      safety.is_high_enough(job, self, step, crossing.cell)
-    }
-  } else if job.terrain.grid.is_real(@track, crossing) {
-    safety.is_obstructed(job, self)
-  }
-
-  step = @cable.lowest_step(crossing.stretch.first, crossing.stretch.last)
-  stream = job.terrain.stream_at[crossing.cell]
-  Gap {
-    stretch: crossing.stretch,
-    step,
-    ground: try job.terrain.elevation[crossing.cell],
-    cable: @cable.height_at(step),
-    required: if stream is none { job.rig.clearance } else { job.rig.stream_clearance },
-    stream,
-  }
+// Returns the cable's height at one of the whole line's steps.
+pub fn Line.height_at(self, step: Step) -> Int {
+  here = Stretch { first: step, last: step }
+  span = @spans.first_where(span => span.portion.meets(here)) else panic("spans cover their line")
+  span.cable.height_at(span.portion.steps_in(here).first)
 }
 
 // Returns a safe line's gap over each cell, from the tower to the anchor.
 pub fn Line.profile(self, job: Job) -> List<Gap> {
   crossings = job.terrain.grid.crossings(@track)
     .sorted_by(crossing => (crossing.stretch.first, crossing.stretch.last))
-  crossings.map(crossing => @gap(job, crossing) else panic("a safe line is over known ground"))
+  crossings.map(crossing => {
+    over = @spans.filter(span => span.portion.meets(crossing.stretch))
+    gaps = over.map(span => span.gap(job, crossing) else panic("a safe line is over known ground"))
+    gaps.min_by(gap => gap.cable) else panic("spans cover their line")
+  })
 }
 
-fn Line.obstruction(self, job: Job) -> Refusal? {
+// `span` has to be the whole line.
+fn obstruction(job: Job, track: Segment, span: Span) -> Refusal? {
   claim if result is none {
-    safety.keeps_clearance(job, self)
+    safety.keeps_clearance(job, track, span)
   } else {
-    safety.is_obstructed(job, self)
+    safety.is_obstructed(job, track, span.cable)
   }
 
-  gaps = job.terrain.grid.crossings(@track).map(crossing => @gap(job, crossing))
+  gaps = job.terrain.grid.crossings(track).map(crossing => span.gap(job, crossing))
   if gaps.any(found => found is none) { return :unknown_ground }
   if gaps.any(found => found is some(gap) and gap.clearance() < job.rig.clearance) {
     return :low_over_ground
@@ -92,15 +75,10 @@ pub fn string(job: Job, tower: Size, anchor: Size) -> Line {
   if head.at == tail.at { fail Refusal.no_span }
 
   track = Segment { start: head.at, end: tail.at }
-  line = Line {
-    tower,
-    anchor,
-    track,
-    cable: hang(head.top(job.terrain), tail.top(job.terrain), track.length(), job.rig.sag),
-  }
-
+  span = hang_over(job, portion.all_of(track), head.top(job.terrain), tail.top(job.terrain))
+  line = Line { tower, anchor, track, spans: [span] }
   if line.cable_needed(job) > job.rig.cable { fail Refusal.too_long }
-  if line.obstruction(job) is some(refusal) { fail refusal }
+  if obstruction(job, track, span) is some(refusal) { fail refusal }
   line
 }
 

@@ -2,8 +2,9 @@
 import unicode { Align }
 import ./geometry { Stretch }
 import ./job { Job }
-import ./lines { Gap, Line }
+import ./lines { Line }
 import ./show
+import ./spans { Gap }
 import ./units { Step, steps }
 
 pub fn text(job: Job, lines: [Line]) -> Text {
@@ -80,7 +81,7 @@ fn listing(job: Job, line: Line, gaps: [Gap]) -> Text {
 
 fn gap_row(job: Job, line: Line, gap: Gap) -> List<Text> {
   [
-    show.rounded_up(line.cable.span * gap.step / steps),
+    show.rounded_up(line.track.length() * gap.step / steps),
     show.rounded_up(gap.ground),
     show.rounded_down(gap.cable),
     show.rounded_down(gap.clearance()),
@@ -111,7 +112,7 @@ fn sample(line: Line, gaps: [Gap], column: Int) -> Sample {
   below = gaps.filter(gap => has_middle_of(gap.stretch, slice) or has_middle_of(slice, gap.stretch))
   heights = below.map(gap => {
     step = middle(slice).clamp(gap.stretch.first, gap.stretch.last)
-    (gap.ground, line.cable.height_at(step))
+    (gap.ground, line.height_at(step))
   })
 
   (ground, cable) = heights.min_by(((low, high)) => high - low) else panic("gaps cover the span")

@@ -1,34 +1,58 @@
 // What it means for a line to be safe. Only claims use these definitions.
+import ./cable { Cable, scale }
+import ./geometry { Fraction, Segment }
 import ./job { Job }
 import ./lines { Line }
-import ./cable { scale }
+import ./spans { Span }
+
+spec fn squared_length(track: Segment) -> Int {
+  (east, north) = (track.end.x - track.start.x, track.end.y - track.start.y)
+  east * east + north * north
+}
+
+// The cable is at least as wide as its portion of the track, and sags by at least the engineer's
+// allowance on that width.
+pub spec fn is_hung(job: Job, track: Segment, span: Span) -> Bool {
+  size = span.portion.to - span.portion.from
+  span.portion.whole == squared_length(track)
+    and span.cable.span * span.cable.span * span.portion.whole >= size * size
+    and span.cable.sag * 10_000 >= span.cable.span * job.rig.sag.units
+}
 
 // The line runs from the top of one of the job's towers to the top of one of its anchors, each of
-// which stands on the elevation grid. It sags by at least the engineer's allowance.
+// which stands on the elevation grid.
 pub spec fn is_strung(job: Job, line: Line) -> Bool {
   tower = job.towers.get(line.tower) else return false
   anchor = job.anchors.get(line.anchor)?.support else return false
-  (east, north) = (anchor.at.x - tower.at.x, anchor.at.y - tower.at.y)
+  (some(first), some(last)) = (line.spans.first(), line.spans.last()) else return false
   line.track.start == tower.at
     and line.track.end == anchor.at
-    and job.terrain.has_ground(tower.at, line.cable.start - tower.height)
-    and job.terrain.has_ground(anchor.at, line.cable.end - anchor.height)
-    and line.cable.span * line.cable.span >= east * east + north * north
-    and line.cable.sag * 10_000 >= line.cable.span * job.rig.sag.units
+    and line.spans.size == 1
+    and first.portion.from == 0
+    and last.portion.to == last.portion.whole
+    and job.terrain.has_ground(tower.at, first.cable.start - tower.height)
+    and job.terrain.has_ground(anchor.at, last.cable.end - anchor.height)
+    and every span in line.spans { is_hung(job, line.track, span) }
 }
 
-pub spec fn is_high_enough(job: Job, line: Line, step: Int, cell: Int) -> Bool {
+// The claim on `Cable.length` says how long each span is.
+pub spec fn fits_cable(job: Job, line: Line) -> Bool {
+  line.spans.sum(span => span.cable.length()) + job.rig.rigging <= job.rig.cable
+}
+
+pub spec fn is_high_enough(job: Job, cable: Cable, step: Int, cell: Int) -> Bool {
   some(some(ground)) = job.terrain.elevation.get(cell) else return false
-  height = line.cable.scaled_height(step)
+  height = cable.scaled_height(step)
   height >= (ground + job.rig.clearance) * scale
     and if job.terrain.is_in_strip(cell) { height >= (ground + job.rig.stream_clearance) * scale }
 }
 
-// All along its span, the line is high enough above each cell that it's over.
-pub spec fn keeps_clearance(job: Job, line: Line) -> Bool {
-  every step: Int, column: Int, row: Int {
-    if job.terrain.grid.is_over(line.track, step, column, row) {
-      is_high_enough(job, line, step, row * job.terrain.grid.columns + column)
+// From end to end, the span is high enough above each cell that it's over. A place between two of
+// its steps counts at both.
+pub spec fn keeps_clearance(job: Job, track: Segment, span: Span) -> Bool {
+  every at: Fraction, step: Int, column: Int, row: Int {
+    if job.terrain.grid.is_in_cell(track, at, column, row) and span.portion.rounds_to(at, step) {
+      is_high_enough(job, span.cable, step, row * job.terrain.grid.columns + column)
     }
   }
 }
@@ -37,25 +61,25 @@ pub spec fn is_safe(job: Job, line: Line) -> Bool {
   opaque
   is_strung(job, line)
     and job.anchors[line.anchor].is_approved
-    and line.cable.fits_in(job.rig.cable - job.rig.rigging)
-    and keeps_clearance(job, line)
+    and fits_cable(job, line)
+    and every span in line.spans { keeps_clearance(job, line.track, span) }
 }
 
-// The span and the sag are each rounded up by less than a millimetre.
+// The line is a single span, whose width and sag are each rounded up by less than a millimetre.
 pub spec fn is_strung_exactly(job: Job, line: Line) -> Bool {
-  (east, north) = (line.track.end.x - line.track.start.x, line.track.end.y - line.track.start.y)
+  [span] = line.spans else return false
   is_strung(job, line)
-    and (line.cable.span - 1) * (line.cable.span - 1) < east * east + north * north
-    and (line.cable.sag - 1) * 10_000 < line.cable.span * job.rig.sag.units
+    and (span.cable.span - 1) * (span.cable.span - 1) < squared_length(line.track)
+    and (span.cable.sag - 1) * 10_000 < span.cable.span * job.rig.sag.units
 }
 
-// Some cell that the line is over, or misses by only a step, is too close to it or has no
+// Some cell that a single span is over, or misses by only a step, is too close to it or has no
 // elevation.
-pub spec fn is_obstructed(job: Job, line: Line) -> Bool {
+pub spec fn is_obstructed(job: Job, track: Segment, cable: Cable) -> Bool {
   any step: Int, cell: Int {
     0 <= cell < job.terrain.grid.columns * job.terrain.grid.rows
-      and job.terrain.grid.is_almost_over(line.track, step, cell)
-      and not is_high_enough(job, line, step, cell)
+      and job.terrain.grid.is_almost_over(track, step, cell)
+      and not is_high_enough(job, cable, step, cell)
   }
 }
 
@@ -68,6 +92,6 @@ pub spec fn may_be_refused(job: Job, tower: Size, anchor: Size) -> Bool {
     line.tower == tower
       and line.anchor == anchor
       and is_strung_exactly(job, line)
-      and (not line.cable.fits_in(job.rig.cable - job.rig.rigging) or is_obstructed(job, line))
+      and (not fits_cable(job, line) or is_obstructed(job, line.track, line.spans[0].cable))
   }
 }

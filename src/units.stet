@@ -41,3 +41,11 @@ pub fn ceil_sqrt(square: Int) -> Int {
   root = square.isqrt()
   if root * root == square { root } else { root + 1 }
 }
+
+// Divides, rounding up. An i128 has no `ceil_div`.
+pub fn ceil_quotient(dividend: i128, divisor: i128) -> i128 {
+  require dividend >= 0, divisor > 0
+  claim (result - 1) * divisor < dividend <= result * divisor
+
+  (dividend + divisor - 1) / divisor
+}

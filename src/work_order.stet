@@ -94,8 +94,8 @@ fn line_row(job: Job, number: Int, line: Line, volume: Int) -> List<Text> {
     "{number}",
     job.anchors[line.anchor].support.name,
     "{line.track.bearing().to_fixed(1)}°",
-    show.rounded_up(line.cable.span),
-    show.rounded_up(line.cable.sag),
+    show.rounded_up(line.track.length()),
+    show.rounded_up(line.largest_sag()),
     show.rounded_up(line.cable_needed(job)),
     show.rounded_down(margin),
     show.volume(volume),

@@ -1,0 +1,51 @@
+// One span of a line, and how close it comes to the ground.
+import ./cable { Cable, Height, hang }
+import ./geometry { Stretch }
+import ./grid { Crossing }
+import ./job { Job }
+import ./portion { Portion }
+import ./safety
+import ./units { Length, Step }
+
+// The cable hangs over one portion of the line's track, and goes by that portion's own steps.
+pub data Span { portion: Portion, cable: Cable }
+
+pub fn hang_over(job: Job, portion: Portion, start: Height, end: Height) -> Span {
+  Span { portion, cable: hang(start, end, portion.length(), job.rig.sag) }
+}
+
+// The cable is over one cell for `stretch`, and comes closest to it at `step`. Those are steps of
+// the whole line.
+pub data Gap {
+  stretch: Stretch,
+  step: Step,
+  ground: Int,
+  cable: Int,
+  required: Length,
+  stream: Size?,
+}
+
+pub fn Gap.clearance(self) -> Int { @cable - @ground }
+pub fn Gap.margin(self) -> Int { @clearance() - @required }
+
+// Returns none if the cell has no elevation.
+pub fn Span.gap(self, job: Job, crossing: Crossing) -> Gap? {
+  require @portion.meets(crossing.stretch)
+  claim (result is some(gap) and gap.cable - gap.ground >= gap.required) == every step: Int {
+    if @portion.steps_in(crossing.stretch).has(step) {
+      safety.is_high_enough(job, @cable, step, crossing.cell)
+    }
+  }
+
+  over = @portion.steps_in(crossing.stretch)
+  step = @cable.lowest_step(over.first, over.last)
+  stream = job.terrain.stream_at[crossing.cell]
+  Gap {
+    stretch: crossing.stretch,
+    step: @portion.segment_step(step).clamp(crossing.stretch.first, crossing.stretch.last),
+    ground: try job.terrain.elevation[crossing.cell],
+    cable: @cable.height_at(step),
+    required: if stream is none { job.rig.clearance } else { job.rig.stream_clearance },
+    stream,
+  }
+}
