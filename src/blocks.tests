@@ -3,7 +3,7 @@ import random
 import ./geometry { Point }
 import ./grid { Grid }
 import ./input { Origin }
-import ./job { Anchor, Job, Rig, Support }
+import ./job { Anchor, Job, Rig, Support, Tree }
 import ./terrain { Stream, Terrain }
 import ./units { cubic_metre, metre }
 
@@ -47,6 +47,11 @@ pub fn add_tower(edit job: Job, at: Point, height: Int = 20) {
 
 pub fn add_anchor(edit job: Job, at: Point, height: Int = 20, is_approved: Bool = true) {
   job.anchors.push(Anchor { support: support("A{job.anchors.size}", at, height), is_approved })
+}
+
+pub fn add_tree(edit job: Job, at: Point, height: Int, is_approved: Bool = true) {
+  name = "Tree{job.supports.trees.size}"
+  job.supports.trees.push(Tree { support: support(name, at, height), is_approved })
 }
 
 pub fn add_stream(edit job: Job, path: [Point], buffer: Int = 0) {

@@ -16,6 +16,8 @@ pub fn hang(start: Height, end: Height, span: Distance, allowance: Percent) -> C
   Cable { start, end, span, sag: (span * allowance.units).ceil_div(10_000) }
 }
 
+pub fn Cable.rise(self) -> Int { @end - @start }
+
 // Heights along the cable are whole numbers once they're multiplied by this.
 pub const scale = steps * steps
 

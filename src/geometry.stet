@@ -113,7 +113,7 @@ pub fn Segment.meets_box(self, west: Int, east: Int, south: Int, north: Int) -> 
 }
 
 // Returns how far along the segment a point lies, times the segment's length.
-fn Segment.projection(self, point: Point) -> Int {
+pub fn Segment.projection(self, point: Point) -> Int {
   (point.x - @start.x) * (@end.x - @start.x) + (point.y - @start.y) * (@end.y - @start.y)
 }
 

@@ -1,5 +1,6 @@
 // Decides whether a cable may be strung from a tower to an anchor.
 import ./geometry { Segment, Stretch }
+import ./jacks
 import ./job { Job }
 import ./portion
 import ./safety
@@ -7,7 +8,8 @@ import ./spans { Gap, Span, hang_over }
 import ./units { Step }
 
 // `tower` and `anchor` are positions in the job's lists, and `track` is the line seen from above.
-pub data Line { tower: Size, anchor: Size, track: Segment, spans: List<Span> }
+// There's a jack between each span and the next, and `trees` has the position of each one's tree.
+pub data Line { tower: Size, anchor: Size, track: Segment, spans: List<Span>, trees: List<Size> }
 
 // If several of these apply to a line, it's refused for the first.
 pub type Refusal =
@@ -62,12 +64,12 @@ fn obstruction(job: Job, track: Segment, span: Span) -> Refusal? {
   none
 }
 
-// Fails with a Refusal unless the line is safe.
+// Fails unless the line is safe, with or without jacks. The Refusal is that of a single span.
 pub fn string(job: Job, tower: Size, anchor: Size) -> Line {
   require tower < job.towers.size, anchor < job.anchors.size
   claim if succeeds { result.tower == tower and result.anchor == anchor }
   claim if succeeds { safety.is_safe(job, result) }
-  claim if fails { safety.may_be_refused(job, tower, anchor) }
+  claim if fails or not result.trees.is_empty() { safety.is_unsafe_alone(job, tower, anchor) }
 
   if not job.anchors[anchor].is_approved { fail Refusal.unapproved }
   head = job.towers[tower]
@@ -76,10 +78,12 @@ pub fn string(job: Job, tower: Size, anchor: Size) -> Line {
 
   track = Segment { start: head.at, end: tail.at }
   span = hang_over(job, portion.all_of(track), head.top(job.terrain), tail.top(job.terrain))
-  line = Line { tower, anchor, track, spans: [span] }
+  line = Line { tower, anchor, track, spans: [span], trees: [] }
+
+  // Jacks never save cable, since each span's sag is the same share of its length.
   if line.cable_needed(job) > job.rig.cable { fail Refusal.too_long }
-  if obstruction(job, track, span) is some(refusal) { fail refusal }
-  line
+  refusal = obstruction(job, track, span) else return line
+  jacks.carry(job, line) else fail refusal
 }
 
 // What came of trying one tower site with every anchor.

@@ -27,12 +27,47 @@ pub spec fn is_strung(job: Job, line: Line) -> Bool {
   (some(first), some(last)) = (line.spans.first(), line.spans.last()) else return false
   line.track.start == tower.at
     and line.track.end == anchor.at
-    and line.spans.size == 1
     and first.portion.from == 0
     and last.portion.to == last.portion.whole
     and job.terrain.has_ground(tower.at, first.cable.start - tower.height)
     and job.terrain.has_ground(anchor.at, last.cable.end - anchor.height)
     and every span in line.spans { is_hung(job, line.track, span) }
+}
+
+// One span ends where the next begins. That's at the track's nearest place to an approved tree that
+// is close enough, and at the tree's height above the ground of its own cell.
+pub spec fn rests_on(job: Job, track: Segment, tree: Size, before: Span, after: Span) -> Bool {
+  listed = job.supports.trees.get(tree) else return false
+  at = Fraction { part: before.portion.to, whole: before.portion.whole }
+  listed.is_approved
+    and after.portion.from == before.portion.to
+    and after.cable.start == before.cable.end
+    and track.is_closest(at, listed.support.at)
+    and track.is_within(at, job.supports.max_offset, listed.support.at)
+    and job.terrain.has_ground(listed.support.at, before.cable.end - listed.support.height)
+}
+
+// The slope drops by 0 to `limit` hundredths of a percent. A span's slope is its rise, times the
+// track's length, over its portion's size. That length is a square root, so both sides are squared.
+pub spec fn breaks_within(limit: Int, track: Segment, before: Span, after: Span) -> Bool {
+  run_before = before.portion.to - before.portion.from
+  run_after = after.portion.to - after.portion.from
+  drop = (before.cable.end - before.cable.start) * run_after
+    - (after.cable.end - after.cable.start) * run_before
+  most = limit * (run_before * run_after)
+  drop >= 0 and (10_000 * drop) * (10_000 * drop) * squared_length(track) <= most * most
+}
+
+pub spec fn has_safe_jacks(job: Job, line: Line) -> Bool {
+  line.trees.size <= 2 and line.spans.size == line.trees.size + 1 and every at, tree in line.trees {
+    rests_on(job, line.track, tree, line.spans[at], line.spans[at + 1])
+      and breaks_within(
+        job.supports.max_break.units,
+        line.track,
+        line.spans[at],
+        line.spans[at + 1],
+      )
+  }
 }
 
 // The claim on `Cable.length` says how long each span is.
@@ -61,6 +96,7 @@ pub spec fn is_safe(job: Job, line: Line) -> Bool {
   opaque
   is_strung(job, line)
     and job.anchors[line.anchor].is_approved
+    and has_safe_jacks(job, line)
     and fits_cable(job, line)
     and every span in line.spans { keeps_clearance(job, line.track, span) }
 }
@@ -83,8 +119,8 @@ pub spec fn is_obstructed(job: Job, track: Segment, cable: Cable) -> Bool {
   }
 }
 
-// These are the only grounds for refusing a line.
-pub spec fn may_be_refused(job: Job, tower: Size, anchor: Size) -> Bool {
+// These are the only grounds for refusing a line, or for giving it a jack.
+pub spec fn is_unsafe_alone(job: Job, tower: Size, anchor: Size) -> Bool {
   opaque
   head = job.towers.get(tower) else return false
   tail = job.anchors.get(anchor) else return false

@@ -49,3 +49,10 @@ pub fn Span.gap(self, job: Job, crossing: Crossing) -> Gap? {
     stream,
   }
 }
+
+// `crossings` are the whole line's.
+pub fn Span.is_clear(self, job: Job, crossings: [Crossing]) -> Bool {
+  crossings.all(crossing => {
+    not @portion.meets(crossing.stretch) or (@gap(job, crossing) is some(gap) and gap.margin() >= 0)
+  })
+}

@@ -1,0 +1,91 @@
+// Carries a line that's too low over one or two jacks, each hung from a tree.
+import ./cable { Height }
+import ./geometry { Segment }
+import ./job { Job }
+import ./lines { Line }
+import ./portion { Along, Portion }
+import ./safety
+import ./spans { Span, hang_over }
+import ./units { Hundredths, Percent, ceil_quotient }
+
+// Where a jack would hold a line. `tree` is a position in the job's list.
+data Jack { tree: Size, along: Along, height: Height }
+
+// Returns none if the tree can't carry a line on this track.
+fn jack_from(job: Job, track: Segment, tree: Size) -> Jack? {
+  listed = job.supports.trees[tree]
+  along = track.projection(listed.support.at)
+  is_between = 0 < along < track.start.squared_distance(track.end)
+  if not listed.is_approved or not is_between { return none }
+  if not track.passes_within(job.supports.max_offset, listed.support.at) { return none }
+  Jack { tree, along, height: listed.support.top(job.terrain) }
+}
+
+// Returns the slope of one span less that of the next, rounded up. It's none if that's below 0 or
+// above 100%, which no limit allows.
+pub fn break_between(track: Segment, before: Span, after: Span) -> Percent? {
+  // A span's horizontal length is its portion's size over the track's length.
+  (run_before, run_after) = (i128(before.portion.size()), i128(after.portion.size()))
+  drop = before.cable.rise() * run_after - after.cable.rise() * run_before
+  if drop < 0 { return none }
+  units = ceil_quotient(drop * track.length() * 10_000, run_before * run_after)
+  if units > 10_000 { none } else { Hundredths.units(Int(units)) }
+}
+
+fn can_pass(job: Job, track: Segment, before: Span, after: Span) -> Bool {
+  break_between(track, before, after) is some(found) and found <= job.supports.max_break
+}
+
+// A span that keeps its clearances between one end of the line and a jack.
+data EndSpan { jack: Jack, span: Span }
+
+// Returns the line over the fewest jacks that make it safe, and among those the earliest listed
+// trees, from the tower on. `direct` is the line as a single span.
+pub fn carry(job: Job, direct: Line) -> Line? {
+  claim if result is some(line) {
+    line.tower == direct.tower and line.anchor == direct.anchor and safety.is_safe(job, line)
+  }
+
+  track = direct.track
+  jacks = List
+    .filled_by(job.supports.trees.size, tree => Size(tree))
+    .filter_map(tree => jack_from(job, track, tree))
+  if jacks.is_empty() { return none }
+
+  // Each end's span is checked once for each jack, and not again for each pair.
+  crossings = job.terrain.grid.crossings(track)
+  (cable, whole) = (direct.spans[0].cable, direct.spans[0].portion.whole)
+  var firsts = List<EndSpan>(), lasts = List<EndSpan>()
+  for jack in jacks {
+    first = hang_over(job, Portion { from: 0, to: jack.along, whole }, cable.start, jack.height)
+    last = hang_over(job, Portion { from: jack.along, to: whole, whole }, jack.height, cable.end)
+    if first.is_clear(job, crossings) { firsts.push(EndSpan { jack, span: first }) }
+    if last.is_clear(job, crossings) { lasts.push(EndSpan { jack, span: last }) }
+  }
+
+  for first in firsts {
+    last = lasts.first_where(last => last.jack == first.jack) else continue
+    if not can_pass(job, track, first.span, last.span) { continue }
+    line = Line { ..direct, trees: [first.jack.tree], spans: [first.span, last.span] }
+    if line.cable_needed(job) <= job.rig.cable { return line }
+  }
+
+  for first in firsts {
+    for last in lasts {
+      if last.jack.along <= first.jack.along { continue }
+      between = Portion { from: first.jack.along, to: last.jack.along, whole }
+      middle = hang_over(job, between, first.jack.height, last.jack.height)
+      if not can_pass(job, track, first.span, middle) { continue }
+      if not can_pass(job, track, middle, last.span) { continue }
+      line = Line {
+        ..direct,
+        trees: [first.jack.tree, last.jack.tree],
+        spans: [first.span, middle, last.span],
+      }
+
+      if line.cable_needed(job) <= job.rig.cable and middle.is_clear(job, crossings) { return line }
+    }
+  }
+
+  none
+}
