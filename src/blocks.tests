@@ -87,6 +87,39 @@ pub fn random_block(seed: u32) -> Job {
   job
 }
 
+// A rounded face with towers above and anchors below, where many lines need jacks.
+pub fn rounded_block(seed: u32) -> Job {
+  var rng = random.new(seed)
+  var job = block(10, 8, (column, _) => 40 - column * column / 5 + rng.below(2))
+  job.rig.cable = rng.between(90, 130) * metre
+  job.rig.sag = units.Hundredths.units(rng.between(100, 1500))
+  job.rig.lateral_reach = rng.between(1, 4) * 5 * metre
+  job.supports.max_offset = rng.between(10, 40) * metre
+  job.supports.max_break = units.Hundredths.units(rng.between(1000, 6000))
+  for edit volume in job.timber {
+    volume = if rng.chance(0.2) { cubic_metre } else { 0 }
+  }
+
+  for _ in 0..rng.between(1, 3) {
+    add_tower(edit job, Point { ..random_point(edit rng), x: rng.below(3) * 5 * metre }, 12)
+  }
+
+  for _ in 0..rng.between(3, 7) {
+    at = Point { ..random_point(edit rng), x: rng.between(16, 20) * 5 * metre }
+    add_anchor(edit job, at, rng.between(5, 12))
+  }
+
+  for _ in 0..rng.between(4, 10) {
+    add_tree(edit job, random_point(edit rng), rng.between(6, 12), rng.chance(0.8))
+  }
+
+  if rng.chance(0.3) {
+    add_stream(edit job, [random_point(edit rng), random_point(edit rng)])
+  }
+
+  job
+}
+
 // Level ground with many short lines, which compete for the same timber.
 pub fn crowded_block(seed: u32) -> Job {
   var rng = random.new(seed)

@@ -1,5 +1,5 @@
 import ./blocks { add_anchor, add_stream, add_tower, point }
-import ./job { Support }
+import ./job { IntermediateSupports, Support }
 
 // A span of 100 m, with both ends 20 m up, and the given ground in the cell at its middle.
 fn span_over(middle: Int?) -> Job {
@@ -74,22 +74,57 @@ fn top(job: Job, support: Support) -> F64 {
   F64(support.height + (job.terrain.elevation[cell] else panic("a random block has no holes")))
 }
 
+// Returns how far along a line a tree is, as a fraction of it, and how far to its side.
+pub fn foot(job: Job, tower: Size, anchor: Size, tree: Size) -> (F64, F64) {
+  (head, tail) = (job.towers[tower].at, job.anchors[anchor].support.at)
+  at = job.supports.trees[tree].support.at
+  (east, north) = (F64(tail.x - head.x), F64(tail.y - head.y))
+  (x, y) = (F64(at.x - head.x), F64(at.y - head.y))
+  squared = east * east + north * north
+  ((x * east + y * north) / squared, (x * north - y * east).abs() / squared.sqrt())
+}
+
+// Returns where the cable is held, as a fraction of the line and a height, from tower to anchor.
+pub fn holds(job: Job, tower: Size, anchor: Size, trees: [Size]) -> List<(F64, F64)> {
+  var found: List<(F64, F64)> = [(0.0, top(job, job.towers[tower]))]
+  for tree in trees {
+    found.push((foot(job, tower, anchor, tree).0, top(job, job.supports.trees[tree].support)))
+  }
+
+  found.push((1.0, top(job, job.anchors[anchor].support)))
+  found
+}
+
+// Returns each jack's break, in percent.
+pub fn breaks(job: Job, tower: Size, anchor: Size, trees: [Size]) -> List<F64> {
+  length = F64(job.towers[tower].at.squared_distance(job.anchors[anchor].support.at)).sqrt()
+  held = holds(job, tower, anchor, trees)
+  slopes = List.filled_by(trees.size + 1, at => {
+    100.0 * (held[at + 1].1 - held[at].1) / ((held[at + 1].0 - held[at].0) * length)
+  })
+
+  List.filled_by(trees.size, at => slopes[at] - slopes[at + 1])
+}
+
 // Walks along the cable in floats, and returns the least clearance to spare and the cable to spare.
-pub fn walk(job: Job, tower: Size, anchor: Size) -> (F64, F64) {
+pub fn walk(job: Job, tower: Size, anchor: Size, trees: [Size] = []) -> (F64, F64) {
   (head, tail) = (job.towers[tower], job.anchors[anchor].support)
   (east, north) = (F64(tail.at.x - head.at.x), F64(tail.at.y - head.at.y))
-  (start, end) = (top(job, head), top(job, tail))
-  sag = east.hypot(north) * F64(job.rig.sag) / 100.0
+  held = holds(job, tower, anchor, trees)
 
-  // The walk also stops at each border between cells.
-  var stops = List.filled_by(201, stop => F64(stop) / 200.0)
+  // The walk also stops at each jack, and at each border between cells.
+  var stops = List.filled_by(201, stop => F64(stop) / 200.0) + held.map(hold => hold.0)
   for border in 0..=100_000 by 10_000 {
     stops.extend([F64(border - head.at.x) / east, F64(border - head.at.y) / north])
   }
 
-  var margin = F64.infinity(), spare = F64(job.rig.cable - job.rig.rigging), previous = (0.0, start)
+  var margin = F64.infinity(), spare = F64(job.rig.cable - job.rig.rigging), previous = held[0]
   for t in stops.filter(t => 0.0 <= t <= 1.0).sorted_by(t => t) {
-    height = start * (1.0 - t) + end * t - 4.0 * sag * t * (1.0 - t)
+    span = held[1..].count(hold => hold.0 < t)
+    ((from, start), (to, end)) = (held[span], held[span + 1])
+    sag = east.hypot(north) * (to - from) * F64(job.rig.sag) / 100.0
+    part = (t - from) / (to - from)
+    height = start * (1.0 - part) + end * part - 4.0 * sag * part * (1.0 - part)
     spare -= (east.hypot(north) * (t - previous.0)).hypot(height - previous.1)
     previous = (t, height)
     (x, y) = (F64(head.at.x) + east * t, F64(head.at.y) + north * t)
@@ -126,4 +161,74 @@ test "each verdict agrees with a walk along the cable" (seed: u32) {
       }
     }
   }
+}
+
+// Every way to string a line, with the one that's preferred first.
+fn choices(tree_count: Size) -> List<List<Size>> {
+  var found: List<List<Size>> = [[]]
+  for tree in 0..tree_count { found.push([tree]) }
+  for first in 0..tree_count {
+    for second in 0..tree_count { found.push([first, second]) }
+  }
+
+  found
+}
+
+// With `is_strict`, a line has to keep each limit by more than the program's rounding.
+fn seems_safe(job: Job, tower: Size, anchor: Size, trees: [Size], is_strict: Bool) -> Bool {
+  for tree in trees {
+    if not job.supports.trees[tree].is_approved { return false }
+    if foot(job, tower, anchor, tree).1 > F64(job.supports.max_offset) + 1e-9 { return false }
+  }
+
+  held = holds(job, tower, anchor, trees)
+  for at in 1..held.size {
+    if held[at].0 <= held[at - 1].0 { return false }
+  }
+
+  limit = F64(job.supports.max_break) - if is_strict { 0.001 } else { -1e-9 }
+  if not breaks(job, tower, anchor, trees).all(found => -1e-9 <= found <= limit) { return false }
+  (margin, spare) = walk(job, tower, anchor, trees)
+  if is_strict {
+    margin >= 2.0 and spare >= F64(job.rig.cable) / 100.0
+  } else {
+    margin > -0.001 and spare > -0.001
+  }
+}
+
+// Returns the trees of the program's line, after checking them against every choice.
+fn checked_trees(job: Job, tower: Size, anchor: Size) -> List<Size>? {
+  chosen: List<Size>? = string(job, tower, anchor).trees catch _ { none }
+  for trees in choices(job.supports.trees.size) {
+    if chosen == trees {
+      expect seems_safe(job, tower, anchor, trees, is_strict: false)
+      return chosen
+    }
+
+    expect not seems_safe(job, tower, anchor, trees, is_strict: true)
+  }
+
+  expect chosen is none
+  bare = Job { ..job, supports: IntermediateSupports {} }
+  expect verdict(job, tower, anchor) == verdict(bare, tower, anchor)
+  none
+}
+
+fn checked_lines(job: Job) -> List<List<Size>?> {
+  var found = List<List<Size>?>()
+  for tower in 0..job.towers.size {
+    for anchor in 0..job.anchors.size { found.push(checked_trees(job, tower, anchor)) }
+  }
+
+  found
+}
+
+test "each line has the first choice of jacks that a walk finds safe" (seed: u32) {
+  _ = checked_lines(blocks.rounded_block(seed))
+}
+
+test "rounded blocks have refused lines, and lines with each number of jacks" {
+  found = List.filled_by(100, seed => checked_lines(blocks.rounded_block(u32(seed)))).join([])
+  counts = [none, 0, 1, 2].map(jack_count => found.count(trees => trees?.size == jack_count))
+  expect counts.all(count => count >= 20)
 }
