@@ -283,3 +283,118 @@ test "two anchors, or two towers, can't have names that differ only in capitals"
     expect run_command(arguments) == refused("job.json: two towers are named ōtara")
   })
 }
+
+// The south row of a rounded face, which is 1 m lower than its north row.
+const shoulder: List<Int> = [
+  200, 199, 198, 197, 196, 195, 194, 193, 192, 191, 186, 181, 176, 171, 166, 161, 156, 151, 146,
+  141, 136,
+]
+
+const double_shoulder: List<Int> = [
+  200, 199, 198, 197, 196, 195, 194, 193, 190, 187, 184, 181, 178, 175, 170, 165, 160, 146, 150,
+  145, 140,
+]
+
+// An anchor or a tree.
+fn holder(name: Str, x: Int, y: F64, height: F64, is_approved: Bool = true) -> Text {
+  """
+    \{"name": "{name}", "x": {x}, "y": {y}, "height": {height}, "approved": {is_approved}}
+    """
+}
+
+fn kauri(is_approved: Bool = true) -> Text { holder("Kauri", 95, 12.0, 10.0, is_approved) }
+
+fn write_shoulder(
+  trees: [Text],
+  anchors: [Text] = [holder("A1", 205, 5.0, 11.0)],
+  ground: [Int] = shoulder,
+  tower_height: Int = 20,
+  cable: Str = "300",
+  sag: Str = "4.95",
+  max_break: Str = "30",
+  streams: Str = "",
+) {
+  top = "ncols 21\nnrows 2\nxllcorner 0\nyllcorner 0\ncellsize 10\n"
+  heights = ground.map(height => height + 1) + ground
+  write_file("ground.asc", top + heights.map(height => "{height}").join(" "))
+  write_file("timber.asc", top + "0 ".repeat(29) + "10 10 10 " + "0 ".repeat(10))
+  write_file(
+    "job.json",
+    """
+      \{"block": "Shoulder",
+      "rig": \{"tower_height": {tower_height}, "cable": {cable}, "rigging": 30, "sag_percent": {sag},
+        "clearance": 2, "stream_clearance": 8, "lateral_reach": 4},
+      "towers": [\{"name": "Top", "x": 5, "y": 5}],
+      "anchors": [{anchors.join(", ")}],
+      "streams": [{streams}],
+      "supports": \{"max_offset": 7, "max_break_percent": {max_break}, "trees": [{trees.join(", ")}]}}
+      """,
+  )
+}
+
+const one_jack_report: Str = embed "../test/shoulder_one_jack.txt"
+const two_jacks_report: Str = embed "../test/shoulder_two_jacks.txt"
+const short_cable_report: Str = embed "../test/shoulder_short_cable.txt"
+const nothing_reached = "85,5,10,,1 95,5,10,,1 105,5,10,,1"
+
+test "the whole report for a line over one jack, at exactly the limits" with scenarios {
+  with_tool(() => {
+    write_shoulder([holder("Rimu", 55, 5.0, 16.0), kauri()])
+    expect run_command(arguments) == CommandResult { stdout: one_jack_report }
+  })
+}
+
+test "the whole report for a line over two jacks and a creek" with scenarios {
+  with_tool(() => {
+    write_shoulder(
+      [
+        holder("Rata", 135, 3.0, 12.0),
+        holder("Miro", 75, 5.0, 12.0),
+        holder("Matai", 75, 8.0, 13.0),
+      ],
+      anchors: [holder("A1", 205, 5.0, 12.0)],
+      ground: double_shoulder,
+      sag: "4.96",
+      streams: `{"name": "Creek", "buffer": 0, "path": [[175, 0], [175, 20]]}`,
+    )
+
+    expect run_command(arguments) == CommandResult { stdout: two_jacks_report }
+  })
+}
+
+test "a line whose spans don't fit the cable keeps the reason of a single span" with scenarios {
+  with_tool(() => {
+    write_shoulder([kauri()], cable: "245.9")
+    expect run_command(arguments) == CommandResult { stdout: short_cable_report }
+  })
+}
+
+test "no line rests on a tree that isn't approved, or is too far off" with scenarios {
+  with_tool(() => {
+    write_shoulder([kauri(is_approved: false), holder("Rimu", 95, 12.001, 10.0)])
+    expect cell_rows("0", "0") == nothing_reached
+  })
+}
+
+test "no line rests on a jack whose break is above the limit, or below 0" with scenarios {
+  with_tool(() => {
+    write_shoulder([kauri()], max_break: "29.99")
+    expect cell_rows("0", "0") == nothing_reached
+    write_shoulder(
+      [holder("Kauri", 105, 5.0, 11.9)],
+      anchors: [holder("A1", 205, 5.0, 12.0)],
+      ground: List.filled(21, 100),
+      tower_height: 12,
+      sag: "6",
+    )
+
+    expect cell_rows("0", "0") == nothing_reached
+  })
+}
+
+test "a tree can't have an anchor's name" with scenarios {
+  with_tool(() => {
+    write_shoulder([holder("a1", 95, 12.0, 10.0)], sag: "5")
+    expect run_command(arguments) == refused("job.json: two anchors or trees are named a1")
+  })
+}

@@ -6,7 +6,7 @@ import ./terrain
 import ./grid
 
 test "a table never hides a line's tightest place, or its tightest over a stream" (seed: u32) {
-  job = blocks.random_block(seed)
+  job = if each(false, true) { blocks.rounded_block(seed) } else { blocks.random_block(seed) }
   for tower in 0..job.towers.size {
     for line in lines.survey(job, tower).lines {
       gaps = line.profile(job)
@@ -21,14 +21,15 @@ test "a table never hides a line's tightest place, or its tightest over a stream
 }
 
 test "each printed profile is its own line's" (seed: u32) {
-  job = blocks.random_block(seed)
+  job = if each(false, true) { blocks.rounded_block(seed) } else { blocks.random_block(seed) }
   chosen = draft(job, Minimums {}).lines
   sections = text(job, chosen).split_text("\nLine ").list()[1..]
   expect sections.size == chosen.size
   for index, line in chosen {
     printed = sections[index].lines()
     tail = job.anchors[line.anchor].support
-    ends = "T{line.tower} (20 m up) to A{line.anchor} ({tail.height / 1000} m up)"
+    head = job.towers[line.tower]
+    ends = "T{line.tower} ({head.height / 1000} m up) to A{line.anchor} ({tail.height / 1000} m up)"
     place = "E {F64(tail.at.x) / 1000.0} N {F64(tail.at.y) / 1000.0}"
     expect printed[0] == "{index + 1}: {ends}, at {place}"
 
@@ -40,7 +41,7 @@ test "each printed profile is its own line's" (seed: u32) {
       least = min(least, number(row[3]) - number(row[4]))
     }
 
-    (margin, _) = lines.walk(job, line.tower, line.anchor)
+    (margin, _) = lines.walk(job, line.tower, line.anchor, line.trees)
     expect -1e-6 < margin / 1000.0 - least < 0.013
   }
 }

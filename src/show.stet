@@ -2,7 +2,7 @@
 import unicode { Align }
 import ./geometry { Point }
 import ./input { Origin }
-import ./units { CubicMetres, Hundredths, Metres }
+import ./units { CubicMetres, Hundredths, Metres, Percent }
 
 type Tenths = Decimal(1)
 
@@ -12,6 +12,9 @@ pub fn exact(length: Int) -> Text { Metres.units(length).text().without_trailing
 // A clearance is rounded down and a cable's length up, so that neither looks better than it is.
 pub fn rounded_down(length: Int) -> Text { Hundredths.units(length.floor_div(10)).text() }
 pub fn rounded_up(length: Int) -> Text { Hundredths.units(length.ceil_div(10)).text() }
+
+// A jack's break is rounded up too.
+pub fn percent(value: Percent) -> Text { "{Tenths.units(value.units.ceil_div(10)).text()}%" }
 
 pub fn volume(millilitres: Int) -> Text {
   rounded = Tenths.from_decimal(CubicMetres.units(millilitres), :half_up)
@@ -35,4 +38,5 @@ pub fn columns(headings: [(Text, Align)], rows: [List<Text>]) -> Text {
 
 expect exact(100_000) == "100" and exact(-2050) == "-2.05"
 expect rounded_down(1999) == "1.99" and rounded_up(1991) == "2.00"
+expect percent(8.51) == "8.6%" and percent(30) == "30.0%" and percent(0) == "0.0%"
 expect volume(1_234_550_000) == "1,234.6"

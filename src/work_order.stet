@@ -1,7 +1,9 @@
 // The draft work order.
 import ./harvest { Harvest }
+import ./jacks
 import ./job { Job, Rig }
 import ./lines { Line }
+import ./portion { Portion }
 import ./show
 import ./units { metre }
 
@@ -62,10 +64,11 @@ fn totals(job: Job, harvest: Harvest, setups: Int) -> Text {
 }
 
 fn setup(job: Job, harvest: Harvest, number: Int, site: Size) -> Text {
-  var rows = List<List<Text>>(), volume = 0
+  var rows = List<List<Text>>(), jack_lines = "", volume = 0
   for index, line in harvest.plan.lines {
     if line.tower != site { continue }
     rows.push(line_row(job, index + 1, line, harvest.volumes.by_line[index]))
+    for at in 0..line.trees.size { jack_lines += jack_line(job, index + 1, line, at) }
     volume += harvest.volumes.by_line[index]
   }
 
@@ -85,7 +88,7 @@ fn setup(job: Job, harvest: Harvest, number: Int, site: Size) -> Text {
     rows,
   )
 
-  "Setup {number}: {tower.name}, at {place}, for {show.volume(volume)} m³\n{fan}"
+  "Setup {number}: {tower.name}, at {place}, for {show.volume(volume)} m³\n{fan}{jack_lines}"
 }
 
 fn line_row(job: Job, number: Int, line: Line, volume: Int) -> List<Text> {
@@ -100,4 +103,15 @@ fn line_row(job: Job, number: Int, line: Line, volume: Int) -> List<Text> {
     show.rounded_down(margin),
     show.volume(volume),
   ]
+}
+
+// `at` counts the line's jacks from the tower.
+fn jack_line(job: Job, number: Int, line: Line, at: Size) -> Text {
+  tree = job.supports.trees[line.trees[at]].support
+  (before, after) = (line.spans[at], line.spans[at + 1])
+  distance = show.rounded_up(Portion { ..before.portion, from: 0 }.length())
+  drop =
+    jacks.break_between(line.track, before, after) else panic("a safe line's breaks are in range")
+  place = "{tree.name} ({show.exact(tree.height)} m up), at {show.position(job.origin, tree.at)}"
+  "  Line {number} jack: {place}, {distance} from the tower, break {show.percent(drop)}\n"
 }

@@ -54,11 +54,42 @@ fn listed_volume(csv: Str, line_number: Str) -> F64 {
   volume
 }
 
-fn check_row(job: Job, tower: Size, row: [Str]) {
+// Returns the trees that a line's jacks are printed with, after checking the rest of what's
+// printed.
+fn check_jacks(job: Job, tower: Size, anchor: Size, printed: [Str]) -> List<Size> {
+  trees: List<Size> = printed.map(jack => {
+    job.supports.trees.find_where(tree => jack.words().get(3) == tree.support.name)
+      else panic("{jack} names no tree")
+  })
+
+  length = F64(job.towers[tower].at.squared_distance(job.anchors[anchor].support.at)).sqrt()
+  for at, drop in lines.breaks(job, tower, anchor, trees) {
+    tree = job.supports.trees[trees[at]]
+    expect tree.is_approved
+    (height, place) = (tree.support.height / 1000, tree.support.at)
+    expect printed[at].contains(
+      " ({height} m up), at E {F64(place.x) / 1000.0} N {F64(place.y) / 1000.0}, "
+    )
+
+    words = printed[at].words().list()
+    distance = lines.foot(job, tower, anchor, trees[at]).0 * length / 1000.0
+    expect -1e-6 < number(words[12]) - distance < 0.01
+    expect -1e-6 < number(words[17].trim_suffix("%")) - drop < 0.101
+    expect -1e-9 <= drop <= F64(job.supports.max_break) + 1e-9
+  }
+
+  trees
+}
+
+fn check_row(job: Job, tower: Size, row: [Str], printed_jacks: [Str]) {
   [_, name, bearing, span, sag, needed, least_margin, _] = row else panic("a row has eight fields")
   anchor = job.anchors.find_where(listed => listed.support.name == name)
     else panic("there's no anchor named {name}")
   expect job.anchors[anchor].is_approved
+  trees = check_jacks(job, tower, anchor, printed_jacks)
+  held = lines.holds(job, tower, anchor, trees)
+  widest = List.filled_by(held.size - 1, at => held[at + 1].0 - held[at].0).max_by(part => part)
+    else panic("a line has a span")
 
   (head, tail) = (job.towers[tower].at, job.anchors[anchor].support.at)
   (east, north) = (F64(tail.x - head.x) / 1000.0, F64(tail.y - head.y) / 1000.0)
@@ -68,8 +99,8 @@ fn check_row(job: Job, tower: Size, row: [Str]) {
 
   // No figure looks better than it is, and none is out by more than its rounding.
   expect -1e-6 < number(span) - length < 0.011
-  expect -1e-6 < number(sag) - length * F64(job.rig.sag) / 100.0 < 0.012
-  (margin, spare) = lines.walk(job, tower, anchor)
+  expect -1e-6 < number(sag) - widest * length * F64(job.rig.sag) / 100.0 < 0.012
+  (margin, spare) = lines.walk(job, tower, anchor, trees)
   expect number(least_margin) >= 0.0 and -1e-6 < margin / 1000.0 - number(least_margin) < 0.013
 
   // The length formula is over by less than 1%.
@@ -79,7 +110,14 @@ fn check_row(job: Job, tower: Size, row: [Str]) {
 }
 
 test "each printed line is safe to rig, and its figures are its own" (seed: u32) {
-  job = if seed % 4 == 0 { blocks.crowded_block(seed) } else { blocks.random_block(seed) }
+  check_order(if seed % 4 == 0 { blocks.crowded_block(seed) } else { blocks.random_block(seed) })
+}
+
+test "each printed jack is safe to rig, and its figures are its own" (seed: u32) {
+  check_order(blocks.rounded_block(seed))
+}
+
+fn check_order(job: Job) {
   outcome = harvest.work_out(job, Minimums {})
   csv = report.cells_csv(job, outcome)
   order = text(job, outcome)
@@ -89,16 +127,21 @@ test "each printed line is safe to rig, and its figures are its own" (seed: u32)
     tower = job.towers.find_where(site => printed[0].starts_with("{index + 1}: {site.name}, at "))
       else panic("{printed[0]} names no tower")
 
-    var volume = 0.0
-    for printed_row in printed[2..] {
+    // The jacks come after the table, in the order of its lines.
+    table_end = printed.find_where(row => row.contains(" jack: ")) else printed.size
+    var volume = 0.0, next_jack = table_end
+    for printed_row in printed[2..table_end] {
       row = printed_row.words().list()
       line_count += 1
       expect row[0] == "{line_count}"
-      check_row(job, tower, row)
+      jack_count = printed.count(jack => jack.starts_with("  Line {line_count} jack: "))
+      check_row(job, tower, row, printed[next_jack..next_jack + jack_count])
+      next_jack += jack_count
       expect number(row[7]) == listed_volume(csv, row[0])
       volume += number(row[7])
     }
 
+    expect next_jack == printed.size
     at = job.towers[tower].at
     expect printed[0].ends_with(
       "at E {F64(at.x) / 1000.0} N {F64(at.y) / 1000.0}, for {volume.to_fixed(1)} m³"
