@@ -398,3 +398,13 @@ test "a tree can't have an anchor's name" with scenarios {
     expect run_command(arguments) == refused("job.json: two anchors or trees are named a1")
   })
 }
+
+const no_jack_report: Str = embed "../test/shoulder_no_jack.txt"
+
+test "a line over a jack counts as safe, but gives way to one with none" with scenarios {
+  with_tool(() => {
+    anchors = [holder("A1", 205, 5.0, 11.0), holder("A2", 195, 5.0, 46.0)]
+    write_shoulder([kauri()], anchors, sag: "5.05")
+    expect run_command(arguments) == CommandResult { stdout: no_jack_report }
+  })
+}

@@ -178,7 +178,8 @@ fn Search.offer_lines(self, edit plan: Progress) {
   claim @has_grown(old plan, plan)
   claim (plan.picks.size == old plan.picks.size) == @no_line_fits(old plan.picks, @lines.size)
 
-  for line in 0..@lines.size {
+  every_site = List.filled_by(@job.towers.size, site => Size(site))
+  for line in @candidates(every_site, @job.timber) {
     if @would_pay(plan, line) { @add_if_sound(edit plan, [line]) }
   }
 }
@@ -247,14 +248,46 @@ fn Search.pick_lines(self, sites: [Size], timber: [CellVolume]) -> List<Size> {
     if sites.has(line.tower) { @share(timber, result, other, 0) < max(@minimums.line, 1) }
   }
 
-  offered = List
-    .filled_by(@lines.size, index => Size(index))
-    .filter(index => sites.has(@lines[index].tower))
+  offered = @candidates(sites, timber)
   areas = offered.map(index => @corridors[index])
   picked = @line_problem(areas, timber).pick()
   picks = picked.map(pick => offered[pick])
   proof same_shares(self, @line_problem(areas, timber), offered, picked, picks)
   picks
+}
+
+// Returns the lines from these sites, in order. Climbing is slow, so it leaves out any line whose
+// cells of `timber` are exactly those of another from its site that has fewer jacks.
+fn Search.candidates(self, sites: [Size], timber: [CellVolume]) -> List<Size> {
+  listed = List
+    .filled_by(@lines.size, index => Size(index))
+    .filter(index => sites.has(@lines[index].tower))
+  if listed.all(index => @lines[index].trees.is_empty()) { return listed }
+
+  // These spare nearly every pair of lines the slow comparison of their cells.
+  traits = listed.map(index => Traits {
+    index,
+    tower: @lines[index].tower,
+    jack_count: @lines[index].trees.size,
+    checksum: @corridors[index].sum(timber.size, cell => if timber[cell] > 0 { cell } else { 0 }),
+  })
+
+  kept = traits.filter(line => not traits.any(other => {
+    other.checksum == line.checksum
+      and other.tower == line.tower
+      and other.jack_count < line.jack_count
+      and @reaches_all_of(timber, other.index, line.index)
+      and @reaches_all_of(timber, line.index, other.index)
+  }))
+
+  kept.map(line => line.index)
+}
+
+data Traits { index: Size, tower: Size, jack_count: Size, checksum: Int }
+
+// Whether one line reaches each cell of `timber` that the other does.
+fn Search.reaches_all_of(self, timber: [CellVolume], line: Size, other: Size) -> Bool {
+  @corridors[other].all(cell => timber[cell] == 0 or @corridors[line].has(cell))
 }
 
 // Returns the sites that are used, in the job's order.

@@ -111,12 +111,14 @@ test "a plan is sound, and wouldn't be with one more line or fan" (seed: u32) {
 }
 
 // Finishes a plan that has just the first line, where a setup has to add 4 cells and a line 2.
-// Each line is given by its site and its corridor.
-fn finished(sketch: [(Size, Str)]) -> List<Size> {
+// Each line is given by its site and its corridor, and those in `with_jack` have a jack.
+fn finished(sketch: [(Size, Str)], with_jack: [Size] = []) -> List<Size> {
   job = strip([50, 60])
+  var strung = sketch.map(((site, _)) => lines.string(job, site, 0) catch _ { panic("it's safe") })
+  for line in with_jack { strung[line].trees.push(0) }
   Search {
     job,
-    lines: sketch.map(((site, _)) => lines.string(job, site, 0) catch _ { panic("it's safe") }),
+    lines: strung,
     corridors: cover.drawn(sketch.map(((_, row)) => row)),
     minimums: Minimums { setup: 4 * cubic_metre, line: 2 * cubic_metre },
   }.finish([0])
@@ -133,6 +135,58 @@ test "a line that would starve a setup is added once that setup has grown" {
 
 test "a site whose fan is turned down can still have one line, at exactly the minimum" {
   expect finished([(0, "####....."), (1, ".########"), (1, ".....####")]) == [0, 2]
+}
+
+test "finishing never adds a line whose twin has fewer jacks, whichever is listed first" {
+  expect finished([(0, "####...."), (0, "....####"), (0, "....####")], with_jack: [1]) == [0, 2]
+
+  // The twin is turned down, and the setup then grows before the line with the jack has its turn.
+  grows: List<(Size, Str)> = [
+    (0, "..####...."),
+    (1, "....######"),
+    (0, "##........"),
+    (1, "....######"),
+  ]
+  expect finished(grows, with_jack: [3]) == [0, 2, 1]
+}
+
+test "a line with a jack is used if its timber differs at all, or its twin is from another site" {
+  expect finished([(0, "####......"), (0, "....#..#.."), (0, ".....##...")], with_jack: [1])
+    == [0, 1, 2]
+  expect finished([(0, "####...."), (1, "....####"), (0, "....####")], with_jack: [1]) == [0, 1]
+}
+
+// Given only the timber that's left, the program would draft the last two lines. The one with the
+// jack would starve the first setup, and get its fan turned down.
+test "an unused site's fan goes by the timber that's left to find twins" {
+  sketch: List<(Size, Str)> = [
+    (0, "####......"),
+    (1, "...####..."),
+    (1, "....###..."),
+    (1, ".......###"),
+  ]
+  expect finished(sketch, with_jack: [1]) == [0, 2, 3]
+}
+
+fn timber_cells(job: Job, line: Line) -> List<Int> {
+  List
+    .filled_by(job.timber.size, cell => cell)
+    .filter(cell => job.timber[cell] > 0 and reach.reaches(job, line, cell))
+}
+
+test "a plan with jacks is sound and finished, and has no line whose twin has fewer" (seed: u32) {
+  job = blocks.rounded_block(seed)
+  minimums = Minimums { setup: each(0, 3) * cubic_metre, line: each(0, 2) * cubic_metre }
+  plan = draft(job, minimums)
+  expect is_sound(job, minimums, plan.lines)
+  expect missed(job, minimums, plan).is_empty()
+  for line in plan.lines {
+    for other in plan.surveys[line.tower].lines {
+      if other.trees.size < line.trees.size {
+        expect timber_cells(job, other) != timber_cells(job, line)
+      }
+    }
+  }
 }
 
 // The towers and anchors that planners have been given for the first crowded blocks.
