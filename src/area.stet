@@ -90,20 +90,6 @@ pub fn Area.sum(self, cell_count: Size, value: fn(Int) -> Int) -> Int {
   total
 }
 
-pub fn Area.all(self, passes: fn(Int) -> Bool) -> Bool {
-  claim result == every cell: Int {
-    if @holds(cell) { passes(cell) }
-  }
-
-  for run in @runs {
-    for cell in run.start..run.end {
-      if not passes(cell) { return false }
-    }
-  }
-
-  true
-}
-
 // Changes the value of each of the area's cells.
 pub fn Area.update<T: Plain + Equal>(self, edit values: [T], change: fn(T) -> T) {
   claim every cell, value in values {

@@ -85,8 +85,15 @@ pub spec fn Grid.is_real(self, segment: Segment, crossing: Crossing) -> Bool {
   }
 }
 
-pub spec fn includes(crossings: [Crossing], cell: Int, step: Int) -> Bool {
-  any crossing in crossings { crossing.cell == cell and crossing.stretch.has(step) }
+pub spec fn includes(crossings: [Crossing], cell: Int, at: Fraction) -> Bool {
+  any crossing in crossings { crossing.cell == cell and crossing.stretch.spans(at) }
+}
+
+// Each place where the segment is in a cell is in one of the crossings.
+pub spec fn Grid.has_all(self, segment: Segment, crossings: [Crossing]) -> Bool {
+  every at: Fraction, column: Int, row: Int {
+    if @is_in_cell(segment, at, column, row) { includes(crossings, row * @columns + column, at) }
+  }
 }
 
 // Returns the lowest and the highest band that a stretch comes within `distance` of. They may be
@@ -114,11 +121,11 @@ fn Grid.bands(self, travel: Travel, stretch: Stretch, distance: Length = 0) -> (
 }
 
 fn Grid.crossing(self, segment: Segment, column: Int, row: Int) -> Crossing? {
-  claim every step: Int {
-    if @is_over(segment, step, column, row) {
+  claim every at: Fraction {
+    if @is_in_cell(segment, at, column, row) {
       result is some(crossing)
         and crossing.cell == row * @columns + column
-        and crossing.stretch.has(step)
+        and crossing.stretch.spans(at)
     }
   }
 
@@ -132,8 +139,8 @@ fn Grid.crossing(self, segment: Segment, column: Int, row: Int) -> Crossing? {
 }
 
 fn Grid.row_crossings(self, segment: Segment, row: Int) -> List<Crossing> {
-  claim every step: Int, column: Int {
-    if @is_over(segment, step, column, row) { includes(result, row * @columns + column, step) }
+  claim every at: Fraction, column: Int {
+    if @is_in_cell(segment, at, column, row) { includes(result, row * @columns + column, at) }
   }
 
   claim every found in result {
@@ -144,9 +151,9 @@ fn Grid.row_crossings(self, segment: Segment, row: Int) -> List<Crossing> {
   (west, east) = @bands(segment.x(), in_row)
   var crossings = List<Crossing>()
   for column in max(west, 0)..min(east + 1, @columns) {
-    invariant every step: Int, done: Int {
-      if done < column and @is_over(segment, step, done, row) {
-        includes(crossings, row * @columns + done, step)
+    invariant every at: Fraction, done: Int {
+      if done < column and @is_in_cell(segment, at, done, row) {
+        includes(crossings, row * @columns + done, at)
       }
     }
 
@@ -158,18 +165,15 @@ fn Grid.row_crossings(self, segment: Segment, row: Int) -> List<Crossing> {
 
 // Returns every cell that the segment passes over, however briefly, in the grid's order.
 pub fn Grid.crossings(self, segment: Segment) -> List<Crossing> {
-  claim every step: Int, column: Int, row: Int {
-    if @is_over(segment, step, column, row) { includes(result, row * @columns + column, step) }
-  }
-
+  claim @has_all(segment, result)
   claim every found in result { @is_real(segment, found) }
 
   (south, north) = @bands(segment.y(), Stretch { first: 0, last: steps })
   var crossings = List<Crossing>()
   for row in max(south, 0)..min(north + 1, @rows) {
-    invariant every step: Int, column: Int, done: Int {
-      if done < row and @is_over(segment, step, column, done) {
-        includes(crossings, done * @columns + column, step)
+    invariant every at: Fraction, column: Int, done: Int {
+      if done < row and @is_in_cell(segment, at, column, done) {
+        includes(crossings, done * @columns + column, at)
       }
     }
 

@@ -2,7 +2,7 @@
 import ./credit { Fate, Volumes }
 import ./job { Job }
 import ./patches { Patch }
-import ./plan { Minimums, Plan, draft, lacks_no_fan, lacks_no_line }
+import ./plan { Minimums, Plan, draft, lacks_no_fan, lacks_no_line, spares_jacks }
 import ./safety
 import ./soundness
 
@@ -10,7 +10,8 @@ import ./soundness
 pub data Harvest { plan: Plan, fates: List<Fate>, volumes: Volumes, patches: List<Patch> }
 
 pub fn work_out(job: Job, minimums: Minimums) -> Harvest {
-  // Every line keeps its clearances, fits the cable and is tied to an approved anchor.
+  // Every line keeps its clearances, fits the cable and is tied to an approved anchor. Its jacks
+  // hang from approved trees, and their breaks are within the limits.
   claim every line in result.plan.lines { safety.is_safe(job, line) }
 
   // Each line and each setup adds timber that no other reaches, and at least its minimum.
@@ -18,6 +19,9 @@ pub fn work_out(job: Job, minimums: Minimums) -> Harvest {
 
   // It wouldn't be sound with one more safe line, or with an unused site's fan.
   claim lacks_no_line(job, minimums, result.plan.lines) and lacks_no_fan(job, minimums, result.plan)
+
+  // No line is used where one from its site with fewer jacks reaches the same timber cells.
+  claim spares_jacks(job, result.plan.lines)
 
   // Each timber cell is credited to exactly one line or marked unreachable.
   claim result.fates.size == job.timber.size

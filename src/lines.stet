@@ -46,15 +46,17 @@ pub fn Line.profile(self, job: Job) -> List<Gap> {
   })
 }
 
-// `span` has to be the whole line.
 fn obstruction(job: Job, track: Segment, span: Span) -> Refusal? {
+  require span.portion.is_whole()
   claim if result is none {
     safety.keeps_clearance(job, track, span)
   } else {
     safety.is_obstructed(job, track, span.cable)
   }
 
-  gaps = job.terrain.grid.crossings(track).map(crossing => span.gap(job, crossing))
+  crossings = job.terrain.grid.crossings(track)
+  proof spans.clears_all_the_way(job, track, span, crossings)
+  gaps = crossings.map(crossing => span.gap(job, crossing))
   if gaps.any(found => found is none) { return :unknown_ground }
   if gaps.any(found => found is some(gap) and gap.clearance() < job.rig.clearance) {
     return :low_over_ground

@@ -1,5 +1,5 @@
 // Chooses the tower sites, and then the fan of lines at each.
-part proofs/plan, proofs/finished
+part proofs/plan, proofs/finished, proofs/twins
 
 import parallel
 import ./area { Area }
@@ -45,11 +45,27 @@ pub spec fn lacks_no_fan(job: Job, minimums: Minimums, plan: Plan) -> Bool {
   }
 }
 
+// No line that `string` allows from the same site has fewer jacks than a chosen one, and reaches
+// exactly the same timber cells.
+pub spec fn spares_jacks(job: Job, chosen: [Line]) -> Bool {
+  opaque
+  every line in chosen {
+    every anchor: Size {
+      if line.tower < job.towers.size and anchor < job.anchors.size {
+        if string(job, line.tower, anchor) returns other {
+          other.trees.size >= line.trees.size or not reach.has_same_timber(job, line, other)
+        }
+      }
+    }
+  }
+}
+
 pub fn draft(job: Job, minimums: Minimums) -> Plan {
   claim every line in result.lines { safety.is_safe(job, line) }
   claim soundness.is_sound(job, minimums, result.lines)
   claim lacks_no_line(job, minimums, result.lines)
   claim lacks_no_fan(job, minimums, result)
+  claim spares_jacks(job, result.lines)
 
   // The surveys, from which those fans are picked, have every safe line.
   claim every tower: Size, anchor: Size {
@@ -65,7 +81,14 @@ pub fn draft(job: Job, minimums: Minimums) -> Plan {
   picks = search.choose()
   lines = picks.map(pick => safe_lines[pick])
   proof same_soundness(search, picks, lines)
+  prove every tower: Size, anchor: Size {
+    if tower < job.towers.size and anchor < job.anchors.size {
+      if string(job, tower, anchor) returns line { line.tower == tower and safe_lines.has(line) }
+    }
+  }
+
   proof no_line_is_missed(search, picks, lines)
+  proof no_twin_has_fewer_jacks(search, picks, lines)
   Plan { lines, surveys, within_reach: area.union(corridors) }
 }
 
@@ -74,7 +97,7 @@ type Search { job: read Job, lines: [Line], corridors: [Area], minimums: Minimum
   claim @corridors.size == @lines.size and every line in @lines { line.tower < @job.towers.size }
 
 fn Search.choose(self) -> List<Size> {
-  claim @all_pay(result) and @is_finished(result)
+  claim @all_pay(result) and @is_finished(result) and @none_outdone(@job.timber, result)
   claim every pick in @first_picks() { result.has(pick) }
   claim if @is_finished(@first_picks()) { is_permutation(result, @first_picks()) }
 
@@ -106,7 +129,7 @@ fn Search.working_order(self, picks: [Size]) -> List<Size> {
 // These are sound. But a site that's dropped here may be worth having after all, since the lines
 // that took its timber may have been dropped too.
 fn Search.first_picks(self) -> List<Size> {
-  claim @all_pay(result)
+  claim @all_pay(result) and @none_outdone(@job.timber, result)
 
   alone = parallel.filled_by(@job.towers.size, site => {
     @fan_area(site, @pick_lines([site], @job.timber))
@@ -135,6 +158,7 @@ fn Search.finish(self, first: [Size]) -> List<Size> {
   // No line is lost, and whatever is added leaves the plan sound.
   claim every pick in first { result.has(pick) }
   claim result == first or @all_pay(result)
+  claim if @none_outdone(@job.timber, first) { @none_outdone(@job.timber, result) }
 
   // It only stops once the plan is finished, and it leaves a finished plan as it is.
   claim @is_finished(result)
@@ -146,6 +170,7 @@ fn Search.finish(self, first: [Size]) -> List<Size> {
   // An addition can make way for one that was turned down, so this goes round until there's none.
   loop {
     invariant first.is_prefix_of(plan.picks) and (plan.picks == first or @all_pay(plan.picks))
+    invariant if @none_outdone(@job.timber, first) { @none_outdone(@job.timber, plan.picks) }
     invariant if @is_finished(first) { plan.picks == first }
 
     count = plan.picks.size
@@ -159,6 +184,7 @@ spec fn Search.has_grown(self, before: Progress, after: Progress) -> Bool {
   @are_listed(after.picks)
     and @leaves(after.picks, after.left)
     and before.picks.is_prefix_of(after.picks)
+    and (@none_outdone(@job.timber, after.picks) or not @none_outdone(@job.timber, before.picks))
     and if after.picks.size == before.picks.size { after == before } else { @all_pay(after.picks) }
 }
 
@@ -169,6 +195,7 @@ fn Search.offer_fans(self, edit plan: Progress) {
     == @no_fan_fits(old plan.picks, old plan.left, @job.towers.size)
 
   for site in 0..@job.towers.size {
+    proof outdone_for_what_is_left(self, plan.picks, plan.left)
     if not @is_used(site, plan.picks) { @add_if_sound(edit plan, @pick_lines([site], plan.left)) }
   }
 }
@@ -179,13 +206,26 @@ fn Search.offer_lines(self, edit plan: Progress) {
   claim (plan.picks.size == old plan.picks.size) == @no_line_fits(old plan.picks, @lines.size)
 
   every_site = List.filled_by(@job.towers.size, site => Size(site))
-  for line in @candidates(every_site, @job.timber) {
+  offered = @candidates(every_site, @job.timber)
+  proof twins_fit_alike(self, plan.picks)
+  prove every best: Size {
+    if best < @lines.size and not @is_outdone(@job.timber, best) { offered.has(best) }
+  } by {
+    prove every_site[@lines[best].tower] == @lines[best].tower
+  }
+
+  for count, line in offered {
+    invariant @has_grown(old plan, plan)
+    invariant (plan.picks.size == old plan.picks.size)
+      == every done in offered[..count] { not @all_pay(old plan.picks + [done]) }
+
     if @would_pay(plan, line) { @add_if_sound(edit plan, [line]) }
   }
 }
 
 fn Search.add_if_sound(self, edit plan: Progress, picks: [Size]) {
   proved require @are_listed(plan.picks) and @are_listed(picks) and @leaves(plan.picks, plan.left)
+  proved require @none_outdone(@job.timber, picks)
   claim @has_grown(old plan, plan)
   claim plan.picks
     == if @all_pay(old plan.picks + picks) { old plan.picks + picks } else { old plan.picks }
@@ -243,7 +283,7 @@ fn Search.pick_lines(self, sites: [Size], timber: [CellVolume]) -> List<Size> {
   claim every pick in result { pick < @lines.size and sites.has(@lines[pick].tower) }
 
   // Each line that's picked pays, and no other from these sites would.
-  claim @lines_pay(timber, result)
+  claim @lines_pay(timber, result) and @none_outdone(timber, result)
   claim every other, line in @lines {
     if sites.has(line.tower) { @share(timber, result, other, 0) < max(@minimums.line, 1) }
   }
@@ -253,41 +293,86 @@ fn Search.pick_lines(self, sites: [Size], timber: [CellVolume]) -> List<Size> {
   picked = @line_problem(areas, timber).pick()
   picks = picked.map(pick => offered[pick])
   proof same_shares(self, @line_problem(areas, timber), offered, picked, picks)
+  proof twins_stand_in(self, timber, picks)
   picks
 }
 
 // Returns the lines from these sites, in order. Climbing is slow, so it leaves out any line whose
 // cells of `timber` are exactly those of another from its site that has fewer jacks.
 fn Search.candidates(self, sites: [Size], timber: [CellVolume]) -> List<Size> {
+  claim every pick: Size {
+    result.has(pick)
+      == (pick < @lines.size and sites.has(@lines[pick].tower) and not @is_outdone(timber, pick))
+  }
+
   listed = List
     .filled_by(@lines.size, index => Size(index))
     .filter(index => sites.has(@lines[index].tower))
   if listed.all(index => @lines[index].trees.is_empty()) { return listed }
 
   // These spare nearly every pair of lines the slow comparison of their cells.
-  traits = listed.map(index => Traits {
-    index,
-    tower: @lines[index].tower,
-    jack_count: @lines[index].trees.size,
-    checksum: @corridors[index].sum(timber.size, cell => if timber[cell] > 0 { cell } else { 0 }),
-  })
+  checksums = listed.map(line => @checksum(timber, line))
+  var kept = List<Size>()
+  for at, line in listed {
+    invariant every pick: Size {
+      kept.has(pick) == (listed[..at].has(pick) and not @is_outdone(timber, pick))
+    }
 
-  kept = traits.filter(line => not traits.any(other => {
-    other.checksum == line.checksum
-      and other.tower == line.tower
-      and other.jack_count < line.jack_count
-      and @reaches_all_of(timber, other.index, line.index)
-      and @reaches_all_of(timber, line.index, other.index)
-  }))
+    if not @has_better_twin(timber, listed, checksums, at) { kept.push(line) }
+  }
 
-  kept.map(line => line.index)
+  kept
 }
 
-data Traits { index: Size, tower: Size, jack_count: Size, checksum: Int }
+fn Search.has_better_twin(
+  self,
+  timber: [CellVolume],
+  listed: [Size],
+  checksums: [Int],
+  at: Size,
+) -> Bool {
+  proved require checksums.size == listed.size and at < listed.size
+  proved require every place, line in listed {
+    line < @lines.size and checksums[place] == @checksum_of(timber, line)
+  }
+
+  claim result == any other in listed { @outdoes(timber, other, listed[at]) }
+
+  line = listed[at]
+  for place, other in listed {
+    invariant every done in listed[..place] { not @outdoes(timber, done, line) }
+
+    proof same_checksums(self, timber, other, line)
+    if checksums[place] == checksums[at]
+        and @lines[other].tower == @lines[line].tower
+        and @lines[other].trees.size < @lines[line].trees.size
+        and @reaches_all_of(timber, other, line)
+        and @reaches_all_of(timber, line, other) {
+      return true
+    }
+  }
+
+  false
+}
+
+// Lines that reach the same cells of `timber` have the same checksum, and others seldom do.
+fn Search.checksum(self, timber: [CellVolume], line: Size) -> Int {
+  claim result == @checksum_of(timber, line)
+
+  @corridors[line].sum(timber.size, cell => if timber[cell] > 0 { cell } else { 0 })
+}
 
 // Whether one line reaches each cell of `timber` that the other does.
 fn Search.reaches_all_of(self, timber: [CellVolume], line: Size, other: Size) -> Bool {
-  @corridors[other].all(cell => timber[cell] == 0 or @corridors[line].has(cell))
+  claim result == every cell, volume in timber {
+    if volume > 0 and @covers(other, cell) { @covers(line, cell) }
+  }
+
+  missed = @corridors[other].sum(timber.size, cell => {
+    if timber[cell] > 0 and not @corridors[line].has(cell) { 1 } else { 0 }
+  })
+
+  missed == 0
 }
 
 // Returns the sites that are used, in the job's order.

@@ -22,6 +22,7 @@ pub fn Portion.is_whole(self) -> Bool { @size() == @whole }
 pub fn Portion.length(self) -> Int {
   claim result >= 0 and result * result * @whole >= @size() * @size()
   claim (result - 1) * (result - 1) * @whole < @size() * @size()
+  claim if @is_whole() { (result - 1) * (result - 1) < @whole }
 
   ceil_sqrt(Int(ceil_quotient(i128(@size()) * @size(), @whole)))
 }
@@ -56,4 +57,21 @@ pub fn Portion.steps_in(self, stretch: Stretch) -> Stretch {
 pub fn Portion.segment_step(self, step: Step) -> Step {
   if @is_whole() { return step }
   Int((i128(@from) * steps + i128(step) * @size()) / @whole)
+}
+
+// `steps_in` has every step that a place in the stretch rounds to.
+pub proof fn loses_no_step(portion: Portion, stretch: Stretch, at: Fraction, step: Int) {
+  require stretch.spans(at), portion.rounds_to(at, step)
+  claim portion.meets(stretch) and portion.steps_in(stretch).has(step)
+
+  spec size = portion.to - portion.from
+  spec here = (at.part * portion.whole - portion.from * at.whole) * steps
+  spec low = stretch.first * portion.whole - portion.from * steps
+  spec high = stretch.last * portion.whole - portion.from * steps
+  prove low * at.whole <= here <= high * at.whole
+  prove low * at.whole < (step + 1) * size * at.whole
+  prove low < (step + 1) * size and low <= size * steps
+  prove high * at.whole > (step - 1) * size * at.whole
+  prove high > (step - 1) * size and high >= 0
+  prove 0 <= step <= steps
 }

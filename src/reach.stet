@@ -48,6 +48,13 @@ pub spec fn is_reached(job: Job, line: Line, cell: Int) -> Bool {
     and reaches(job, line, cell)
 }
 
+pub spec fn has_same_timber(job: Job, line: Line, other: Line) -> Bool {
+  opaque
+  every cell, volume in job.timber {
+    if volume > 0 { is_reached(job, line, cell) == is_reached(job, other, cell) }
+  }
+}
+
 proof fn reached_is_near(job: Job, line: Line, cell: Int) {
   claim if is_reached(job, line, cell) {
     any at: Fraction {

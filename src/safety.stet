@@ -5,17 +5,16 @@ import ./job { Job }
 import ./lines { Line }
 import ./spans { Span }
 
-spec fn squared_length(track: Segment) -> Int {
+pub spec fn squared_length(track: Segment) -> Int {
   (east, north) = (track.end.x - track.start.x, track.end.y - track.start.y)
   east * east + north * north
 }
 
 // The cable is at least as wide as its portion of the track, and sags by at least the engineer's
 // allowance on that width.
-pub spec fn is_hung(job: Job, track: Segment, span: Span) -> Bool {
+pub spec fn is_hung(job: Job, span: Span) -> Bool {
   size = span.portion.to - span.portion.from
-  span.portion.whole == squared_length(track)
-    and span.cable.span * span.cable.span * span.portion.whole >= size * size
+  span.cable.span * span.cable.span * span.portion.whole >= size * size
     and span.cable.sag * 10_000 >= span.cable.span * job.rig.sag.units
 }
 
@@ -31,25 +30,28 @@ pub spec fn is_strung(job: Job, line: Line) -> Bool {
     and last.portion.to == last.portion.whole
     and job.terrain.has_ground(tower.at, first.cable.start - tower.height)
     and job.terrain.has_ground(anchor.at, last.cable.end - anchor.height)
-    and every span in line.spans { is_hung(job, line.track, span) }
+    and every span in line.spans {
+      span.portion.whole == squared_length(line.track) and is_hung(job, span)
+    }
 }
 
-// One span ends where the next begins. That's at the track's nearest place to an approved tree that
-// is close enough, and at the tree's height above the ground of its own cell.
-pub spec fn rests_on(job: Job, track: Segment, tree: Size, before: Span, after: Span) -> Bool {
+// The place is the track's nearest to an approved tree that's close enough, and strictly between
+// its ends. The height is the tree's, above the ground of its own cell.
+pub spec fn can_hang_jack(job: Job, track: Segment, tree: Size, along: Int, height: Int) -> Bool {
+  opaque
   listed = job.supports.trees.get(tree) else return false
-  at = Fraction { part: before.portion.to, whole: before.portion.whole }
+  if not 0 < along < squared_length(track) { return false }
+  at = Fraction { part: along, whole: squared_length(track) }
   listed.is_approved
-    and after.portion.from == before.portion.to
-    and after.cable.start == before.cable.end
     and track.is_closest(at, listed.support.at)
     and track.is_within(at, job.supports.max_offset, listed.support.at)
-    and job.terrain.has_ground(listed.support.at, before.cable.end - listed.support.height)
+    and job.terrain.has_ground(listed.support.at, height - listed.support.height)
 }
 
 // The slope drops by 0 to `limit` hundredths of a percent. A span's slope is its rise, times the
 // track's length, over its portion's size. That length is a square root, so both sides are squared.
 pub spec fn breaks_within(limit: Int, track: Segment, before: Span, after: Span) -> Bool {
+  opaque
   run_before = before.portion.to - before.portion.from
   run_after = after.portion.to - after.portion.from
   drop = (before.cable.end - before.cable.start) * run_after
@@ -58,15 +60,14 @@ pub spec fn breaks_within(limit: Int, track: Segment, before: Span, after: Span)
   drop >= 0 and (10_000 * drop) * (10_000 * drop) * squared_length(track) <= most * most
 }
 
+// Each span ends at a jack, where the next begins.
 pub spec fn has_safe_jacks(job: Job, line: Line) -> Bool {
   line.trees.size <= 2 and line.spans.size == line.trees.size + 1 and every at, tree in line.trees {
-    rests_on(job, line.track, tree, line.spans[at], line.spans[at + 1])
-      and breaks_within(
-        job.supports.max_break.units,
-        line.track,
-        line.spans[at],
-        line.spans[at + 1],
-      )
+    (before, after) = (line.spans[at], line.spans[at + 1])
+    can_hang_jack(job, line.track, tree, before.portion.to, before.cable.end)
+      and after.portion.from == before.portion.to
+      and after.cable.start == before.cable.end
+      and breaks_within(job.supports.max_break.units, line.track, before, after)
   }
 }
 
@@ -85,6 +86,7 @@ pub spec fn is_high_enough(job: Job, cable: Cable, step: Int, cell: Int) -> Bool
 // From end to end, the span is high enough above each cell that it's over. A place between two of
 // its steps counts at both.
 pub spec fn keeps_clearance(job: Job, track: Segment, span: Span) -> Bool {
+  opaque
   every at: Fraction, step: Int, column: Int, row: Int {
     if job.terrain.grid.is_in_cell(track, at, column, row) and span.portion.rounds_to(at, step) {
       is_high_enough(job, span.cable, step, row * job.terrain.grid.columns + column)

@@ -1,9 +1,9 @@
 // One span of a line, and how close it comes to the ground.
 import ./cable { Cable, Height, hang }
-import ./geometry { Stretch }
+import ./geometry { Fraction, Segment, Stretch }
 import ./grid { Crossing }
 import ./job { Job }
-import ./portion { Portion }
+import ./portion { Portion, loses_no_step }
 import ./safety
 import ./units { Length, Step }
 
@@ -11,6 +11,11 @@ import ./units { Length, Step }
 pub data Span { portion: Portion, cable: Cable }
 
 pub fn hang_over(job: Job, portion: Portion, start: Height, end: Height) -> Span {
+  claim result.portion == portion and result.cable.start == start and result.cable.end == end
+  claim safety.is_hung(job, result)
+  claim result.cable.span == portion.length()
+  claim (result.cable.sag - 1) * 10_000 < result.cable.span * job.rig.sag.units
+
   Span { portion, cable: hang(start, end, portion.length(), job.rig.sag) }
 }
 
@@ -52,7 +57,38 @@ pub fn Span.gap(self, job: Job, crossing: Crossing) -> Gap? {
 
 // `crossings` are the whole line's.
 pub fn Span.is_clear(self, job: Job, crossings: [Crossing]) -> Bool {
+  claim every track: Segment {
+    if result and job.terrain.grid.has_all(track, crossings) {
+      safety.keeps_clearance(job, track, self)
+    }
+  } by {
+    clears_all_the_way(job, track, self, crossings)
+  }
+
   crossings.all(crossing => {
     not @portion.meets(crossing.stretch) or (@gap(job, crossing) is some(gap) and gap.margin() >= 0)
   })
+}
+
+spec fn Span.clears(self, job: Job, crossings: [Crossing]) -> Bool {
+  every crossing in crossings {
+    every step: Int {
+      if @portion.meets(crossing.stretch) and @portion.steps_in(crossing.stretch).has(step) {
+        safety.is_high_enough(job, @cable, step, crossing.cell)
+      }
+    }
+  }
+}
+
+pub proof fn clears_all_the_way(job: Job, track: Segment, span: Span, crossings: [Crossing]) {
+  require job.terrain.grid.has_all(track, crossings)
+  claim if span.clears(job, crossings) { safety.keeps_clearance(job, track, span) }
+
+  prove every stretch: Stretch, at: Fraction, step: Int {
+    if stretch.spans(at) and span.portion.rounds_to(at, step) {
+      span.portion.meets(stretch) and span.portion.steps_in(stretch).has(step)
+    }
+  } by {
+    loses_no_step(span.portion, stretch, at, step)
+  }
 }

@@ -174,3 +174,31 @@ proof fn rounds_up(a: Int, b: Int) {
   require a >= 0, b > 0
   claim a * b <= (a + b - 1) / b * (b * b)
 }
+
+// Beside a segment, a point's projection is the closest place to it.
+pub proof fn foot_is_within(segment: Segment, point: Point, distance: Int, along: Int) {
+  spec whole = squared(segment.start, segment.end)
+
+  require along == along_of(segment, point), 0 < along < whole
+  require segment.comes_within(distance, point)
+
+  spec foot = Fraction { part: along, whole }
+  claim segment.is_closest(foot, point) and segment.is_within(foot, distance, point)
+
+  projection_is_closest(segment, point, foot)
+  prove every at: Fraction {
+    if segment.is_within(at, distance, point) { segment.is_within(foot, distance, point) }
+  } by {
+    spec (least, gap) = (segment.squared_gap(foot, point), segment.squared_gap(at, point))
+    stays_below(least, whole, gap, at.whole, distance * distance)
+  }
+}
+
+// If a / b² is at most c / d², then it's within any limit on that.
+proof fn stays_below(a: Int, b: Int, c: Int, d: Int, limit: Int) {
+  require b > 0, d > 0, a * (d * d) <= c * (b * b), c <= limit * (d * d)
+  claim a <= limit * (b * b)
+
+  prove c * (b * b) <= limit * (d * d) * (b * b)
+  prove d * d > 0
+}
