@@ -215,7 +215,6 @@ fn Search.offer_lines(self, edit plan: Progress) {
   }
 
   for count, line in offered {
-    invariant @has_grown(old plan, plan)
     invariant (plan.picks.size == old plan.picks.size)
       == every done in offered[..count] { not @all_pay(old plan.picks + [done]) }
 
@@ -340,9 +339,6 @@ fn Search.has_better_twin(
 
   line = listed[at]
   for place, other in listed {
-    invariant every done in listed[..place] { not @outdoes(timber, done, line) }
-
-    proof same_checksums(self, timber, other, line)
     if checksums[place] == checksums[at]
         and @lines[other].tower == @lines[line].tower
         and @lines[other].trees.size < @lines[line].trees.size

@@ -69,9 +69,7 @@ pub proof fn loses_no_step(portion: Portion, stretch: Stretch, at: Fraction, ste
   spec low = stretch.first * portion.whole - portion.from * steps
   spec high = stretch.last * portion.whole - portion.from * steps
   prove low * at.whole <= here <= high * at.whole
-  prove low * at.whole < (step + 1) * size * at.whole
   prove low < (step + 1) * size and low <= size * steps
-  prove high * at.whole > (step - 1) * size * at.whole
   prove high > (step - 1) * size and high >= 0
   prove 0 <= step <= steps
 }

@@ -198,7 +198,4 @@ pub proof fn foot_is_within(segment: Segment, point: Point, distance: Int, along
 proof fn stays_below(a: Int, b: Int, c: Int, d: Int, limit: Int) {
   require b > 0, d > 0, a * (d * d) <= c * (b * b), c <= limit * (d * d)
   claim a <= limit * (b * b)
-
-  prove c * (b * b) <= limit * (d * d) * (b * b)
-  prove d * d > 0
 }

@@ -27,12 +27,6 @@ spec fn Search.checksum_of(self, timber: [CellVolume], pick: Size) -> Int {
     .sum(cell => if @covers(pick, cell) and timber[cell] > 0 { cell } else { 0 })
 }
 
-proof fn same_checksums(search: Search, timber: [CellVolume], a: Size, b: Size) {
-  claim if search.are_twins(timber, a, b) {
-    search.checksum_of(timber, a) == search.checksum_of(timber, b)
-  }
-}
-
 // Each line has a twin that isn't outdone, which may be itself.
 proof fn has_best_twin(search: Search, timber: [CellVolume], pick: Size) {
   require pick < search.lines.size
@@ -41,7 +35,6 @@ proof fn has_best_twin(search: Search, timber: [CellVolume], pick: Size) {
     search.are_twins(timber, best, pick) and not search.is_outdone(timber, best)
   }
 
-  prove search.are_twins(timber, pick, pick)
   prove every other: Size {
     if search.outdoes(timber, other, pick) {
       any best: Size {
@@ -66,11 +59,6 @@ proof fn twins_stand_in(search: Search, timber: [CellVolume], picks: [Size]) {
     }
   } by {
     has_best_twin(search, timber, pick)
-    prove every best: Size {
-      if search.are_twins(timber, best, pick) {
-        search.share(timber, picks, best, 0) == search.share(timber, picks, pick, 0)
-      }
-    }
   }
 }
 
@@ -108,19 +96,10 @@ proof fn twin_pays_too(search: Search, picks: [Size], a: Size, b: Size) {
     }
   }
 
-  prove every pick: Int {
-    search.share(timber, with_a, pick, 1) == search.share(timber, with_b, pick, 1)
-  }
-
-  prove search.share(timber, with_a, a, 1) == search.share(timber, with_a, b, 1)
   prove every site: Int, cell: Int {
     if 0 <= cell < timber.size and timber[cell] > 0 {
       search.is_only_site(with_a, site, cell) == search.is_only_site(with_b, site, cell)
     }
-  }
-
-  prove every site: Int {
-    search.setup_adds(with_a, site) == search.setup_adds(with_b, site)
   }
 }
 
@@ -129,10 +108,6 @@ proof fn outdone_for_what_is_left(search: Search, picks: [Size], left: [CellVolu
   require search.leaves(picks, left)
   claim every pick: Size {
     if search.is_outdone(search.job.timber, pick) { search.is_outdone(left, pick) }
-  }
-
-  prove every a: Size, b: Size {
-    if search.are_twins(search.job.timber, a, b) { search.are_twins(left, a, b) }
   }
 }
 
@@ -143,15 +118,6 @@ proof fn no_twin_has_fewer_jacks(search: Search, picks: [Size], chosen: [Line]) 
     every other in search.lines {
       if other.tower == line.tower and other.trees.size < line.trees.size {
         not reach.has_same_timber(search.job, line, other)
-      }
-    }
-  }
-
-  prove every pick in picks {
-    every index, other in search.lines {
-      if other.tower == search.lines[pick].tower
-          and reach.has_same_timber(search.job, search.lines[pick], other) {
-        search.are_twins(search.job.timber, Size(index), pick)
       }
     }
   }
