@@ -42,7 +42,7 @@ None.
   refused for the reason that it has as a single span.
 - A jack's place on its line isn't rounded. Its break is worked out with the line's length rounded
   up to a millimetre, so one that's just under the limit may be refused. A break of 0 never is.
-- In rule 7, the fan for the timber that's left goes by that timber alone when it applies rule 12.
+- Rule 12 also applies within rule 7's fan, where it compares only the timber that the plan leaves.
 - No line passes over a cell with no elevation. A timber cell with no data has no timber.
 - A cell has no data if its value is the grid's NODATA_value to within one part in a million. That
   marker is -9999 if the header gives none.

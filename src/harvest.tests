@@ -41,3 +41,26 @@ test "the printed lines and patches account for all the timber" (seed: u32) {
   expect outcome.volumes.by_line.sum() + outcome.patches.sum(patch => patch.volume)
     == job.timber.sum()
 }
+
+// The line runs from corner to corner of the largest grid, and sags far into the ground as one
+// span.
+test "jacks at the limits of every range are tried and printed" {
+  (x, height) = (each(0.001, 50_000.0, 70_000.0), each(0, 9000, 100_000))
+  header = "ncols 2\nnrows 2\nxllcorner 0\nyllcorner 0\ncellsize 50000\n"
+  source = """
+    \{"block": "Extreme",
+    "rig": \{"tower_height": 9000, "cable": 100000, "rigging": 0, "sag_percent": 10,
+      "clearance": 0, "stream_clearance": 0, "lateral_reach": 100000},
+    "towers": [\{"name": "T", "x": 0, "y": 0}],
+    "anchors": [\{"name": "A", "x": 68000, "y": 68000.001, "height": 9000, "approved": true}],
+    "streams": [],
+    "supports": \{"max_offset": 100000, "max_break_percent": 100, "trees": [
+      \{"name": "K", "x": {x}, "y": 0, "height": {height}, "approved": true},
+      \{"name": "L", "x": 100000, "y": 35999.999, "height": {height}, "approved": true}]}}
+    """
+
+  elevation = raster.read_elevation("{header}-500 -500 -500 -500")
+  job = job_file.read(source, elevation, raster.read_timber("{header}1 1 1 1"))
+  printed = report.text(job, work_out(job, Minimums {}))
+  expect printed.contains("Line 1 jack: K (9000 m up)") == (x > 1.0 and height == 9000)
+}
