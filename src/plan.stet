@@ -309,7 +309,7 @@ fn Search.candidates(self, sites: [Size], timber: [CellVolume]) -> List<Size> {
     .filter(index => sites.has(@lines[index].tower))
   if listed.all(index => @lines[index].trees.is_empty()) { return listed }
 
-  // These spare nearly every pair of lines the slow comparison of their cells.
+  // Checksums spare nearly every pair of lines the slow comparison of their cells.
   checksums = listed.map(line => @checksum(timber, line))
   var kept = List<Size>()
   for at, line in listed {

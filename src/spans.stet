@@ -45,6 +45,8 @@ pub fn Span.gap(self, job: Job, crossing: Crossing) -> Gap? {
   over = @portion.steps_in(crossing.stretch)
   step = @cable.lowest_step(over.first, over.last)
   stream = job.terrain.stream_at[crossing.cell]
+
+  // `over` was rounded outward, so its ends may map back to just outside the crossing.
   Gap {
     stretch: crossing.stretch,
     step: @portion.segment_step(step).clamp(crossing.stretch.first, crossing.stretch.last),
