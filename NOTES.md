@@ -1,12 +1,15 @@
 # Notes
 
 ## Open questions
-None.
+- May a stream's own clearance be below `rig.clearance`? The ticket sets no lower limit, but a line
+  that low would break rule 1. For now it's a mistake in the input, as such a `rig.stream_clearance`
+  is, so that no work order lists a height that the cable isn't allowed to come down to.
 
 ## Rules that must always hold
 1. No line comes closer to the ground than the clearance, anywhere from tower to anchor. That
    goes for each of its spans, and at its jacks.
-2. No line comes closer to a protected stream than the stream clearance.
+2. No line comes closer to a protected stream than that stream's clearance, which is its own if it
+   has one, and otherwise the rig's. Where strips share a cell, that goes for each of their streams.
 3. No line needs more cable than we have, for all of its spans together and the rigging.
 4. No line is tied to an anchor that isn't approved.
 5. Each timber cell is credited to exactly one line, which reaches it, or is marked unreachable.
@@ -26,6 +29,9 @@ None.
     limit.
 12. Where two lines from one site reach exactly the same timber cells, no plan uses the one with
     more jacks.
+13. The work order lists every stream's own clearance, even if no line crosses that stream.
+14. The work order's second line says that tree strength isn't checked when the plan has a jack, and
+    only then.
 
 ## Other rules
 - The clearance applies right up to the anchor. An anchor that holds the cable lower than the
@@ -48,13 +54,16 @@ None.
   marker is -9999 if the header gives none.
 - A height is held to its limits before it's rounded, so -500.0001 is refused.
 - A tower, an anchor or a tree that's off the grid or on a cell with no elevation is a mistake in
-  the input. So is a stream clearance below the ordinary one, and `"supports": null`.
+  the input. So is a stream clearance below the ordinary one, whether it's the rig's or a stream's
+  own, and `"supports": null`.
 - No two towers may have the same name, nor any two of the anchors and trees. Capitals, hidden
   characters, the kind and number of spaces, and how a macron was typed don't make names differ. A
   letter whose capital is two letters counts as those two, so "ß" is "ss". Streams may share a name.
 - A tower, an anchor or a tree on a border between cells stands on the cell to its north or east.
 - A whole cell is protected if any part of it is within a stream's buffer. Rounding errs toward
   protecting it, by up to two millionths of the length of that leg of the stream.
+- Over a cell that's in several strips, a profile names the stream with the highest clearance, and
+  among equals the earliest listed.
 - Lateral reach is measured horizontally, from a cell's centre to the nearest point of the line,
   so it also extends past the line's ends. Only a protected cell blocks the pull.
 - A cell that several chosen lines reach goes to the nearest, and a tie to the earlier line.
