@@ -17,8 +17,9 @@ pub fn text(job: Job, harvest: Harvest) -> Text {
   var sites = harvest.plan.lines.map(line => line.tower)
   sites.dedup()
 
+  has_jack = harvest.plan.lines.any(line => not line.trees.is_empty())
   var sections: List<Text> = [
-    heading(job.block, job.terrain.grid.cell_size),
+    heading(job.block, job.terrain.grid.cell_size, has_jack),
     allowances(job.rig),
     totals(job, harvest, sites.size),
   ]
@@ -27,11 +28,17 @@ pub fn text(job: Job, harvest: Harvest) -> Text {
   sections.join("\n")
 }
 
-fn heading(block: Str, cell_size: Int) -> Text {
+fn heading(block: Str, cell_size: Int, has_jack: Bool) -> Text {
   claim if cell_size > 2 * metre { result.contains(coarse_grid_warning(cell_size)) }
 
+  unchecked = if has_jack {
+    "Tension, payload, anchor strength and tree strength"
+  } else {
+    "Tension, payload and anchor strength"
+  }
+
   var printed = "DRAFT WORK ORDER: {block}\n"
-  printed += "For the engineer to review. Tension, payload and anchor strength aren't checked.\n"
+  printed += "For the engineer to review. {unchecked} aren't checked.\n"
   if cell_size > max_fine_cell_size { printed += coarse_grid_warning(cell_size) }
   printed + "Lengths are in metres, and bearings are from grid north.\n"
 }

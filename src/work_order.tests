@@ -121,6 +121,8 @@ fn check_order(job: Job) {
   outcome = harvest.work_out(job, Minimums {})
   csv = report.cells_csv(job, outcome)
   order = text(job, outcome)
+  expect order.lines()[1].contains("tree strength") == order.contains(" jack: ")
+
   var line_count = 0
   for index, section in order.split_text("\nSetup ").list()[1..] {
     printed = section.lines()

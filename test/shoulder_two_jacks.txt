@@ -1,5 +1,5 @@
 DRAFT WORK ORDER: Shoulder
-For the engineer to review. Tension, payload and anchor strength aren't checked.
+For the engineer to review. Tension, payload, anchor strength and tree strength aren't checked.
 Coarse grid: 10 m cells can hide a crest and overstate clearance. Survey each line.
 Lengths are in metres, and bearings are from grid north.
 
