@@ -54,10 +54,16 @@ pub fn add_tree(edit job: Job, at: Point, height: Int, is_approved: Bool = true)
   job.supports.trees.push(Tree { support: support(name, at, height), is_approved })
 }
 
-pub fn add_stream(edit job: Job, path: [Point], buffer: Int = 0) {
-  streams = job.terrain.streams
-    + [Stream { name: "S{job.terrain.streams.size}", path, buffer: buffer * metre }]
-  job.terrain = Terrain.new(job.terrain.grid, job.terrain.elevation, streams)
+pub fn add_stream(edit job: Job, path: [Point], buffer: Int = 0, clearance: Int? = none) {
+  stream = Stream {
+    name: "S{job.terrain.streams.size}",
+    path,
+    buffer: buffer * metre,
+    clearance: if clearance is some(own) { own * metre } else { job.rig.stream_clearance },
+    has_own_clearance: clearance is not none,
+  }
+
+  job.terrain = Terrain.new(job.terrain.grid, job.terrain.elevation, job.terrain.streams + [stream])
 }
 
 // Half of these points are at cells' centres, edges and corners, where ties are likely.

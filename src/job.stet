@@ -10,8 +10,8 @@ pub data Rig {
   rigging: Length,  // The cable that isn't in the span: up the tower, on the drum and tied off.
   sag: Percent,
   clearance: Length,
-  stream_clearance: Length,
-  lateral_reach: Length,  // How far a log can be pulled sideways to the line.
+  stream_clearance: Length,  // For each stream that has none of its own.
+  lateral_reach: Length,     // How far a log can be pulled sideways to the line.
 } where clearance <= stream_clearance
 
 // A tower, an anchor or a tree, which holds the cable `height` above the ground.
@@ -41,4 +41,10 @@ pub data Job {
   towers: List<Support>,
   anchors: List<Anchor>,
   supports: IntermediateSupports = IntermediateSupports {},
+} where terrain.streams.all(stream => rig.clearance <= stream.clearance)
+
+// Returns the height that the cable has to keep above a cell.
+pub fn Job.clearance_over(self, cell: Int) -> Length {
+  stream = @terrain.stream_at[cell] else return @rig.clearance
+  @terrain.streams[stream].clearance
 }

@@ -23,7 +23,8 @@ fn as_seen(name: Str) -> Text {
   unicode.nfc(unicode.words(visible).join(" "))
 }
 
-// Each field bears on safety, so the only default is that there are no trees to rest a line on.
+// Each field bears on safety, so the only defaults are that there are no trees to rest a line on,
+// and that a stream has the rig's stream clearance.
 data JobFile is Json {
   block: Name,
   rig: RigEntry,
@@ -45,7 +46,7 @@ data RigEntry {
 
 data TowerEntry { name: Name, x: F64, y: F64 }
 data AnchorEntry { name: Name, x: F64, y: F64, height: Measure, approved: Bool }
-data StreamEntry { name: Name, buffer: Measure, path: Vertices }
+data StreamEntry { name: Name, buffer: Measure, path: Vertices, clearance: Measure? }
 data SupportsEntry { max_offset: Measure, max_break_percent: Percent, trees: List<AnchorEntry> }
 
 spec fn is_at(origin: Origin, position: (F64, F64), point: Point) -> Bool {
@@ -140,7 +141,7 @@ pub fn read(source: Str, take elevation: Raster<Elevation>, timber: Raster<CellV
   })
 
   supports = file.supports.placed(elevation)
-  streams = file.streams.map(stream => stream.placed(origin))
+  streams = file.streams.map(stream => stream.placed(origin, file.rig))
   Job {
     block: file.block,
     origin,
@@ -203,7 +204,7 @@ fn SupportsEntry.placed(self, elevation: Raster<Elevation>) -> IntermediateSuppo
   IntermediateSupports { max_offset: @max_offset.units, max_break: @max_break_percent, trees }
 }
 
-fn StreamEntry.placed(self, origin: Origin) -> Stream {
+fn StreamEntry.placed(self, origin: Origin, rig: RigEntry) -> Stream {
   claim if succeeds { @is_kept_in(origin, result) }
 
   path = @path.map(position => {
@@ -211,7 +212,18 @@ fn StreamEntry.placed(self, origin: Origin) -> Stream {
       else fail invalid("stream {@name} has a point over 100 km from the grid's corner")
   })
 
-  Stream { name: @name, path, buffer: @buffer.units }
+  clearance = @clearance else rig.stream_clearance
+  if clearance < rig.clearance {
+    fail invalid("stream {@name} can't have a clearance that's less than rig.clearance")
+  }
+
+  Stream {
+    name: @name,
+    path,
+    buffer: @buffer.units,
+    clearance: clearance.units,
+    has_own_clearance: @clearance is not none,
+  }
 }
 
 fn RigEntry.in_millimetres(self) -> Rig {

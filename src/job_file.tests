@@ -192,3 +192,31 @@ expect refusal(with_supports(`{"max_offset": 7, "max_break_percent": 30}`))
   == `"supports.trees": is needed`
 
 expect refusal(with_supports("null")) == `"supports": is null`
+
+fn with_stream_clearance(field: Str) -> Text {
+  sample.replace(`"buffer"`, "\"clearance\": {field}, \"buffer\"")
+}
+
+test "a stream has its own clearance if one is given, and otherwise the rig's" {
+  (source, clearance, is_own) = each(
+    (sample, 8000, false),
+    (with_stream_clearance("null"), 8000, false),
+    (with_stream_clearance("8"), 8000, true),
+    (with_stream_clearance("2"), 2000, true),
+    (with_stream_clearance("15.001"), 15_001, true),
+  )
+
+  stream = read_sample(source).terrain.streams[0]
+  expect stream.clearance == clearance and stream.has_own_clearance == is_own
+}
+
+test "each mistake in a stream's clearance is named" {
+  (field, message) = each(
+    ("1.999", "stream S can't have a clearance that's less than rig.clearance"),
+    ("0", "stream S can't have a clearance that's less than rig.clearance"),
+    ("-1", `"streams[0].clearance": must be 0 to 100000`),
+    ("100000.001", `"streams[0].clearance": must be 0 to 100000`),
+  )
+
+  expect refusal(with_stream_clearance(field)) == message
+}

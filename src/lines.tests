@@ -26,10 +26,20 @@ test "a sagging line has to clear a ridge, to the millimetre" {
 
 test "a stream needs the greater clearance" {
   var job = span_over(12)
+  job.rig.stream_clearance = each(8000, 8001)
   add_stream(edit job, [point(55, 0), point(55, 10)])
-  expect verdict(job) is none
-  job.rig.stream_clearance = 8001
-  expect verdict(job) == :low_over_stream
+  expect verdict(job) == if job.rig.stream_clearance == 8000 { none } else { :low_over_stream }
+}
+
+// The cable is 7 m above the cell, and the rig's stream clearance is 8 m.
+test "a line has to clear each of the streams that share a cell, in whatever order they're listed" {
+  figures: List<Int?> = [none, 2, 7, 9]
+  clearances = [each(figures), each(figures)]
+  var job = span_over(13)
+  add_stream(edit job, [point(52, 0), point(52, 10)], clearance: clearances[0])
+  add_stream(edit job, [point(58, 0), point(58, 10)], clearance: clearances[1])
+  is_too_low = clearances.has(none) or clearances.has(9)
+  expect verdict(job) == if is_too_low { :low_over_stream } else { none }
 }
 
 test "a bluff counts even if the line only clips its corner" {

@@ -44,7 +44,6 @@ pub fn Span.gap(self, job: Job, crossing: Crossing) -> Gap? {
 
   over = @portion.steps_in(crossing.stretch)
   step = @cable.lowest_step(over.first, over.last)
-  stream = job.terrain.stream_at[crossing.cell]
 
   // `over` was rounded outward, so its ends may map back to just outside the crossing.
   Gap {
@@ -52,8 +51,8 @@ pub fn Span.gap(self, job: Job, crossing: Crossing) -> Gap? {
     step: @portion.segment_step(step).clamp(crossing.stretch.first, crossing.stretch.last),
     ground: try job.terrain.elevation[crossing.cell],
     cable: @cable.height_at(step),
-    required: if stream is none { job.rig.clearance } else { job.rig.stream_clearance },
-    stream,
+    required: job.clearance_over(crossing.cell),
+    stream: job.terrain.stream_at[crossing.cell],
   }
 }
 

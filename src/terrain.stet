@@ -3,8 +3,13 @@ import ./geometry { Fraction, Point, Segment }
 import ./grid { Grid }
 import ./units { Elevation, Length }
 
-// The protected strip reaches `buffer` to each side of the path.
-pub data Stream { name: Text, path: List<Point>, buffer: Length }
+pub data Stream {
+  name: Text,
+  path: List<Point>,
+  buffer: Length,           // How far the protected strip reaches to each side of the path.
+  clearance: Length,        // The cable's least height over the strip.
+  has_own_clearance: Bool,  // If it doesn't, `clearance` is the rig's.
+}
 
 // Whether any part of the cell is within the buffer of the stream's leg that ends at this bend.
 pub spec fn Stream.leg_protects(self, bend: Int, grid: Grid, cell: Int) -> Bool {
@@ -28,7 +33,8 @@ pub type Terrain {
   pub readonly grid: Grid,
   pub readonly elevation: List<Elevation?>,
   pub readonly streams: List<Stream>,
-  // For each cell, the first stream whose strip touches it. The whole cell is then protected.
+  // For each cell, a stream whose strip touches it. The whole cell is then protected. Of several,
+  // it's the first with the highest clearance.
   pub readonly stream_at: List<Size?>,
 }
   claim every stream in @streams {
@@ -52,32 +58,34 @@ pub fn Terrain.new(
   claim result.grid == grid and result.elevation == old elevation and result.streams == old streams
 
   var stream_at: List<Size?> = List.filled(grid.cell_count(), none)
-  for index, stream in reverse streams { stream.mark(index, grid, edit stream_at) }
+  for index in reverse 0..streams.size { mark(streams, index, grid, edit stream_at) }
 
   Terrain { grid, elevation, streams, stream_at }
 }
 
-fn Stream.mark(self, index: Size, grid: Grid, edit stream_at: [Size?]) {
+// Gives one stream the cells of its strip, apart from those that a stricter stream has.
+fn mark(streams: [Stream], index: Size, grid: Grid, edit stream_at: [Size?]) {
   claim every cell: Int {
-    if @protects(grid, cell) or (old stream_at).get(cell) is some(some(_)) {
+    if streams[index].protects(grid, cell) or (old stream_at).get(cell) is some(some(_)) {
       stream_at.get(cell) is some(some(_))
     }
   }
 
   claim every cell, found in stream_at {
-    found == (old stream_at)[cell] or (found == index and @may_protect(grid, cell))
+    found == (old stream_at)[cell] or (found == index and streams[index].may_protect(grid, cell))
   }
 
-  for bend in 1..@path.size {
+  stream = streams[index]
+  for bend in 1..stream.path.size {
     invariant every cell: Int {
-      if (any done in 1..bend { @leg_protects(done, grid, cell) })
+      if (any done in 1..bend { stream.leg_protects(done, grid, cell) })
           or (old stream_at).get(cell) is some(some(_)) {
         stream_at.get(cell) is some(some(_))
       }
     }
 
-    segment = Segment { start: @path[bend - 1], end: @path[bend] }
-    cells = grid.cells_within(segment, @buffer)
+    segment = Segment { start: stream.path[bend - 1], end: stream.path[bend] }
+    cells = grid.cells_within(segment, stream.buffer)
     spec before = stream_at
     for count, cell in cells {
       invariant every other: Int {
@@ -86,6 +94,7 @@ fn Stream.mark(self, index: Size, grid: Grid, edit stream_at: [Size?]) {
         }
       }
 
+      if stream_at[cell] is some(held) and streams[held].clearance > stream.clearance { continue }
       stream_at[cell] = index
     }
   }

@@ -1,7 +1,8 @@
 const square = Grid { columns: 5, rows: 5, cell_size: 10 }
 
-fn stream(name: Str, buffer: Length, path: [(Int, Int)]) -> Stream {
-  Stream { name, buffer, path: path.map(((x, y)) => Point { x, y }) }
+fn stream(name: Str, buffer: Length, path: [(Int, Int)], clearance: Length = 8) -> Stream {
+  points = path.map(((x, y)) => Point { x, y })
+  Stream { name, buffer, path: points, clearance, has_own_clearance: true }
 }
 
 fn level_with(streams: [Stream]) -> Terrain { Terrain.new(square, List.filled(25, 0), streams) }
@@ -29,6 +30,18 @@ test "a buffer is round at a stream's end" {
 test "a stream outside the grid can protect cells inside it" {
   streams = [stream("a", 5, [(-5, 0), (-5, 50)]), stream("b", 0, [(0, 5), (50, 5)])]
   expect drawn(streams) == ["a....", "a....", "a....", "a....", "abbbb"]
+}
+
+test "a cell in several strips goes to the highest clearance, and then to the earliest listed" {
+  streams = [
+    stream("a", 0, [(5, 0), (5, 50)], clearance: 9),
+    stream("b", 0, [(15, 0), (15, 50)], clearance: 7),
+    stream("c", 0, [(0, 25), (50, 25)], clearance: 8),
+    stream("d", 0, [(35, 0), (35, 50)], clearance: 8),
+    stream("e", 0, [(45, 0), (45, 50)], clearance: 9),
+  ]
+
+  expect drawn(streams) == ["ab.de", "ab.de", "accce", "ab.de", "ab.de"]
 }
 
 type Nearby = Int where -20 <= it <= 70
