@@ -408,3 +408,111 @@ test "a line over a jack counts as safe, but gives way to one with none" with sc
     expect run_command(arguments) == CommandResult { stdout: no_jack_report }
   })
 }
+
+// A stream that runs north across the valley. `clearance` is as it's typed, if the field is there.
+fn stream_entry(name: Str, x: Int, clearance: Str? = none) -> Text {
+  more = if clearance is some(typed) { ", \"clearance\": {typed}" } else { "" }
+  """
+    \{"name": "{name}", "buffer": 0, "path": [[{x}, 0], [{x}, 20]]{more}}
+    """
+}
+
+// As a single span, the line to A1 is exactly 15 m above the valley's floor, which is at x = 55.
+fn write_valley(
+  streams: [Text],
+  stream_clearance: Int = 8,
+  anchors: [Text] = [holder("A1", 105, 5.0, 10.0)],
+  trees: [Text] = [],
+) {
+  top = "ncols 11\nnrows 2\nxllcorner 0\nyllcorner 0\ncellsize 10\n"
+  write_file("ground.asc", top + "100 98 96 94 92 90 92 94 96 98 100\n".repeat(2))
+  write_file("timber.asc", top + "0 ".repeat(11) + "0 0 10 0 0 5 0 10 0 0 0")
+  write_file(
+    "job.json",
+    """
+      \{"block": "Gully",
+      "rig": \{"tower_height": 10, "cable": 200, "rigging": 30, "sag_percent": 5,
+        "clearance": 2, "stream_clearance": {stream_clearance}, "lateral_reach": 4},
+      "towers": [\{"name": "Top", "x": 5, "y": 5}],
+      "anchors": [{anchors.join(", ")}],
+      "streams": [{streams.join(", ")}],
+      "supports": \{"max_offset": 3, "max_break_percent": 30, "trees": [{trees.join(", ")}]}}
+      """,
+  )
+}
+
+const lower_report: Str = embed "../test/streams_lower.txt"
+const too_low_report: Str = embed "../test/streams_too_low.txt"
+const higher_report: Str = embed "../test/streams_higher.txt"
+const three_streams_report: Str = embed "../test/streams_three.txt"
+const null_report: Str = embed "../test/streams_null.txt"
+const stream_jack_report: Str = embed "../test/streams_jack.txt"
+
+test "a stream's own clearance may be below the rig's, and exactly that is enough" with scenarios {
+  with_tool(() => {
+    write_valley([stream_entry("Seep", 55, "15")], stream_clearance: 20)
+    expect run_command(arguments) == CommandResult { stdout: lower_report }
+    expect cell_rows("0", "0") == "25,5,10,1, 75,5,10,1, 55,5,5,,1"
+  })
+}
+
+test "a line that's a millimetre short of a stream's own clearance is refused" with scenarios {
+  with_tool(() => {
+    write_valley([stream_entry("River", 55, "15.001")])
+    expect run_command(arguments) == CommandResult { stdout: too_low_report }
+  })
+}
+
+test "a stream's own clearance can call for a higher anchor" with scenarios {
+  with_tool(() => {
+    anchors = [holder("A1", 105, 5.0, 10.0), holder("A2", 105, 5.0, 14.0)]
+    write_valley([stream_entry("River", 55, "16.5")], anchors: anchors)
+    expect run_command(arguments) == CommandResult { stdout: higher_report }
+  })
+}
+
+test "a stream's own clearance can call for a jack" with scenarios {
+  with_tool(() => {
+    write_valley([stream_entry("River", 55, "16.5")], trees: [holder("Kauri", 45, 5.0, 20.0)])
+    expect run_command(arguments) == CommandResult { stdout: stream_jack_report }
+  })
+}
+
+test "the whole report for a line over three streams with different clearances" with scenarios {
+  with_tool(() => {
+    write_valley([
+      stream_entry("River", 55, "14.5"),
+      stream_entry("Creek", 85),
+      stream_entry("Seep", 15, "4"),
+    ])
+
+    expect run_command(arguments) == CommandResult { stdout: three_streams_report }
+  })
+}
+
+test "a stream whose clearance is null has the rig's" with scenarios {
+  with_tool(() => {
+    write_valley([stream_entry("Seep", 55, "null")], stream_clearance: 20)
+    expect run_command(arguments) == CommandResult { stdout: null_report }
+  })
+}
+
+test "an own clearance is listed even if it's the rig's, off the grid or repeated" with scenarios {
+  with_tool(() => {
+    write_valley([stream_entry("Seep", 55, "8.000"), stream_entry("Seep", 500, "8")])
+    expect run_command(arguments).stdout.lines()[7..11] == [
+      "  Clearance      2 over ground, 8 over streams",
+      "                 8 over Seep",
+      "                 8 over Seep",
+      "  Lateral reach  4",
+    ]
+  })
+}
+
+test "a stream's clearance has to be written as a length" with scenarios {
+  with_tool(() => {
+    write_valley([stream_entry("River", 55, "12.0005")], stream_clearance: 20)
+    expect run_command(arguments)
+      == refused(`job.json: "streams[0].clearance": must have at most 3 digits after the point`)
+  })
+}

@@ -5,6 +5,7 @@ import ./job { Job, Rig }
 import ./lines { Line }
 import ./portion { Portion }
 import ./show
+import ./terrain { Stream }
 import ./units { metre }
 
 // Each cell is taken as level, so a larger one can hide too much of a crest.
@@ -20,7 +21,7 @@ pub fn text(job: Job, harvest: Harvest) -> Text {
   has_jack = harvest.plan.lines.any(line => not line.trees.is_empty())
   var sections: List<Text> = [
     heading(job.block, job.terrain.grid.cell_size, has_jack),
-    allowances(job.rig),
+    allowances(job.rig, job.terrain.streams),
     totals(job, harvest, sites.size),
   ]
 
@@ -48,14 +49,23 @@ pub fn coarse_grid_warning(cell_size: Int) -> Text {
   "Coarse grid: {size} m cells can hide a crest and overstate clearance. Survey each line.\n"
 }
 
-fn allowances(rig: Rig) -> Text {
-  """
+fn allowances(rig: Rig, streams: [Stream]) -> Text {
+  var printed = """
       Cable          {show.exact(rig.cable)}, of which {show.exact(rig.rigging)} is for rigging
       Sag allowance  {rig.sag.text().without_trailing_zeros()}% of the span
       Clearance      {show.exact(rig.clearance)} over ground, {show.exact(rig.stream_clearance)} over streams
-      Lateral reach  {show.exact(rig.lateral_reach)}
 
     """
+
+  for stream in streams {
+    if stream.has_own_clearance { printed += clearance_line(stream) }
+  }
+
+  printed + "  Lateral reach  {show.exact(rig.lateral_reach)}\n"
+}
+
+fn clearance_line(stream: Stream) -> Text {
+  "                 {show.exact(stream.clearance)} over {stream.name}\n"
 }
 
 fn totals(job: Job, harvest: Harvest, setups: Int) -> Text {
