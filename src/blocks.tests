@@ -72,6 +72,11 @@ fn random_point(edit rng: random.Rng) -> Point {
   Point { x: rng.between(0, 100 * metre), y: rng.between(0, 80 * metre) }
 }
 
+// A stream's own clearance, if it has one, is anywhere from the ground's to well above the rig's.
+fn random_clearance(edit rng: random.Rng) -> Int? {
+  if rng.chance(0.5) { rng.between(2, 14) } else { none }
+}
+
 // A rough hillside, on which some lines are safe and others are refused.
 pub fn random_block(seed: u32) -> Job {
   var rng = random.new(seed)
@@ -87,7 +92,8 @@ pub fn random_block(seed: u32) -> Job {
   }
 
   for _ in 0..rng.below(3) {
-    add_stream(edit job, [random_point(edit rng), random_point(edit rng)], rng.below(4))
+    path = [random_point(edit rng), random_point(edit rng)]
+    add_stream(edit job, path, rng.below(4), random_clearance(edit rng))
   }
 
   job
@@ -119,8 +125,9 @@ pub fn rounded_block(seed: u32) -> Job {
     add_tree(edit job, random_point(edit rng), rng.between(6, 12), rng.chance(0.8))
   }
 
-  if rng.chance(0.3) {
-    add_stream(edit job, [random_point(edit rng), random_point(edit rng)])
+  while rng.chance(0.3) {
+    path = [random_point(edit rng), random_point(edit rng)]
+    add_stream(edit job, path, clearance: random_clearance(edit rng))
   }
 
   job

@@ -116,11 +116,28 @@ pub fn breaks(job: Job, tower: Size, anchor: Size, trees: [Size]) -> List<F64> {
   List.filled_by(trees.size, at => slopes[at] - slopes[at + 1])
 }
 
+// Returns the height to keep over each cell. It goes by each stream's path, and not by the stream
+// that the program chose for the cell.
+fn needed_heights(job: Job) -> List<Int> {
+  var needed: List<Int> = List.filled(job.terrain.elevation.size, job.rig.clearance)
+  for stream in job.terrain.streams {
+    for bend in 1..stream.path.size {
+      leg = Segment { start: stream.path[bend - 1], end: stream.path[bend] }
+      for cell in job.terrain.grid.cells_within(leg, stream.buffer) {
+        needed[cell] = max(needed[cell], stream.clearance)
+      }
+    }
+  }
+
+  needed
+}
+
 // Walks along the cable in floats, and returns the least clearance to spare and the cable to spare.
 pub fn walk(job: Job, tower: Size, anchor: Size, trees: [Size] = []) -> (F64, F64) {
   (head, tail) = (job.towers[tower], job.anchors[anchor].support)
   (east, north) = (F64(tail.at.x - head.at.x), F64(tail.at.y - head.at.y))
   held = holds(job, tower, anchor, trees)
+  needed = needed_heights(job)
 
   // The walk also stops at each jack, and at each border between cells.
   var stops = List.filled_by(201, stop => F64(stop) / 200.0) + held.map(hold => hold.0)
@@ -141,14 +158,8 @@ pub fn walk(job: Job, tower: Size, anchor: Size, trees: [Size] = []) -> (F64, F6
     for cell, ground in job.terrain.elevation {
       offset = max((x / 1e4 - F64(cell % 10) - 0.5).abs(), (y / 1e4 - F64(cell / 10) - 0.5).abs())
       if offset > 0.5 + 1e-9 { continue }
-      needed = if job.terrain.is_protected(cell) {
-        job.rig.stream_clearance
-      } else {
-        job.rig.clearance
-      }
-
       margin =
-        min(margin, height - F64(needed + (ground else panic("a random block has no holes"))))
+        min(margin, height - F64(needed[cell] + (ground else panic("a random block has no holes"))))
     }
   }
 

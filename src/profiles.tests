@@ -37,7 +37,9 @@ test "each printed profile is its own line's" (seed: u32) {
     for printed_row in printed[sketch_height + 2..] {
       row = printed_row.words().list()
       expect (number(row[2]) - number(row[1]) - number(row[3])).abs() < 1e-6
-      expect row[4] == if row.size == 6 { "8" } else { "2" }
+      named = job.terrain.streams.first_where(stream => row.get(5) == stream.name)
+      expect row.size == if named is none { 5 } else { 6 }
+      expect row[4] == if named is some(stream) { "{stream.clearance / 1000}" } else { "2" }
       least = min(least, number(row[3]) - number(row[4]))
     }
 
