@@ -78,7 +78,9 @@ spec fn JobFile.is_kept_in(self, job: Job) -> Bool {
         and anchor.support.height == entry.height.units
         and anchor.is_approved == entry.approved
     })
-    and every index, entry in @streams { entry.is_kept_in(job.origin, job.terrain.streams[index]) }
+    and every index, entry in @streams {
+      entry.is_kept_in(job.origin, @rig, job.terrain.streams[index])
+    }
 }
 
 spec fn RigEntry.is_kept_in(self, rig: Rig) -> Bool {
@@ -103,9 +105,11 @@ spec fn SupportsEntry.is_kept_in(self, origin: Origin, supports: IntermediateSup
     }
 }
 
-spec fn StreamEntry.is_kept_in(self, origin: Origin, stream: Stream) -> Bool {
+spec fn StreamEntry.is_kept_in(self, origin: Origin, rig: RigEntry, stream: Stream) -> Bool {
   stream.name == @name
     and stream.buffer == @buffer.units
+    and stream.clearance == (@clearance else rig.stream_clearance).units
+    and stream.has_own_clearance == (@clearance is not none)
     and stream.path.size == @path.size
     and every bend, position in @path { is_at(origin, position, stream.path[bend]) }
 }
@@ -205,7 +209,7 @@ fn SupportsEntry.placed(self, elevation: Raster<Elevation>) -> IntermediateSuppo
 }
 
 fn StreamEntry.placed(self, origin: Origin, rig: RigEntry) -> Stream {
-  claim if succeeds { @is_kept_in(origin, result) }
+  claim if succeeds { @is_kept_in(origin, rig, result) }
 
   path = @path.map(position => {
     grid_point(origin, position)

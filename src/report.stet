@@ -12,6 +12,11 @@ pub fn text(job: Job, harvest: Harvest) -> Text {
   spec cell_size = job.terrain.grid.cell_size
   claim if cell_size > 2 * metre { result.contains(work_order.coarse_grid_warning(cell_size)) }
 
+  // It lists each stream's own clearance too, whether or not a line crosses that stream.
+  claim every stream in job.terrain.streams {
+    if stream.has_own_clearance { result.contains(work_order.clearance_line(stream)) }
+  }
+
   [
     work_order.text(job, harvest),
     profiles.text(job, harvest.plan.lines),

@@ -79,8 +79,9 @@ pub spec fn fits_cable(job: Job, line: Line) -> Bool {
 pub spec fn is_high_enough(job: Job, cable: Cable, step: Int, cell: Int) -> Bool {
   some(some(ground)) = job.terrain.elevation.get(cell) else return false
   height = cable.scaled_height(step)
-  height >= (ground + job.rig.clearance) * scale
-    and if job.terrain.is_in_strip(cell) { height >= (ground + job.rig.stream_clearance) * scale }
+  height >= (ground + job.rig.clearance) * scale and every index, stream in job.terrain.streams {
+    if job.terrain.is_in_strip_of(index, cell) { height >= (ground + stream.clearance) * scale }
+  }
 }
 
 // From end to end, the span is high enough above each cell that it's over. A place between two of

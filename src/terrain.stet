@@ -29,6 +29,12 @@ pub spec fn Stream.may_protect(self, grid: Grid, cell: Int) -> Bool {
   }
 }
 
+// Whether the cell is marked with a stream whose clearance is at least `height`.
+spec fn demands(streams: [Stream], stream_at: [Size?], cell: Int, height: Int) -> Bool {
+  some(some(index)) = stream_at.get(cell) else return false
+  index < streams.size and streams[index].clearance >= height
+}
+
 pub type Terrain {
   pub readonly grid: Grid,
   pub readonly elevation: List<Elevation?>,
@@ -39,7 +45,7 @@ pub type Terrain {
 }
   claim every stream in @streams {
     every cell: Int {
-      if stream.protects(@grid, cell) { @stream_at.get(cell) is some(some(_)) }
+      if stream.protects(@grid, cell) { demands(@streams, @stream_at, cell, stream.clearance) }
     }
   }
 
@@ -66,9 +72,13 @@ pub fn Terrain.new(
 // Gives one stream the cells of its strip, apart from those that a stricter stream has.
 fn mark(streams: [Stream], index: Size, grid: Grid, edit stream_at: [Size?]) {
   claim every cell: Int {
-    if streams[index].protects(grid, cell) or (old stream_at).get(cell) is some(some(_)) {
-      stream_at.get(cell) is some(some(_))
+    if streams[index].protects(grid, cell) {
+      demands(streams, stream_at, cell, streams[index].clearance)
     }
+  }
+
+  claim every cell: Int, height: Int {
+    if demands(streams, old stream_at, cell, height) { demands(streams, stream_at, cell, height) }
   }
 
   claim every cell, found in stream_at {
@@ -78,20 +88,22 @@ fn mark(streams: [Stream], index: Size, grid: Grid, edit stream_at: [Size?]) {
   stream = streams[index]
   for bend in 1..stream.path.size {
     invariant every cell: Int {
-      if (any done in 1..bend { stream.leg_protects(done, grid, cell) })
-          or (old stream_at).get(cell) is some(some(_)) {
-        stream_at.get(cell) is some(some(_))
+      if (any done in 1..bend { stream.leg_protects(done, grid, cell) }) {
+        demands(streams, stream_at, cell, stream.clearance)
       }
+    }
+
+    invariant every cell: Int, height: Int {
+      if demands(streams, old stream_at, cell, height) { demands(streams, stream_at, cell, height) }
     }
 
     segment = Segment { start: stream.path[bend - 1], end: stream.path[bend] }
     cells = grid.cells_within(segment, stream.buffer)
     spec before = stream_at
     for count, cell in cells {
-      invariant every other: Int {
-        if cells[..count].has(other) or before.get(other) is some(some(_)) {
-          stream_at.get(other) is some(some(_))
-        }
+      invariant every done in cells[..count] { demands(streams, stream_at, done, stream.clearance) }
+      invariant every other: Int, height: Int {
+        if demands(streams, before, other, height) { demands(streams, stream_at, other, height) }
       }
 
       if stream_at[cell] is some(held) and streams[held].clearance > stream.clearance { continue }
@@ -119,6 +131,12 @@ pub fn Terrain.is_protected(self, cell: Int) -> Bool { @stream_at[cell] is not n
 // The program may protect more than the streams' buffers ask for, by rounding, but never less.
 pub spec fn Terrain.is_in_strip(self, cell: Int) -> Bool {
   @stream_at.get(cell) is some(some(_)) or any stream in @streams { stream.protects(@grid, cell) }
+}
+
+// The same for one stream, which is a position in the list.
+pub spec fn Terrain.is_in_strip_of(self, stream: Int, cell: Int) -> Bool {
+  listed = @streams.get(stream) else return false
+  (@stream_at.get(cell) is some(some(index)) and index == stream) or listed.protects(@grid, cell)
 }
 
 pub spec fn Terrain.avoids_strips(self, path: Segment) -> Bool {

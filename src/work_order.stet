@@ -14,6 +14,9 @@ const max_fine_cell_size = 2 * metre
 pub fn text(job: Job, harvest: Harvest) -> Text {
   spec cell_size = job.terrain.grid.cell_size
   claim if cell_size > 2 * metre { result.contains(coarse_grid_warning(cell_size)) }
+  claim every stream in job.terrain.streams {
+    if stream.has_own_clearance { result.contains(clearance_line(stream)) }
+  }
 
   var sites = harvest.plan.lines.map(line => line.tower)
   sites.dedup()
@@ -50,6 +53,10 @@ pub fn coarse_grid_warning(cell_size: Int) -> Text {
 }
 
 fn allowances(rig: Rig, streams: [Stream]) -> Text {
+  claim every stream in streams {
+    if stream.has_own_clearance { result.contains(clearance_line(stream)) }
+  }
+
   var printed = """
       Cable          {show.exact(rig.cable)}, of which {show.exact(rig.rigging)} is for rigging
       Sag allowance  {rig.sag.text().without_trailing_zeros()}% of the span
@@ -57,14 +64,18 @@ fn allowances(rig: Rig, streams: [Stream]) -> Text {
 
     """
 
-  for stream in streams {
+  for count, stream in streams {
+    invariant every done in streams[..count] {
+      if done.has_own_clearance { printed.contains(clearance_line(done)) }
+    }
+
     if stream.has_own_clearance { printed += clearance_line(stream) }
   }
 
   printed + "  Lateral reach  {show.exact(rig.lateral_reach)}\n"
 }
 
-fn clearance_line(stream: Stream) -> Text {
+pub fn clearance_line(stream: Stream) -> Text {
   "                 {show.exact(stream.clearance)} over {stream.name}\n"
 }
 
