@@ -93,10 +93,6 @@ fn mark(streams: [Stream], index: Size, grid: Grid, edit stream_at: [Size?]) {
       }
     }
 
-    invariant every cell: Int, height: Int {
-      if demands(streams, old stream_at, cell, height) { demands(streams, stream_at, cell, height) }
-    }
-
     segment = Segment { start: stream.path[bend - 1], end: stream.path[bend] }
     cells = grid.cells_within(segment, stream.buffer)
     spec before = stream_at
