@@ -63,6 +63,16 @@ def add_supports():
         json.dump(job, file)
 
 
+def add_seep():
+    """Lists a laxer stream first, whose strip covers all of the river's."""
+    with open("job.json") as file:
+        job = json.load(file)
+    [river] = job["streams"]
+    job["streams"] = [dict(river, name="Seep", buffer=2 * BUFFER, clearance=4), river]
+    with open("job.json", "w") as file:
+        json.dump(job, file)
+
+
 def run(*options):
     inputs = ["job.json", "--elevation", "ground.asc", "--timber", "timber.asc"]
     return subprocess.check_output([os.environ["PROGRAM"], *inputs, *options], encoding="utf-8")
@@ -133,6 +143,7 @@ for _, tower, anchor in lines:
 check_cells(report, [number for number, _, _ in lines])
 
 add_supports()
+add_seep()
 report = run()
 jack_counts = set()
 for number, tower, anchor in ordered_lines(report):
@@ -140,3 +151,4 @@ for number, tower, anchor in ordered_lines(report):
     check_line(tower, anchor, jacks)
     jack_counts.add(len(jacks))
 assert jack_counts == {0, 1, 2}
+assert set(re.findall(r"(\S+)  (Seep|River)$", report, re.M)) == {("4", "Seep"), ("25", "River")}
