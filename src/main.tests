@@ -516,3 +516,52 @@ test "a stream's clearance has to be written as a length" with scenarios {
       == refused(`job.json: "streams[0].clearance": must have at most 3 digits after the point`)
   })
 }
+
+const flat_header = "ncols 11\nnrows 1\nxllcorner 0\nyllcorner 0\ncellsize 10\nNODATA_value -9999\n"
+
+// One row of cells, each with 5 m³ of timber. The line from Top to A1 sags by 4.5 m.
+fn write_flat(
+  streams: [Text] = [],
+  heights: Str = "100 100 100 100 100 100 100 100 100 100 100",
+  towers: [(Str, Int, Int)] = [("Top", 5, 5)],
+  anchors: [Text] = [holder("A1", 95, 5.0, 10.0)],
+) {
+  write_file("ground.asc", "{flat_header}{heights}\n")
+  write_file("timber.asc", "{flat_header}5 5 5 5 5 5 5 5 5 5 5\n")
+  write_file(
+    "job.json",
+    """
+      \{"block": "B",
+      "rig": \{"tower_height": 10, "cable": 200, "rigging": 30, "sag_percent": 5,
+        "clearance": 2, "stream_clearance": 8, "lateral_reach": 4},
+      "towers": [{places(towers, "")}],
+      "anchors": [{anchors.join(", ")}],
+      "streams": [{streams.join(", ")}]}
+      """,
+  )
+}
+
+test "the first stream that misses the grid is named, and nothing is drafted" with scenarios {
+  option = each("", " --cells")
+  with_tool(() => {
+    write_flat([
+      stream_entry("Seep", 25),
+      stream_entry("River", 10_055, "20"),
+      stream_entry("Creek", -1),
+    ])
+    expect run_command(arguments + option)
+      == refused("job.json: stream River is outside the grid, and so is its buffer")
+  })
+}
+
+test "a stream is accepted if only its buffer reaches the grid" with scenarios {
+  with_tool(() => {
+    river = `{"name": "River", "buffer": 5, "path": [[115, 0], [115, 20]]}`
+    write_flat([river], anchors: [holder("A1", 105, 5.0, 10.0)])
+    expect cell_rows("0", "0") == all_but_the_last_cell
+  })
+}
+
+const all_but_the_last_cell: Text =
+  "5,5,5,1, 15,5,5,1, 25,5,5,1, 35,5,5,1, 45,5,5,1, 55,5,5,1, 65,5,5,1, 75,5,5,1, 85,5,5,1, "
+    + "95,5,5,1, 105,5,5,,1"
