@@ -128,6 +128,13 @@ pub fn read(source: Str, take elevation: Raster<Elevation>, timber: Raster<CellV
     if json.decode_strict<JobFile>(source) returns file { file.is_kept_in(result) }
   }
 
+  // No stream is listed that protects nothing.
+  claim if succeeds {
+    every stream in result.terrain.streams {
+      any cell: Int { stream.may_protect(result.terrain.grid, cell) }
+    }
+  }
+
   file = json.decode_strict<JobFile>(source) catch e { fail invalid("{e}") }
   check_unique("towers", file.towers.map(tower => tower.name))
   check_unique("anchors", file.anchors.map(anchor => anchor.name))

@@ -1,4 +1,5 @@
 import random
+import ./blocks
 import ./input { Invalid }
 
 const header = "ncols 3\nnrows 1\nxllcorner 1700000\nyllcorner 5400000\ncellsize 10\n"
@@ -219,4 +220,39 @@ test "each mistake in a stream's clearance is named" {
   )
 
   expect refusal(with_stream_clearance(field)) == message
+}
+
+// Returns a stream near the sample's grid, and its entry in the file.
+fn random_stream(name: Str, edit rng: random.Rng) -> (Stream, Text) {
+  bends = List.filled_by(rng.between(2, 4), _ => (5 * rng.between(-4, 10), 5 * rng.between(-4, 6)))
+  (buffer, clearance) = (rng.below(7), rng.between(7, 9))
+  stream = Stream {
+    name,
+    path: bends.map(((x, y)) => blocks.point(x, y)),
+    buffer: buffer * 1000,
+    clearance: clearance * 1000,
+    has_own_clearance: true,
+  }
+
+  path = bends.map(((x, y)) => "[{1_700_000 + x}, {5_400_000 + y}]").join(", ")
+  entry = """
+    \{"name": "{name}", "buffer": {buffer}, "clearance": {clearance}, "path": [{path}]}
+    """
+
+  (stream, entry)
+}
+
+// The grid has only three cells, and one has no elevation. So a stream's only cell is often that
+// one, or is marked with a stricter stream.
+test "a job is accepted just when each of its streams would protect a cell by itself" (seed: u32) {
+  var rng = random.new(seed)
+  drawn = List.filled_by(rng.between(1, 4), index => random_stream("R{index}", edit rng))
+  bare = read_sample(sample).terrain
+  idle = drawn.find_where(((stream, _)) => {
+    Terrain.new(bare.grid, bare.elevation, [stream]).stream_at.all(found => found is none)
+  })
+
+  source = sample.replace("]]}]", "]]}, {drawn.map(((_, entry)) => entry).join(", ")}]")
+  expect refusal(source)
+    == idle.map(index => "stream R{index} is outside the grid, and so is its buffer")
 }
