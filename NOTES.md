@@ -1,10 +1,5 @@
 # Notes
 
-## Open questions
-- May a stream's own clearance be below `rig.clearance`? The ticket sets no lower limit, but a line
-  that low would break rule 1. For now it's a mistake in the input, as such a `rig.stream_clearance`
-  is, so that no work order lists a height that the cable isn't allowed to come down to.
-
 ## Rules that must always hold
 1. No line comes closer to the ground than the clearance, anywhere from tower to anchor. That
    goes for each of its spans, and at its jacks.
@@ -32,6 +27,7 @@
 13. The work order lists every stream's own clearance, even if no line crosses that stream.
 14. The work order's second line says that tree strength isn't checked when the plan has a jack, and
     only then.
+15. Every stream of an accepted job protects a cell. That cell may be in other strips too.
 
 ## Other rules
 - The clearance applies right up to the anchor. An anchor that holds the cable lower than the

@@ -4,7 +4,7 @@ import ./raster
 import ./report
 
 // The towers and anchors are at opposite corners of a grid of four cells.
-fn corner_to_corner(cell_size: F64, heights: Str, measure: Int, sag: Int) -> Job {
+fn corner_to_corner(cell_size: F64, heights: Str, measure: Int, buffer: Int, sag: Int) -> Job {
   header = "ncols 2\nnrows 2\nxllcorner 0\nyllcorner 0\ncellsize {cell_size}\n"
   far = 2.0 * cell_size
   source = """
@@ -13,7 +13,8 @@ fn corner_to_corner(cell_size: F64, heights: Str, measure: Int, sag: Int) -> Job
       "clearance": 0, "stream_clearance": 0, "lateral_reach": {measure}},
     "towers": [\{"name": "T", "x": 0, "y": 0}, \{"name": "U", "x": {far}, "y": {far}}],
     "anchors": [\{"name": "A", "x": {far}, "y": {far}, "height": {measure}, "approved": true}],
-    "streams": [\{"name": "S", "buffer": {measure}, "path": [[-1e5, -1e5], [-1e5, 1e5]]}]}
+    "streams": [\{"name": "S", "buffer": {buffer},
+      "path": [[-1e5, -1e5], [-1e5, 1e5], [{-buffer}, {far}]]}]}
     """
 
   timber = raster.read_timber("{header}10000 0.000001 0 10000")
@@ -25,6 +26,7 @@ test "a job at the limits of every range is planned and printed" {
     cell_size: each(0.001, 30_000.0, 50_000.0),
     heights: each("9000 9000 9000 9000", "-500 -500 -500 -500", "-9999 9000 -500 0"),
     measure: each(0, 100_000),
+    buffer: each(0, 100_000),
     sag: each(0, 100),
   )
 

@@ -153,6 +153,10 @@ pub fn read(source: Str, take elevation: Raster<Elevation>, timber: Raster<CellV
 
   supports = file.supports.placed(elevation)
   streams = file.streams.map(stream => stream.placed(origin, file.rig))
+  if streams.first_where(stream => not stream.reaches(elevation.grid)) is some(stray) {
+    fail invalid("stream {stray.name} is outside the grid, and so is its buffer")
+  }
+
   Job {
     block: file.block,
     origin,

@@ -497,9 +497,10 @@ test "a stream whose clearance is null has the rig's" with scenarios {
   })
 }
 
-test "an own clearance is listed even if it's the rig's, off the grid or repeated" with scenarios {
+test "an own clearance is listed even if it's the rig's, not crossed or repeated" with scenarios {
   with_tool(() => {
-    write_valley([stream_entry("Seep", 55, "8.000"), stream_entry("Seep", 500, "8")])
+    streams = [stream_entry("Seep", 55, "8.000"), stream_entry("Seep", 105, "8")]
+    write_valley(streams, anchors: [holder("A1", 85, 5.0, 10.0)])
     expect run_command(arguments).stdout.lines()[7..11] == [
       "  Clearance      2 over ground, 8 over streams",
       "                 8 over Seep",

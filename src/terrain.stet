@@ -29,6 +29,22 @@ pub spec fn Stream.may_protect(self, grid: Grid, cell: Int) -> Bool {
   }
 }
 
+// Whether the strip has a cell. `stream_at` can't tell, as stricter streams may have them all.
+pub fn Stream.reaches(self, grid: Grid) -> Bool {
+  claim if result {
+    any cell: Int { @may_protect(grid, cell) }
+  } else {
+    every cell: Int { not @protects(grid, cell) }
+  }
+
+  for bend in 1..@path.size {
+    leg = Segment { start: @path[bend - 1], end: @path[bend] }
+    if not grid.cells_within(leg, @buffer).is_empty() { return true }
+  }
+
+  false
+}
+
 // Whether the cell is marked with a stream whose clearance is at least `height`.
 spec fn demands(streams: [Stream], stream_at: [Size?], cell: Int, height: Int) -> Bool {
   some(some(index)) = stream_at.get(cell) else return false
