@@ -566,3 +566,29 @@ test "a stream is accepted if only its buffer reaches the grid" with scenarios {
 const all_but_the_last_cell: Text =
   "5,5,5,1, 15,5,5,1, 25,5,5,1, 35,5,5,1, 45,5,5,1, 55,5,5,1, 65,5,5,1, 75,5,5,1, 85,5,5,1, "
     + "95,5,5,1, 105,5,5,,1"
+
+const same_grids = "the elevation and timber grids have exactly the same contents"
+
+// Only the first of these could be read as both a height and a volume.
+test "two grids with the same contents are refused, whatever they hold" with scenarios {
+  (value, option) = (each("5", "-3", "9500", "x"), each("", " --cells"))
+  with_tool(() => {
+    write_flat()
+    grid = flat_header + "{value} ".repeat(11)
+    write_file("ground.asc", grid)
+    write_file("timber.asc", grid)
+    expect run_command(arguments + option) == refused(same_grids)
+  })
+}
+
+const ground_range_report: Str = embed "../test/flat_ground_range.txt"
+
+test "the work order gives the lowest and highest ground, rounded up" with scenarios {
+  with_tool(() => {
+    write_flat(heights: "100 100.001 80 40 -9999 -3.259 0 40 80 100 100", anchors: [
+      holder("A1", 95, 5.0, 10.0, is_approved: false),
+    ])
+
+    expect run_command(arguments) == CommandResult { stdout: ground_range_report }
+  })
+}
