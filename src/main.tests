@@ -592,3 +592,39 @@ test "the work order gives the lowest and highest ground, rounded up" with scena
     expect run_command(arguments) == CommandResult { stdout: ground_range_report }
   })
 }
+
+// In thousandths, so that it can be read as a height or as a volume.
+type Figure = Int where 0 <= it <= 9_000_000
+
+fn grid_of(figures: [Figure?]) -> Text {
+  flat_header
+    + figures.map(found => "{found.map(figure => F64(figure) / 1000.0) else -9999.0}").join(" ")
+}
+
+fn range_of(figures: [Figure?]) -> Text {
+  known = figures.filter_map(found => found).sorted()
+  printed = known.map(figure => ((F64(figure) / 10.0).ceil() / 100.0).to_fixed(2))
+  if printed.is_empty() { "none" } else { "{printed[0]} to {printed[printed.size - 1]}" }
+}
+
+test "however the grids are mixed up, a draft shows which was taken as the ground" (
+  first: [Figure?; 11],
+  second: [Figure?; 11],
+) with scenarios {
+  grids: List<[Figure?; 11]> = [first, second, [none; 11]]
+  with_tool(() => {
+    write_flat(towers: [], anchors: [])
+    for ground in grids {
+      for timber in grids {
+        write_file("ground.asc", grid_of(ground))
+        write_file("timber.asc", grid_of(timber))
+        outcome = run_command(arguments)
+        if ground == timber {
+          expect outcome == refused(same_grids)
+        } else {
+          expect outcome.stdout.lines()[9] == "  Ground         {range_of(ground)}"
+        }
+      }
+    }
+  })
+}
