@@ -28,6 +28,8 @@
 14. The work order's second line says that tree strength isn't checked when the plan has a jack, and
     only then.
 15. Every stream of an accepted job protects a cell. That cell may be in other strips too.
+16. No draft is printed from two grids with exactly the same contents, and every work order gives the
+    elevation grid's lowest and highest heights.
 
 ## Other rules
 - The clearance applies right up to the anchor. An anchor that holds the cable lower than the

@@ -28,19 +28,33 @@ Options is cli.Cli {
   job as "JOB", min_setup as "--min-setup VOLUME", min_line as "--min-line VOLUME"
 }
 
-fn load<T: Owned>(file: cli.File, parse: fn(Str) -> T fails Invalid) -> T {
-  text = io.read_text(file.path()) catch e { fail invalid("{e.unquoted()}") }
-  parse(text) catch e { fail invalid("{file.path()}: {e.message}") }
+fn contents(file: cli.File) -> Text {
+  io.read_text(file.path()) catch e { fail invalid("{e.unquoted()}") }
+}
+
+fn parse<T: Owned>(file: cli.File, take text: Text, reader: fn(Str) -> T fails Invalid) -> T {
+  reader(text) catch e { fail invalid("{file.path()}: {e.message}") }
 }
 
 fn load_job(options: Options) -> Job {
-  elevation = load(options.elevation, raster.read_elevation)
-  timber = load(options.timber, raster.read_timber)
+  heights = contents(options.elevation)
+  volumes = contents(options.timber) catch unreadable {
+    // A mistake in the elevation grid is named first.
+    _ = parse(options.elevation, heights, raster.read_elevation)
+    fail unreadable
+  }
+
+  if heights == volumes {
+    fail invalid("the elevation and timber grids have exactly the same contents")
+  }
+
+  elevation = parse(options.elevation, heights, raster.read_elevation)
+  timber = parse(options.timber, volumes, raster.read_timber)
   if not elevation.is_aligned_with(timber) {
     fail invalid("the two grids need the same columns, rows, corner and cell size")
   }
 
-  load(options.job, text => job_file.read(text, elevation, timber))
+  parse(options.job, contents(options.job), text => job_file.read(text, elevation, timber))
 }
 
 fn main() -> u8 {

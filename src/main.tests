@@ -75,6 +75,8 @@ test "a bad input is named, and no work order is printed" with scenarios {
       == refused("the two grids need the same columns, rows, corner and cell size")
     write_file("ground.asc", "")
     expect run_command(arguments) == refused("ground.asc: the header has no ncols")
+    expect run_command(arguments.replace("timber.asc", "lost.asc"))
+      == refused("ground.asc: the header has no ncols")
   })
 }
 

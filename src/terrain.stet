@@ -138,6 +138,18 @@ pub fn Terrain.ground_at(self, point: Point) -> Elevation? {
   @elevation[try @grid.cell_at(point)]
 }
 
+// Returns the lowest and the highest ground, or none if no cell has an elevation.
+pub fn Terrain.ground_range(self) -> (Elevation, Elevation)? {
+  var range: (Elevation, Elevation)? = none
+  for listed in @elevation {
+    ground = listed else continue
+    (low, high) = range else (ground, ground)
+    range = (min(low, ground), max(high, ground))
+  }
+
+  range
+}
+
 pub fn Terrain.is_protected(self, cell: Int) -> Bool { @stream_at[cell] is not none }
 
 // The program may protect more than the streams' buffers ask for, by rounding, but never less.

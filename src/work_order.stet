@@ -5,7 +5,7 @@ import ./job { Job, Rig }
 import ./lines { Line }
 import ./portion { Portion }
 import ./show
-import ./terrain { Stream }
+import ./terrain { Stream, Terrain }
 import ./units { metre }
 
 // Each cell is taken as level, so a larger one can hide too much of a crest.
@@ -24,7 +24,7 @@ pub fn text(job: Job, harvest: Harvest) -> Text {
   has_jack = harvest.plan.lines.any(line => not line.trees.is_empty())
   var sections: List<Text> = [
     heading(job.block, job.terrain.grid.cell_size, has_jack),
-    allowances(job.rig, job.terrain.streams),
+    allowances(job.rig, job.terrain.streams) + ground_line(job.terrain),
     totals(job, harvest, sites.size),
   ]
 
@@ -77,6 +77,12 @@ fn allowances(rig: Rig, streams: [Stream]) -> Text {
 
 pub fn clearance_line(stream: Stream) -> Text {
   "                 {show.exact(stream.clearance)} over {stream.name}\n"
+}
+
+// This is what gives it away if the grids were swapped.
+fn ground_line(terrain: Terrain) -> Text {
+  (low, high) = terrain.ground_range() else return "  Ground         none\n"
+  "  Ground         {show.rounded_up(low)} to {show.rounded_up(high)}\n"
 }
 
 fn totals(job: Job, harvest: Harvest, setups: Int) -> Text {

@@ -21,7 +21,7 @@ test "a work order that can be checked by hand" {
   add_anchor(edit job, point(85, 45), height: 5)
   job.towers[0].height = 1000
 
-  expect text(job, harvest.work_out(job, Minimums {})).lines()[10..].join("\n") == """
+  expect text(job, harvest.work_out(job, Minimums {})).lines()[11..].join("\n") == """
       Tower setups   2 (1 move)
       Lines          3
       Credited       30.0 m³

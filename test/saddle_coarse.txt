@@ -7,6 +7,7 @@ Lengths are in metres, and bearings are from grid north.
   Sag allowance  5% of the span
   Clearance      2 over ground, 8 over streams
   Lateral reach  0.5
+  Ground         100.00 to 100.00
 
   Tower setups   0 (0 moves)
   Lines          0

@@ -7,6 +7,7 @@ Lengths are in metres, and bearings are from grid north.
   Sag allowance  5.05% of the span
   Clearance      2 over ground, 8 over streams
   Lateral reach  4
+  Ground         136.00 to 201.00
 
   Tower setups   1 (0 moves)
   Lines          1

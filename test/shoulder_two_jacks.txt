@@ -7,6 +7,7 @@ Lengths are in metres, and bearings are from grid north.
   Sag allowance  4.96% of the span
   Clearance      2 over ground, 8 over streams
   Lateral reach  4
+  Ground         140.00 to 201.00
 
   Tower setups   1 (0 moves)
   Lines          1

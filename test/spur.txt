@@ -7,6 +7,7 @@ Lengths are in metres, and bearings are from grid north.
   Sag allowance  5% of the span
   Clearance      2 over ground, 25 over streams
   Lateral reach  2
+  Ground         100.00 to 100.00
 
   Tower setups   2 (1 move)
   Lines          2

@@ -8,6 +8,7 @@ Lengths are in metres, and bearings are from grid north.
   Clearance      2 over ground, 20 over streams
                  15 over Seep
   Lateral reach  4
+  Ground         90.00 to 100.00
 
   Tower setups   1 (0 moves)
   Lines          1

@@ -9,6 +9,7 @@ Lengths are in metres, and bearings are from grid north.
                  14.5 over River
                  4 over Seep
   Lateral reach  4
+  Ground         90.00 to 100.00
 
   Tower setups   1 (0 moves)
   Lines          1
