@@ -630,3 +630,17 @@ test "however the grids are mixed up, a draft shows which was taken as the groun
     }
   })
 }
+
+const ford_report: Str = embed "../test/flat_ford.txt"
+
+test "a site in a stream's strip isn't used, and the others are" with scenarios {
+  with_tool(() => {
+    write_flat([stream_entry("Creek", 5)], towers: [("Ford", 5, 5), ("Top", 25, 5)], anchors: [
+      holder("A1", 105, 5.0, 10.0),
+      holder("A2", 85, 5.0, 10.0, is_approved: false),
+    ])
+
+    expect run_command(arguments) == CommandResult { stdout: ford_report }
+    expect cell_rows("0", "0").ends_with("105,5,5,1, 5,5,5,,1 15,5,5,,2")
+  })
+}
