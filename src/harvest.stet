@@ -11,7 +11,7 @@ pub data Harvest { plan: Plan, fates: List<Fate>, volumes: Volumes, patches: Lis
 
 pub fn work_out(job: Job, minimums: Minimums) -> Harvest {
   // Every line keeps its clearances, fits the cable and is tied to an approved anchor. Its jacks
-  // hang from approved trees, and their breaks are within the limits.
+  // hang from approved trees, and their breaks are within the limits. Its tower isn't in a strip.
   claim every line in result.plan.lines { safety.is_safe(job, line) }
 
   // Each line and each setup adds timber that no other reaches, and at least its minimum.

@@ -65,6 +65,7 @@ data EndSpan { jack: Jack, span: Span }
 // trees, from the tower on. `direct` is the line as a single span.
 pub fn carry(job: Job, direct: Line) -> Line? {
   proved require safety.is_strung_exactly(job, direct) and job.anchors[direct.anchor].is_approved
+  proved require not safety.stands_in_strip(job, direct.track.start)
   claim if result is some(line) {
     line.tower == direct.tower and line.anchor == direct.anchor and safety.is_safe(job, line)
   }

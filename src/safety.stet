@@ -1,6 +1,6 @@
 // What it means for a line to be safe. Only claims use these definitions.
 import ./cable { Cable, scale }
-import ./geometry { Fraction, Segment }
+import ./geometry { Fraction, Point, Segment }
 import ./job { Job }
 import ./lines { Line }
 import ./spans { Span }
@@ -95,9 +95,16 @@ pub spec fn keeps_clearance(job: Job, track: Segment, span: Span) -> Bool {
   }
 }
 
+pub spec fn stands_in_strip(job: Job, point: Point) -> Bool {
+  any cell: Int {
+    job.terrain.grid.holds(cell, point) and job.terrain.is_in_strip(cell)
+  }
+}
+
 pub spec fn is_safe(job: Job, line: Line) -> Bool {
   opaque
   is_strung(job, line)
+    and not stands_in_strip(job, line.track.start)
     and job.anchors[line.anchor].is_approved
     and has_safe_jacks(job, line)
     and fits_cable(job, line)
