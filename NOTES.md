@@ -30,6 +30,7 @@
 15. Every stream of an accepted job protects a cell. That cell may be in other strips too.
 16. No draft is printed from two grids with exactly the same contents, and every work order gives the
     elevation grid's lowest and highest heights.
+17. No plan uses a tower that stands on a protected cell.
 
 ## Other rules
 - The clearance applies right up to the anchor. An anchor that holds the cable lower than the

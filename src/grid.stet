@@ -43,6 +43,9 @@ pub spec fn Grid.holds(self, cell: Int, point: Point) -> Bool {
 
 pub fn Grid.cell_at(self, point: Point) -> Int? {
   claim if result is some(cell) { @holds(cell, point) }
+  claim every cell: Int {
+    if @holds(cell, point) { result == cell }
+  }
 
   if not (0 <= point.x <= @columns * @cell_size and 0 <= point.y <= @rows * @cell_size) {
     return none

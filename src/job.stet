@@ -22,6 +22,12 @@ pub fn Support.top(self, terrain: Terrain) -> Int {
   ground + @height
 }
 
+pub fn Support.is_in_strip(self, terrain: Terrain) -> Bool {
+  claim result == any cell: Int { terrain.grid.holds(cell, @at) and terrain.is_in_strip(cell) }
+
+  terrain.is_protected(terrain.grid.cell_at(@at) else panic("a job's supports stand on the grid"))
+}
+
 pub data Anchor { support: Support, is_approved: Bool }
 pub data Tree { support: Support, is_approved: Bool }
 

@@ -13,6 +13,7 @@ pub data Line { tower: Size, anchor: Size, track: Segment, spans: List<Span>, tr
 
 // If several of these apply to a line, it's refused for the first.
 pub type Refusal =
+  | tower_in_strip
   | unapproved
   | no_span
   | too_long
@@ -73,8 +74,9 @@ pub fn string(job: Job, tower: Size, anchor: Size) -> Line {
   claim if succeeds { safety.is_safe(job, result) }
   claim if fails or not result.trees.is_empty() { safety.is_unsafe_alone(job, tower, anchor) }
 
-  if not job.anchors[anchor].is_approved { fail Refusal.unapproved }
   head = job.towers[tower]
+  if head.is_in_strip(job.terrain) { fail Refusal.tower_in_strip }
+  if not job.anchors[anchor].is_approved { fail Refusal.unapproved }
   tail = job.anchors[anchor].support
   if head.at == tail.at { fail Refusal.no_span }
 

@@ -78,9 +78,24 @@ test "a survey accounts for every anchor" {
   expect found.refusals == [:unapproved, :no_span]
 }
 
+test "a site on a strip's border stands on the cell to its north or east" {
+  var job = blocks.level(3, 3)
+  add_stream(edit job, [point(15, 15), point(15, 15)])
+  for (x, y) in [(10, 15), (15, 10), (20, 15), (15, 20)] { add_tower(edit job, point(x, y)) }
+
+  // An anchor may stand in a strip.
+  add_anchor(edit job, point(15, 15))
+  expect List.filled_by(4, tower => verdict(job, tower))
+    == [:tower_in_strip, :tower_in_strip, none, none]
+}
+
 // A random block has 10 columns and 8 rows.
+fn cell_under(support: Support) -> Int {
+  min(support.at.y / 10_000, 7) * 10 + min(support.at.x / 10_000, 9)
+}
+
 fn top(job: Job, support: Support) -> F64 {
-  cell = min(support.at.y / 10_000, 7) * 10 + min(support.at.x / 10_000, 9)
+  cell = cell_under(support)
   F64(support.height + (job.terrain.elevation[cell] else panic("a random block has no holes")))
 }
 
@@ -171,8 +186,11 @@ test "each verdict agrees with a walk along the cable" (seed: u32) {
   for tower in 0..job.towers.size {
     for anchor in 0..job.anchors.size {
       (margin, spare) = walk(job, tower, anchor)
+      is_wet = job.terrain.is_protected(cell_under(job.towers[tower]))
+      expect (verdict(job, tower, anchor) == :tower_in_strip) == is_wet
       match verdict(job, tower, anchor) {
         none => expect margin > -0.001 and spare > -0.001 and job.anchors[anchor].is_approved
+        some(:tower_in_strip) => {}
         some(:unapproved) => expect not job.anchors[anchor].is_approved
         some(:no_span) => expect job.towers[tower].at == job.anchors[anchor].support.at
         // The program overestimates a cable's length slightly, and rounds heights to be safe.
@@ -197,6 +215,7 @@ fn choices(tree_count: Size) -> List<List<Size>> {
 
 // With `is_strict`, a line has to keep each limit by more than the program's rounding.
 fn seems_safe(job: Job, tower: Size, anchor: Size, trees: [Size], is_strict: Bool) -> Bool {
+  if job.terrain.is_protected(cell_under(job.towers[tower])) { return false }
   for tree in trees {
     if not job.supports.trees[tree].is_approved { return false }
     if foot(job, tower, anchor, tree).1 > F64(job.supports.max_offset) + 1e-9 { return false }

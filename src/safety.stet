@@ -134,6 +134,7 @@ pub spec fn is_unsafe_alone(job: Job, tower: Size, anchor: Size) -> Bool {
   opaque
   head = job.towers.get(tower) else return false
   tail = job.anchors.get(anchor) else return false
+  if stands_in_strip(job, head.at) { return true }
   not tail.is_approved or head.at == tail.support.at or any line: Line {
     line.tower == tower
       and line.anchor == anchor

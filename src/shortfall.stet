@@ -41,6 +41,7 @@ fn outer_edges(bands: [Int], cell_size: Int) -> (Int, Int) {
 }
 
 table describe(refusal: Refusal) -> Str {
+  :tower_in_strip  => "from a tower in a stream's strip"
   :unapproved      => "not approved"
   :no_span         => "at the tower itself"
   :too_long        => "too long"
