@@ -1,0 +1,51 @@
+#!/usr/bin/env python3
+"""On a face with 10,000 trees, lines that no jacks can save mustn't hold up the plan."""
+import json
+import os
+import subprocess
+
+SIZE = 500
+HEADER = f"ncols {SIZE}\nnrows {SIZE}\nxllcorner 0\nyllcorner 0\ncellsize 1\n"
+RIG = dict(tower_height=22, cable=700, rigging=60, sag_percent=4,
+           clearance=2, stream_clearance=20, lateral_reach=20)
+CREEK = dict(name="Creek", buffer=5, path=[[0, 230], [SIZE, 230]])
+
+# The whole job once took ten times as long as its safe lines alone, and may take a quarter of that.
+MAX_RATIO = 2.5
+
+
+def holder(name, x, y, height):
+    return dict(name=name, x=x, y=y, height=height, approved=True)
+
+
+def timed(job):
+    """Returns the work order and the profiles, and the processor time that they took."""
+    with open("job.json", "w") as file:
+        json.dump(job, file)
+    before = os.times().children_user
+    report = subprocess.check_output(
+        [os.environ["PROGRAM"], "job.json", "--elevation", "ground.asc", "--timber", "timber.asc"],
+        encoding="utf-8")
+    return report.split("UNREACHABLE PATCHES")[0], os.times().children_user - before
+
+
+def check(name, streams):
+    """Plans the face in REVIEWS.md from five of its 40 sites, which each take about as long."""
+    with open("ground.asc", "w") as file:
+        file.write(HEADER)
+        file.writelines(f"{300 - y / 5 - y * y / 2500:.2f} " * SIZE + "\n"
+                        for y in reversed(range(SIZE)))
+    with open("timber.asc", "w") as file:
+        file.write(HEADER + ("0.06 " * SIZE + "\n") * SIZE)
+    anchors = [holder(f"A{i}", 2 + i % 100 * 5, 495 - i // 100 * 70, 10) for i in range(500)]
+    trees = [holder(f"K{i}", 2.5 + i % 100 * 5, 2.5 + i // 100 * 5, 16) for i in range(10_000)]
+    job = dict(block="Face", rig=RIG, anchors=anchors, streams=streams,
+               towers=[dict(name=f"T{i}", x=10 + 12 * i, y=5) for i in range(0, 40, 8)],
+               supports=dict(max_offset=7, max_break_percent=30, trees=trees))
+    plan, whole = timed(job)
+    near_plan, near = timed(dict(job, anchors=anchors[400:]))
+    assert plan == near_plan and " jack: " in plan, name
+    assert whole <= MAX_RATIO * near, f"{name}: {whole:.1f} s, against {near:.1f} s"
+
+
+check("a creek", [CREEK])
