@@ -1,6 +1,7 @@
 import ./blocks { add_anchor, add_stream, add_tower, add_tree, point }
 import ./geometry { Point }
 import ./lines { Refusal }
+import ./terrain
 
 // A level line of 210 m with both ends 10 m up. It sags to 0.5 m below the ground as one span, and
 // clears it by 4.75 m over a jack that's as high at its middle.
@@ -115,4 +116,61 @@ test "a line over a jack stays straight, so it can't slip past a bluff's corner"
   expect trees_used(job) is none
   job.terrain = blocks.level(22, 8).terrain
   expect trees_used(job) == [0]
+}
+
+// Checks one choice of jacks in full, with none of the search's shortcuts.
+fn is_safe_over(job: Job, track: Segment, ends: (Height, Height), jacks: [Jack]) -> Bool {
+  whole = track.start.squared_distance(track.end)
+  var holds: List<(Along, Height)> = [(0, ends.0)]
+  for jack in jacks { holds.push((jack.along, jack.height)) }
+  holds.push((whole, ends.1))
+
+  var hung = List<Span>()
+  for at in 1..holds.size {
+    ((from, start), (to, end)) = (holds[at - 1], holds[at])
+    if to <= from { return false }
+    span = hang_over(job, Portion { from, to, whole }, start, end)
+    if hung.last() is some(before) and not can_pass(job, track, before, span) { return false }
+    hung.push(span)
+  }
+
+  crossings = job.terrain.grid.crossings(track)
+  hung.sum(span => span.cable.length()) + job.rig.rigging <= job.rig.cable
+    and hung.all(span => span.is_clear(job, crossings))
+}
+
+// Returns the trees of the first safe choice of one or two jacks for the job's first line.
+fn first_choice(job: Job) -> List<Size>? {
+  (head, tail) = (job.towers[0], job.anchors[0].support)
+  track = Segment { start: head.at, end: tail.at }
+  jacks = List
+    .filled_by(job.supports.trees.size, tree => jack_from(job, track, tree))
+    .filter_map(jack => jack)
+  var choices: List<List<Jack>> = jacks.map(jack => [jack])
+  for first in jacks {
+    for second in jacks { choices.push([first, second]) }
+  }
+
+  ends: (Height, Height) = (head.top(job.terrain), tail.top(job.terrain))
+  chosen = try choices.first_where(choice => is_safe_over(job, track, ends, choice))
+  chosen.map(jack => jack.tree)
+}
+
+// Each choice is tried with nothing to spare, and then a millimetre short, until none is left.
+test "no choice of jacks is missed, however tight it is" (seed: u32) {
+  var job = blocks.rounded_block(seed)
+  job.terrain = terrain.Terrain.new(job.terrain.grid, job.terrain.elevation, [])
+  job.rig.stream_clearance = units.max_length
+  for more in 1..4 {
+    job.supports.trees += blocks.rounded_block(seed +% u32(more)).supports.trees
+  }
+
+  loop {
+    line = lines.string(job, 0, 0) catch _ { break }
+    if not line.trees.is_empty() { expect first_choice(job) == line.trees }
+    margin = line.profile(job).map(gap => gap.margin()).min() else panic("a line is over the grid")
+    job.rig.clearance += max(margin, 1)
+  }
+
+  expect first_choice(job) is none
 }

@@ -14,6 +14,10 @@ CREEK = dict(name="Creek", buffer=5, path=[[0, 230], [SIZE, 230]])
 MAX_RATIO = 2.5
 
 
+def face(y):
+    return 300 - y / 5 - y * y / 2500
+
+
 def holder(name, x, y, height):
     return dict(name=name, x=x, y=y, height=height, approved=True)
 
@@ -29,23 +33,30 @@ def timed(job):
     return report.split("UNREACHABLE PATCHES")[0], os.times().children_user - before
 
 
-def check(name, streams):
+def is_quick(name, streams=(), ground=face, tree_height=16, max_break=30):
     """Plans the face in REVIEWS.md from five of its 40 sites, which each take about as long."""
     with open("ground.asc", "w") as file:
         file.write(HEADER)
-        file.writelines(f"{300 - y / 5 - y * y / 2500:.2f} " * SIZE + "\n"
-                        for y in reversed(range(SIZE)))
+        file.writelines(f"{ground(y):.2f} " * SIZE + "\n" for y in reversed(range(SIZE)))
     with open("timber.asc", "w") as file:
         file.write(HEADER + ("0.06 " * SIZE + "\n") * SIZE)
     anchors = [holder(f"A{i}", 2 + i % 100 * 5, 495 - i // 100 * 70, 10) for i in range(500)]
-    trees = [holder(f"K{i}", 2.5 + i % 100 * 5, 2.5 + i // 100 * 5, 16) for i in range(10_000)]
+    trees = [holder(f"K{i}", 2.5 + i % 100 * 5, 2.5 + i // 100 * 5, tree_height)
+             for i in range(10_000)]
     job = dict(block="Face", rig=RIG, anchors=anchors, streams=streams,
                towers=[dict(name=f"T{i}", x=10 + 12 * i, y=5) for i in range(0, 40, 8)],
-               supports=dict(max_offset=7, max_break_percent=30, trees=trees))
+               supports=dict(max_offset=7, max_break_percent=max_break, trees=trees))
     plan, whole = timed(job)
     near_plan, near = timed(dict(job, anchors=anchors[400:]))
     assert plan == near_plan and " jack: " in plan, name
-    assert whole <= MAX_RATIO * near, f"{name}: {whole:.1f} s, against {near:.1f} s"
+    print(f"{name}: {whole:.1f} s, against {near:.1f} s")
+    return whole <= MAX_RATIO * near
 
 
-check("a creek", [CREEK])
+assert all([
+    is_quick("a creek", [CREEK]),
+    is_quick("a creek that's only just too high", [dict(CREEK, clearance=15)], tree_height=12),
+    is_quick("a hole", ground=lambda y: -9999 if y == 230 else face(y)),
+    is_quick("a bluff", ground=lambda y: face(y) + (20 if y == 230 else 0)),
+    is_quick("a creek that needs too large a break", [CREEK], tree_height=21, max_break=7),
+])
