@@ -3,6 +3,8 @@ part proofs/jacks
 
 import ./cable { Height }
 import ./geometry { Segment }
+import ./grid { Crossing }
+import ./hurdles { Hurdles }
 import ./job { Job }
 import ./lines { Line }
 import ./portion { Along, Portion }
@@ -58,7 +60,16 @@ fn can_pass(job: Job, track: Segment, before: Span, after: Span) -> Bool {
   break_between(track, before, after) is some(found) and found <= job.supports.max_break
 }
 
-// A span that keeps its clearances between one end of the line and a jack.
+fn is_clear(job: Job, line: Line, crossings: [Crossing]) -> Bool {
+  proved require job.terrain.grid.has_all(line.track, crossings)
+  claim if result {
+    every span in line.spans { safety.keeps_clearance(job, line.track, span) }
+  }
+
+  line.spans.all(span => span.is_clear(job, crossings))
+}
+
+// A span between one end of the line and a jack, which no hurdle stops.
 data EndSpan { jack: Jack, span: Span }
 
 // Returns the line over the fewest jacks that make it safe, and among those the earliest listed
@@ -77,31 +88,38 @@ pub fn carry(job: Job, direct: Line) -> Line? {
   prove every jack in jacks { jack.can_hang(job, track) }
   if jacks.is_empty() { return none }
 
-  // Each end's span is checked once for each jack, and not again for each pair.
+  // Each end's span is tried on the hurdles once for each jack, and not again for each pair.
   crossings = job.terrain.grid.crossings(track)
+  var course = Hurdles.new(job, track, crossings)
   (cable, whole) = (direct.spans[0].cable, direct.spans[0].portion.whole)
   var firsts = List<EndSpan>(), lasts = List<EndSpan>()
   for jack in jacks {
-    invariant every found in firsts { found.is_safe(job, track) and found.leaves(cable.start) }
-    invariant every found in lasts { found.is_safe(job, track) and found.arrives(cable.end) }
+    invariant every found in firsts { found.is_hung(job, track) and found.leaves(cable.start) }
+    invariant every found in lasts { found.is_hung(job, track) and found.arrives(cable.end) }
 
     first = hang_over(job, Portion { from: 0, to: jack.along, whole }, cable.start, jack.height)
     last = hang_over(job, Portion { from: jack.along, to: whole, whole }, jack.height, cable.end)
-    if first.is_clear(job, crossings) { firsts.push(EndSpan { jack, span: first }) }
-    if last.is_clear(job, crossings) { lasts.push(EndSpan { jack, span: last }) }
+    if not course.any_stops(first.portion, cable.start, jack.height) {
+      firsts.push(EndSpan { jack, span: first })
+    }
+
+    if not course.any_stops(last.portion, jack.height, cable.end) {
+      lasts.push(EndSpan { jack, span: last })
+    }
   }
 
   for first in firsts {
     last = lasts.first_where(last => last.jack == first.jack) else continue
     if not can_pass(job, track, first.span, last.span) { continue }
     line = Line { ..direct, trees: [first.jack.tree], spans: [first.span, last.span] }
-    if line.cable_needed(job) <= job.rig.cable { return line }
+    if line.cable_needed(job) <= job.rig.cable and is_clear(job, line, crossings) { return line }
   }
 
   for first in firsts {
     for last in lasts {
       if last.jack.along <= first.jack.along { continue }
       between = Portion { from: first.jack.along, to: last.jack.along, whole }
+      if course.latest_stops(between, first.jack.height, last.jack.height) { continue }
       middle = hang_over(job, between, first.jack.height, last.jack.height)
       if not can_pass(job, track, first.span, middle) { continue }
       if not can_pass(job, track, middle, last.span) { continue }
@@ -111,7 +129,9 @@ pub fn carry(job: Job, direct: Line) -> Line? {
         spans: [first.span, middle, last.span],
       }
 
-      if line.cable_needed(job) <= job.rig.cable and middle.is_clear(job, crossings) { return line }
+      if line.cable_needed(job) > job.rig.cable { continue }
+      if course.any_stops(between, first.jack.height, last.jack.height) { continue }
+      if is_clear(job, line, crossings) { return line }
     }
   }
 

@@ -4,11 +4,10 @@ spec fn Jack.can_hang(self, job: Job, track: Segment) -> Bool {
   safety.can_hang_jack(job, track, @tree, @along, @height)
 }
 
-spec fn EndSpan.is_safe(self, job: Job, track: Segment) -> Bool {
+spec fn EndSpan.is_hung(self, job: Job, track: Segment) -> Bool {
   @jack.can_hang(job, track)
     and @span.portion.whole == safety.squared_length(track)
     and safety.is_hung(job, @span)
-    and safety.keeps_clearance(job, track, @span)
 }
 
 spec fn EndSpan.leaves(self, start: Height) -> Bool {
