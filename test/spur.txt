@@ -44,7 +44,6 @@ Line 1: Top (20 m up) to West (20 m up), at E 15 N 5
   ################################################################
   From tower  Ground   Cable  Clearance  Required  Stream
         5.00  100.00  119.50      19.50         2
-        5.00  100.00  119.50      19.50         2
 
 Line 2: Side (20 m up) to East (20 m up), at E 45 N 5
   ****************************************************************
@@ -62,7 +61,6 @@ Line 2: Side (20 m up) to East (20 m up), at E 45 N 5
 
   ################################################################
   From tower  Ground   Cable  Clearance  Required  Stream
-        5.00  100.00  119.50      19.50         2
         5.00  100.00  119.50      19.50         2
 
 UNREACHABLE PATCHES
