@@ -152,3 +152,31 @@ test "a stream has a row for each time that the line enters its strip" (seed: u3
     }
   }
 }
+
+// On level ground, and between points on the cells' borders, rows often coincide. The two streams
+// have one name, so theirs can too.
+test "a table has each of its rows just once, in order" (seed: u32) {
+  var rng = random.new(seed)
+  var job = blocks.level(6, 6)
+  job.rig.sag = each(0, 5)
+  places = List.filled_by(10, _ => point(5 * rng.between(0, 12), 5 * rng.between(0, 12)))
+  for path in places[..4].chunks(2) { add_stream(edit job, path) }
+  creeks = job.terrain.streams.map(stream => terrain.Stream { ..stream, name: "Creek" })
+  job.terrain = terrain.Terrain.new(job.terrain.grid, job.terrain.elevation, creeks)
+  for at in places[4..] {
+    add_tower(edit job, at)
+    add_anchor(edit job, at)
+  }
+
+  for tower in 0..job.towers.size {
+    for line in lines.survey(job, tower).lines {
+      var expected = List<Text>()
+      for gap in tightest(line.profile(job)) {
+        expected.push_unique(gap_row(job, line, gap).join(" ").trim())
+      }
+
+      printed = text(job, [line]).lines()[sketch_height + 6..]
+      expect printed.map(row => row.words().list().join(" ")) == expected
+    }
+  }
+}
