@@ -70,6 +70,7 @@
   before single lines, each in the job's order.
 - Timber that a minimum leaves out is marked unreachable, with that as its reason.
 - Setups keep the job's order. A fan is worked clockwise, starting after its widest gap.
+- Rows of a profile that would read the same are printed once, where the first of them comes.
 - Where a column of a sketch stands for several cells, it shows the one closest to the cable.
 - A patch is cells that touch, if only at a corner, and are unreachable for the same reason.
 - Positions are rounded to a millimetre, and ground heights up to one. Printed clearances are

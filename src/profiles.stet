@@ -76,7 +76,9 @@ fn listing(job: Job, line: Line, gaps: [Gap]) -> Text {
     ("Stream", :left),
   ]
 
-  show.columns(headings, gaps.map(gap => gap_row(job, line, gap)))
+  // Neighbouring sections may both be tightest at the border between them.
+  rows = Set.of(gaps.map(gap => gap_row(job, line, gap)))
+  show.columns(headings, rows.keys())
 }
 
 fn gap_row(job: Job, line: Line, gap: Gap) -> List<Text> {
