@@ -1,4 +1,5 @@
 // The shape of a loaded cable: a parabola that hangs below the straight line between its ends.
+import ./geometry { Fraction }
 import ./units { Percent, Step, ceil_sqrt, max_length, steps }
 
 pub type Height = Int where -max_length <= it <= 2 * max_length
@@ -25,6 +26,19 @@ pub const scale = steps * steps
 // start + (end - start) t - 4 sag t (1 - t).
 pub spec fn Cable.scaled_height(self, step: Int) -> Int {
   @start * scale + (@end - @start) * step * steps - 4 * @sag * step * (steps - step)
+}
+
+// The height at an exact place, which may be between steps, times `at.whole` squared.
+pub spec fn Cable.exact_height(self, at: Fraction) -> Int {
+  @start * (at.whole * at.whole)
+    + (@end - @start) * at.part * at.whole
+    - 4 * @sag * at.part * (at.whole - at.part)
+}
+
+// That height, rounded down. It's at least a whole number of millimetres just when the cable is.
+pub spec fn Cable.floor_height(self, at: Fraction) -> Int {
+  opaque
+  @exact_height(at).floor_div(at.whole * at.whole)
 }
 
 // Returns the height, rounded down.

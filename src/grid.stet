@@ -67,6 +67,11 @@ pub spec fn Grid.is_in_cell(self, segment: Segment, at: Fraction, column: Int, r
     and @is_in_band(segment.y(), at, row)
 }
 
+// The same, for a cell that's given by its number.
+pub spec fn Grid.is_at(self, segment: Segment, at: Fraction, cell: Int) -> Bool {
+  @is_in_cell(segment, at, cell % @columns, cell / @columns)
+}
+
 // If the segment is in a cell between two steps, it's over it at both.
 pub spec fn Grid.is_over(self, segment: Segment, step: Int, column: Int, row: Int) -> Bool {
   0 <= step <= steps

@@ -1,4 +1,5 @@
 import ./blocks { add_anchor, add_stream, add_tower, point }
+import ./cable { Cable }
 import ./job { IntermediateSupports, Support }
 
 // A span of 100 m, with both ends 20 m up, and the given ground in the cell at its middle.
@@ -199,6 +200,71 @@ test "each verdict agrees with a walk along the cable" (seed: u32) {
         some(:unknown_ground) => panic("a random block has no holes")
       }
     }
+  }
+}
+
+// Returns a single span's least height over each cell of a random block, rounded down. That's at an
+// end, at a border or at the bottom of the curve, so this tries those places, as exact fractions.
+fn least_heights(track: Segment, cable: Cable) -> Map<Int, Int> {
+  (east, north) = (track.end.x - track.start.x, track.end.y - track.start.y)
+  var stops: List<(Int, Int)> = [(0, 1), (1, 1), (4 * cable.sag - cable.rise(), 8 * cable.sag)]
+  for border in 0..=100_000 by 10_000 {
+    stops.extend([(border - track.start.x, east), (border - track.start.y, north)])
+  }
+
+  var least = Map<Int, Int>()
+  for stop in stops {
+    (part, whole) = (stop.0 * stop.1.sign(), stop.1.abs())
+    if whole == 0 or part < 0 or part > whole { continue }
+    (x, y) = (track.start.x * whole + east * part, track.start.y * whole + north * part)
+    chord = cable.start * (whole - part) + cable.end * part
+    height = (chord * whole - 4 * cable.sag * part * (whole - part)).floor_div(whole * whole)
+    side = 10_000 * whole
+    for cell in 0..80 {
+      if 0 <= x - cell % 10 * side <= side and 0 <= y - cell / 10 * side <= side {
+        least[cell] = min(height, least.get(cell) else height)
+      }
+    }
+  }
+
+  least
+}
+
+test "a single span needs exactly its clearance, and its profile has its exact heights" (
+  seed: u32,
+) {
+  block = blocks.random_block(seed)
+  needed = needed_heights(block)
+  for tower in 0..block.towers.size {
+    for line in survey(block, tower).lines {
+      least = least_heights(line.track, line.spans[0].cable)
+      expect line.profile(block).map(gap => gap.cable).sorted() == least.values().sorted()
+
+      // Lowering both ends alike leaves the curve's shape as it is.
+      margins = least.map((cell, height) => {
+        height - needed[cell] - (block.terrain.elevation[cell] else panic("there are no holes"))
+      })
+
+      margin = margins.min() else panic("a line is over the grid")
+      for drop in [margin, margin + 1] {
+        var job = copy block
+        job.towers[tower].height -= drop
+        job.anchors[line.anchor].support.height -= drop
+        expect (verdict(job, tower, line.anchor) is none) == (drop == margin)
+      }
+    }
+  }
+}
+
+// The line passes the corner at E 50 N 50 by less than a millionth of its span.
+test "a single span isn't held to a cell that it only just misses" {
+  (bluff, is_missed) = each(((4, 5), true), ((5, 4), false))
+  var job = blocks.block(11, 11, (column, row) => if (column, row) == bluff { 50 } else { 0 })
+  add_tower(edit job, geometry.Point { x: 1, y: 0 })
+  add_anchor(edit job, geometry.Point { x: 101_000, y: 101_001 })
+  expect (verdict(job) is none) == is_missed
+  if is_missed {
+    expect string(job, 0, 0).profile(job).all(gap => gap.ground == 0)
   }
 }
 

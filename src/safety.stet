@@ -76,12 +76,28 @@ pub spec fn fits_cable(job: Job, line: Line) -> Bool {
   line.spans.sum(span => span.cable.length()) + job.rig.rigging <= job.rig.cable
 }
 
-pub spec fn is_high_enough(job: Job, cable: Cable, step: Int, cell: Int) -> Bool {
+pub spec fn clears(job: Job, height: Int, cell: Int) -> Bool {
   some(some(ground)) = job.terrain.elevation.get(cell) else return false
-  height = cable.scaled_height(step)
-  height >= (ground + job.rig.clearance) * scale and every index, stream in job.terrain.streams {
-    if job.terrain.is_in_strip_of(index, cell) { height >= (ground + stream.clearance) * scale }
+  height >= ground + job.rig.clearance and every index, stream in job.terrain.streams {
+    if job.terrain.is_in_strip_of(index, cell) { height >= ground + stream.clearance }
   }
+}
+
+pub spec fn is_high_enough(job: Job, cable: Cable, step: Int, cell: Int) -> Bool {
+  clears(job, cable.scaled_height(step).floor_div(scale), cell)
+}
+
+// At every place where a single span is over this cell, it's high enough. Nothing is rounded.
+pub spec fn clears_exactly(job: Job, track: Segment, cable: Cable, cell: Int) -> Bool {
+  opaque
+  every at: Fraction {
+    if job.terrain.grid.is_at(track, at, cell) { clears(job, cable.floor_height(at), cell) }
+  }
+}
+
+// Somewhere, a single span is too close to a cell that it's over, or that cell has no elevation.
+pub spec fn is_obstructed(job: Job, track: Segment, cable: Cable) -> Bool {
+  any cell: Int { not clears_exactly(job, track, cable, cell) }
 }
 
 // From end to end, the span is high enough above each cell that it's over. A place between two of
@@ -108,7 +124,11 @@ pub spec fn is_safe(job: Job, line: Line) -> Bool {
     and job.anchors[line.anchor].is_approved
     and has_safe_jacks(job, line)
     and fits_cable(job, line)
-    and every span in line.spans { keeps_clearance(job, line.track, span) }
+    and if line.trees.is_empty() {
+      not is_obstructed(job, line.track, line.spans[0].cable)
+    } else {
+      every span in line.spans { keeps_clearance(job, line.track, span) }
+    }
 }
 
 // The line is a single span, whose width and sag are each rounded up by less than a millimetre.
@@ -117,16 +137,6 @@ pub spec fn is_strung_exactly(job: Job, line: Line) -> Bool {
   is_strung(job, line)
     and (span.cable.span - 1) * (span.cable.span - 1) < squared_length(line.track)
     and (span.cable.sag - 1) * 10_000 < span.cable.span * job.rig.sag.units
-}
-
-// Some cell that a single span is over, or misses by only a step, is too close to it or has no
-// elevation.
-pub spec fn is_obstructed(job: Job, track: Segment, cable: Cable) -> Bool {
-  any step: Int, cell: Int {
-    0 <= cell < job.terrain.grid.columns * job.terrain.grid.rows
-      and job.terrain.grid.is_almost_over(track, step, cell)
-      and not is_high_enough(job, cable, step, cell)
-  }
 }
 
 // These are the only grounds for refusing a line, or for giving it a jack.
