@@ -35,6 +35,8 @@
 ## Other rules
 - The clearance applies right up to the anchor. An anchor that holds the cable lower than the
   clearance, such as a bare stump, is never used.
+- A single span is held only to the cells that it's over or touches. A line with jacks may also be
+  held to one that it misses by a millionth of its length.
 - Each cell is level, at its listed height.
 - The sag allowance is the loaded cable's drop at midspan, as a percentage of the horizontal span,
   with the cable a parabola. Tension and payload are left to the engineer.

@@ -1,5 +1,6 @@
 // The shape of a loaded cable: a parabola that hangs below the straight line between its ends.
 import ./geometry { Fraction }
+import ./interval { Interval, Place }
 import ./units { Percent, Step, ceil_sqrt, max_length, steps }
 
 pub type Height = Int where -max_length <= it <= 2 * max_length
@@ -74,6 +75,72 @@ proof fn compare_heights(cable: Cable, a: Int, b: Int) {
 
   // The difference factors, so the signs of its two factors decide.
   prove cable.scaled_height(b) - cable.scaled_height(a) == (b - a) * slope
+}
+
+// Returns the exact height at the cable's lowest place in an interval, rounded down.
+pub fn Cable.least_height(self, over: Interval) -> Int {
+  claim every at: Fraction {
+    if over.has(at) { result <= @floor_height(at) }
+  }
+
+  claim any at: Fraction { over.has(at) and result == @floor_height(at) }
+
+  @height_over(@lowest_place(over))
+}
+
+fn Cable.lowest_place(self, over: Interval) -> Place {
+  claim over.has(result.fraction())
+  claim every at: Fraction {
+    if over.has(at) { @floor_height(result.fraction()) <= @floor_height(at) }
+  } by {
+    climbs_from(self, result.fraction(), at)
+  }
+
+  // The curve is level at `part / whole`, which may be beyond an end.
+  (part, whole) = (4 * @sag - @rise(), 8 * @sag)
+  if part <= 0 { return over.first }
+  if part >= whole { return over.last }
+  bottom = Place { part, whole }
+  if bottom.is_before(over.first) { return over.first }
+  if over.last.is_before(bottom) { over.last } else { bottom }
+}
+
+// The curve is never below its tangent, so it's no lower on the side where that climbs.
+proof fn climbs_from(cable: Cable, a: Fraction, b: Fraction) {
+  spec slope = (cable.end - cable.start - 4 * cable.sag) * a.whole + 8 * cable.sag * a.part
+  spec ahead = b.part * a.whole - a.part * b.whole
+  claim if (ahead >= 0 and slope >= 0) or (ahead <= 0 and slope <= 0) {
+    cable.floor_height(a) <= cable.floor_height(b)
+  }
+
+  spec (unit_a, unit_b) = (a.whole * a.whole, b.whole * b.whole)
+  prove cable.exact_height(b) * unit_a - cable.exact_height(a) * unit_b
+    == ahead * slope * b.whole + 4 * cable.sag * (ahead * ahead)
+  if ahead * slope >= 0 {
+    gain_is_not_negative(ahead, slope, b.whole, cable.sag)
+    floors_keep_order(cable.exact_height(a), unit_a, cable.exact_height(b), unit_b)
+  }
+}
+
+proof fn gain_is_not_negative(ahead: Int, slope: Int, whole: Int, sag: Int) {
+  require ahead * slope >= 0, whole > 0, sag >= 0
+  claim ahead * slope * whole + 4 * sag * (ahead * ahead) >= 0
+}
+
+proof fn floors_keep_order(a: Int, b: Int, c: Int, d: Int) {
+  require b > 0, d > 0, a * d <= c * b
+  claim a.floor_div(b) <= c.floor_div(d)
+
+  spec floor = a.floor_div(b)
+  prove floor * b * d <= a * d
+  prove floor * d <= c
+}
+
+fn Cable.height_over(self, at: Place) -> Int {
+  claim result == @floor_height(at.fraction())
+
+  slope = @rise() * at.whole - 4 * @sag * (at.whole - at.part)
+  @start + Int((i128(slope) * at.part).floor_div(at.whole * at.whole))
 }
 
 // Whether `length` is at least sqrt(span² + rise² + 16 sag² / 3). That is the root mean square of

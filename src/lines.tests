@@ -1,5 +1,4 @@
 import ./blocks { add_anchor, add_stream, add_tower, point }
-import ./cable { Cable }
 import ./job { IntermediateSupports, Support }
 
 // A span of 100 m, with both ends 20 m up, and the given ground in the cell at its middle.
@@ -69,6 +68,32 @@ test "the cable has to cover the sag and the rigging" {
 }
 
 expect verdict(span_over(none)) == :unknown_ground
+
+test "a hole is named before low ground, and that before a stream, whichever the line meets first" {
+  (hole, ridge, creek) = (each(1, 5, 9, 99), each(3, 7, 99), each(2, 8))
+  var job = span_over(0)
+  job.terrain = blocks.block(11, 1, (column, _) => {
+    if column == hole {
+      none
+    } else if column == ridge {
+      19
+    } else if column == creek {
+      13
+    } else {
+      0
+    }
+  }).terrain
+
+  add_stream(edit job, [point(10 * creek + 5, 0), point(10 * creek + 5, 10)])
+  expect verdict(job)
+    == if hole < 99 {
+      :unknown_ground
+    } else if ridge < 99 {
+      :low_over_ground
+    } else {
+      :low_over_stream
+    }
+}
 
 test "a survey accounts for every anchor" {
   var job = span_over(0)

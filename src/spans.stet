@@ -81,7 +81,7 @@ spec fn Span.clears(self, job: Job, crossings: [Crossing]) -> Bool {
   }
 }
 
-pub proof fn clears_all_the_way(job: Job, track: Segment, span: Span, crossings: [Crossing]) {
+proof fn clears_all_the_way(job: Job, track: Segment, span: Span, crossings: [Crossing]) {
   require job.terrain.grid.has_all(track, crossings)
   claim if span.clears(job, crossings) { safety.keeps_clearance(job, track, span) }
 
