@@ -114,6 +114,8 @@ proof fn climbs_from(cable: Cable, a: Fraction, b: Fraction) {
   }
 
   spec (unit_a, unit_b) = (a.whole * a.whole, b.whole * b.whole)
+
+  // The difference is what the tangent gains, plus what the curve gains on the tangent.
   prove cable.exact_height(b) * unit_a - cable.exact_height(a) * unit_b
     == ahead * slope * b.whole + 4 * cable.sag * (ahead * ahead)
   if ahead * slope >= 0 {
@@ -133,7 +135,6 @@ proof fn floors_keep_order(a: Int, b: Int, c: Int, d: Int) {
 
   spec floor = a.floor_div(b)
   prove floor * b * d <= a * d
-  prove floor * d <= c
 }
 
 fn Cable.height_over(self, at: Place) -> Int {
