@@ -1,5 +1,8 @@
 // These tests run the real main on a simulated machine.
 import server/scenarios { CommandResult, run_command, start_command, write_file }
+import ./input_files {
+  Inputs, anchor, flat, kauri, row_of, saddle, shoulder, spur, stream, tower, tree, valley, write,
+}
 
 const header = "ncols 6\nnrows 2\nxllcorner 1000\nyllcorner 2000\ncellsize 10\n"
 
@@ -88,36 +91,6 @@ test "a reader that goes away ends the tool with 141" with scenarios {
   })
 }
 
-// A level block whose rows of timber are listed from the north. Places are (name, x, y).
-fn write_spur(
-  timber: [Str],
-  towers: [(Str, Int, Int)],
-  anchors: [(Str, Int, Int)],
-  cable: Int = 25,
-  reach: Int = 2,
-  streams: Str = "",
-) {
-  columns = timber[0].words().count()
-  top = "ncols {columns}\nnrows {timber.size}\nxllcorner 0\nyllcorner 0\ncellsize 10\n"
-  write_file("ground.asc", top + "100 ".repeat(columns * timber.size))
-  write_file("timber.asc", top + timber.join("\n"))
-  write_file(
-    "job.json",
-    """
-      \{"block": "Spur",
-      "rig": \{"tower_height": 20, "cable": {cable}, "rigging": 0, "sag_percent": 5,
-        "clearance": 2, "stream_clearance": 25, "lateral_reach": {reach}},
-      "towers": [{places(towers, "")}],
-      "anchors": [{places(anchors, `, "height": 20, "approved": true`)}],
-      "streams": [{streams}]}
-      """,
-  )
-}
-
-fn places(listed: [(Str, Int, Int)], more: Str) -> Text {
-  listed.map(((name, x, y)) => "\{\"name\": \"{name}\", \"x\": {x}, \"y\": {y}{more}}").join(", ")
-}
-
 // Returns the rows of --cells, with spaces between them.
 fn cell_rows(min_setup: Str, min_line: Str) -> Text {
   outcome = run_command("{arguments} --min-setup {min_setup} --min-line {min_line} --cells")
@@ -129,10 +102,7 @@ const spur_report: Str = embed "../test/spur.txt"
 
 test "a line that meets both minimums is used, and exactly the minimum is enough" with scenarios {
   with_tool(() => {
-    write_spur(["200 200 0 60 60"], towers: [("Top", 5, 5), ("Side", 35, 5)], anchors: [
-      ("West", 15, 5),
-      ("East", 45, 5),
-    ])
+    write(spur)
 
     expect run_command("{arguments} --min-setup 100 --min-line 100")
       == CommandResult { stdout: spur_report }
@@ -143,13 +113,19 @@ test "a line that meets both minimums is used, and exactly the minimum is enough
 
 test "a fan is used where none of its lines is worth the move alone" with scenarios {
   with_tool(() => {
-    write_spur(
-      ["0 0 0 60 0 100", "200 200 0 0 60 0"],
-      towers: [("Top", 5, 5), ("Side", 55, 5)],
-      anchors: [("West", 15, 5), ("Knob", 25, 15), ("North", 55, 15)],
-      cable: 45,
-      reach: 4,
-    )
+    write(Inputs {
+      ..spur,
+      heights: [row_of(100, 6), row_of(100, 6)],
+      timber: ["0 0 0 60 0 100", "200 200 0 0 60 0"],
+      cable: "45",
+      reach: "4",
+      towers: [tower("Top", 5, 5), tower("Side", 55, 5)],
+      anchors: [
+        anchor("West", 15, 5.0, 20.0),
+        anchor("Knob", 25, 15.0, 20.0),
+        anchor("North", 55, 15.0, 20.0),
+      ],
+    })
 
     expect cell_rows("200", "100") == "5,5,200,1, 15,5,200,1, 45,5,60,2, 35,15,60,2, 55,15,100,3,"
   })
@@ -157,11 +133,13 @@ test "a fan is used where none of its lines is worth the move alone" with scenar
 
 test "every setup that meets the minimums is used, in the job's order" with scenarios {
   with_tool(() => {
-    write_spur(
-      ["200 200 0 60 60 0 0 50 70 0 200 200"],
-      towers: [("Side", 35, 5), ("Top", 5, 5), ("Far", 85, 5), ("End", 115, 5)],
-      anchors: [("West", 15, 5), ("East", 45, 5), ("Near", 75, 5), ("Last", 105, 5)],
-    )
+    write(Inputs {
+      ..spur,
+      heights: [row_of(100, 12)],
+      timber: ["200 200 0 60 60 0 0 50 70 0 200 200"],
+      towers: [tower("Side", 35, 5), tower("Top", 5, 5), tower("Far", 85, 5), tower("End", 115, 5)],
+      anchors: spur.anchors + [anchor("Near", 75, 5.0, 20.0), anchor("Last", 105, 5.0, 20.0)],
+    })
 
     expect cell_rows("100", "100")
       == "5,5,200,2, 15,5,200,2, 35,5,60,1, 45,5,60,1, 75,5,50,3, 85,5,70,3, 105,5,200,4, 115,5,200,4,"
@@ -170,12 +148,13 @@ test "every setup that meets the minimums is used, in the job's order" with scen
 
 test "a line that meets the minimums isn't used if it's unsafe" with scenarios {
   with_tool(() => {
-    write_spur(
-      ["200 200 0 60 0 60"],
-      towers: [("Top", 5, 5), ("Side", 35, 5)],
-      anchors: [("West", 15, 5), ("East", 55, 5)],
-      streams: `{"name": "Creek", "buffer": 0, "path": [[45, 0], [45, 10]]}`,
-    )
+    write(Inputs {
+      ..spur,
+      heights: [row_of(100, 6)],
+      timber: ["200 200 0 60 0 60"],
+      anchors: [anchor("West", 15, 5.0, 20.0), anchor("East", 55, 5.0, 20.0)],
+      streams: [stream("Creek", 45)],
+    })
 
     expect cell_rows("100", "100") == "5,5,200,1, 15,5,200,1, 35,5,60,,1 55,5,60,,2"
   })
@@ -190,51 +169,31 @@ test "no line passes over a hole whose marker was stored as a 32-bit float" with
   })
 }
 
-// One row of cells, each with 10 m³ of timber. Towers are (name, x, y), and so are anchors.
-fn write_saddle(
-  heights: Str,
-  towers: [(Str, Int, Int)],
-  approved: [(Str, Int, Int)],
-  unapproved: [(Str, Int, Int)] = [],
-  cell_size: Str = "10",
-  marker: Str = "-9999",
-) {
-  columns = heights.words().count()
-  top = "ncols {columns}\nnrows 1\nxllcorner 0\nyllcorner 0\ncellsize {cell_size}\n"
-  write_file("ground.asc", "{top}NODATA_value {marker}\n{heights}\n")
-  write_file("timber.asc", top + "10 ".repeat(columns))
-  anchors = [
-    places(approved, `, "height": 20, "approved": true`),
-    places(unapproved, `, "height": 20, "approved": false`),
-  ].filter(listed => not listed.is_empty())
-
-  write_file(
-    "job.json",
-    """
-      \{"block": "Saddle",
-      "rig": \{"tower_height": 20, "cable": 200, "rigging": 0, "sag_percent": 5,
-        "clearance": 2, "stream_clearance": 8, "lateral_reach": 0.5},
-      "towers": [{places(towers, "")}],
-      "anchors": [{anchors.join(", ")}],
-      "streams": []}
-      """,
-  )
+const small_saddle = Inputs {
+  ..saddle,
+  cell_size: "2",
+  towers: [tower("Top", 1, 1)],
+  anchors: [anchor("A1", 9, 1.0, 20.0)],
 }
 
-const level_row = "100 100 100 100 100"
 const fine_report: Str = embed "../test/saddle_fine.txt"
 const coarse_report: Str = embed "../test/saddle_coarse.txt"
 
 test "cells of 2 m get no warning" with scenarios {
   with_tool(() => {
-    write_saddle(level_row, [("Top", 1, 1)], approved: [("A1", 9, 1)], cell_size: "2")
+    write(small_saddle)
     expect run_command(arguments) == CommandResult { stdout: fine_report }
   })
 }
 
 test "cells of just over 2 m get a warning, even if the plan has no lines" with scenarios {
   with_tool(() => {
-    write_saddle(level_row, [("Top", 1, 1)], [], unapproved: [("A1", 9, 1)], cell_size: "2.001")
+    write(Inputs {
+      ..small_saddle,
+      cell_size: "2.001",
+      anchors: [anchor("A1", 9, 1.0, 20.0, is_approved: false)],
+    })
+
     expect run_command(arguments) == CommandResult { stdout: coarse_report }
   })
 }
@@ -242,7 +201,7 @@ test "cells of just over 2 m get a warning, even if the plan has no lines" with 
 test "the warning gives the cell size exactly, with no trailing zeros" with scenarios {
   (typed, size) = each(("12.500", "12.5"), ("25.0", "25"), ("2.05", "2.05"), ("1e3", "1000"))
   with_tool(() => {
-    write_saddle(level_row, [("Top", 1, 1)], approved: [("A1", 9, 1)], cell_size: typed)
+    write(Inputs { ..small_saddle, cell_size: typed })
     expect run_command(arguments).stdout.lines()[2]
       == "Coarse grid: {size} m cells can hide a crest and overstate clearance. Survey each line."
   })
@@ -256,7 +215,7 @@ fn refused_height(word: Str) -> CommandResult {
 test "no line passes over a hole that the header doesn't declare" with scenarios {
   hole = each("-32768", "-999")
   with_tool(() => {
-    write_saddle("100 100 {hole} 100 100", [("Top", 5, 5)], approved: [("A1", 45, 5)])
+    write(Inputs { ..saddle, heights: ["100 100 {hole} 100 100"] })
     expect run_command(arguments) == refused_height(hole)
   })
 }
@@ -264,74 +223,37 @@ test "no line passes over a hole that the header doesn't declare" with scenarios
 test "an impossible height is refused even where no line would cross it" with scenarios {
   height = each("9000.001", "-500.0001")
   with_tool(() => {
-    write_saddle("{level_row} {height}", [("Top", 5, 5)], approved: [("A1", 45, 5)])
+    write(Inputs { ..saddle, heights: ["100 100 100 100 100 {height}"], timber: [row_of(10, 6)] })
     expect run_command("{arguments} --cells") == refused_height(height)
   })
 }
 
 test "heights of exactly -500 and 9000 are accepted, as is a declared hole" with scenarios {
   with_tool(() => {
-    anchors = [("Ōtara", 45, 5), ("Otara", 5, 5)]
-    write_saddle("100 -32768 100 -500 100 9000", [("Top", 25, 5)], anchors, marker: "-32768")
+    write(Inputs {
+      ..saddle,
+      heights: ["100 -32768 100 -500 100 9000"],
+      timber: [row_of(10, 6)],
+      no_data: "-32768",
+      towers: [tower("Top", 25, 5)],
+      anchors: [anchor("Ōtara", 45, 5.0, 20.0), anchor("Otara", 5, 5.0, 20.0)],
+    })
+
     expect cell_rows("0", "0") == "25,5,10,1, 35,5,10,1, 45,5,10,1, 5,5,10,,1 15,5,10,,1 55,5,10,,2"
   })
 }
 
 test "two anchors, or two towers, can't have names that differ only in capitals" with scenarios {
   with_tool(() => {
-    write_saddle(level_row, [("Top", 5, 5)], approved: [("A1", 45, 5)], unapproved: [("a1", 35, 5)])
+    write(Inputs {
+      ..saddle,
+      anchors: saddle.anchors + [anchor("a1", 35, 5.0, 20.0, is_approved: false)],
+    })
+
     expect run_command(arguments) == refused("job.json: two anchors are named a1")
-    write_saddle(level_row, [("Ōtara", 5, 5), ("o\u{304}tara", 15, 5)], approved: [("A1", 45, 5)])
+    write(Inputs { ..saddle, towers: [tower("Ōtara", 5, 5), tower("o\u{304}tara", 15, 5)] })
     expect run_command(arguments) == refused("job.json: two towers are named ōtara")
   })
-}
-
-// The south row of a rounded face, which is 1 m lower than its north row.
-const shoulder: List<Int> = [
-  200, 199, 198, 197, 196, 195, 194, 193, 192, 191, 186, 181, 176, 171, 166, 161, 156, 151, 146,
-  141, 136,
-]
-
-const double_shoulder: List<Int> = [
-  200, 199, 198, 197, 196, 195, 194, 193, 190, 187, 184, 181, 178, 175, 170, 165, 160, 146, 150,
-  145, 140,
-]
-
-// An anchor or a tree.
-fn holder(name: Str, x: Int, y: F64, height: F64, is_approved: Bool = true) -> Text {
-  """
-    \{"name": "{name}", "x": {x}, "y": {y}, "height": {height}, "approved": {is_approved}}
-    """
-}
-
-fn kauri(is_approved: Bool = true) -> Text { holder("Kauri", 95, 12.0, 10.0, is_approved) }
-
-fn write_shoulder(
-  trees: [Text],
-  anchors: [Text] = [holder("A1", 205, 5.0, 11.0)],
-  ground: [Int] = shoulder,
-  tower_height: Int = 20,
-  cable: Str = "300",
-  sag: Str = "4.95",
-  max_break: Str = "30",
-  streams: Str = "",
-) {
-  top = "ncols 21\nnrows 2\nxllcorner 0\nyllcorner 0\ncellsize 10\n"
-  heights = ground.map(height => height + 1) + ground
-  write_file("ground.asc", top + heights.map(height => "{height}").join(" "))
-  write_file("timber.asc", top + "0 ".repeat(29) + "10 10 10 " + "0 ".repeat(10))
-  write_file(
-    "job.json",
-    """
-      \{"block": "Shoulder",
-      "rig": \{"tower_height": {tower_height}, "cable": {cable}, "rigging": 30, "sag_percent": {sag},
-        "clearance": 2, "stream_clearance": 8, "lateral_reach": 4},
-      "towers": [\{"name": "Top", "x": 5, "y": 5}],
-      "anchors": [{anchors.join(", ")}],
-      "streams": [{streams}],
-      "supports": \{"max_offset": 7, "max_break_percent": {max_break}, "trees": [{trees.join(", ")}]}}
-      """,
-  )
 }
 
 const one_jack_report: Str = embed "../test/shoulder_one_jack.txt"
@@ -341,24 +263,28 @@ const nothing_reached = "85,5,10,,1 95,5,10,,1 105,5,10,,1"
 
 test "the whole report for a line over one jack, at exactly the limits" with scenarios {
   with_tool(() => {
-    write_shoulder([holder("Rimu", 55, 5.0, 16.0), kauri()])
+    write(Inputs { ..shoulder, trees: [tree("Rimu", 55, 5.0, 16.0), kauri] })
     expect run_command(arguments) == CommandResult { stdout: one_jack_report }
   })
 }
 
 test "the whole report for a line over two jacks and a creek" with scenarios {
   with_tool(() => {
-    write_shoulder(
-      [
-        holder("Rata", 135, 3.0, 12.0),
-        holder("Miro", 75, 5.0, 12.0),
-        holder("Matai", 75, 8.0, 13.0),
+    write(Inputs {
+      ..shoulder,
+      heights: [
+        "201 200 199 198 197 196 195 194 191 188 185 182 179 176 171 166 161 147 151 146 141",
+        "200 199 198 197 196 195 194 193 190 187 184 181 178 175 170 165 160 146 150 145 140",
       ],
-      anchors: [holder("A1", 205, 5.0, 12.0)],
-      ground: double_shoulder,
       sag: "4.96",
-      streams: `{"name": "Creek", "buffer": 0, "path": [[175, 0], [175, 20]]}`,
-    )
+      anchors: [anchor("A1", 205, 5.0, 12.0)],
+      streams: [stream("Creek", 175)],
+      trees: [
+        tree("Rata", 135, 3.0, 12.0),
+        tree("Miro", 75, 5.0, 12.0),
+        tree("Matai", 75, 8.0, 13.0),
+      ],
+    })
 
     expect run_command(arguments) == CommandResult { stdout: two_jacks_report }
   })
@@ -366,29 +292,34 @@ test "the whole report for a line over two jacks and a creek" with scenarios {
 
 test "a line whose spans don't fit the cable keeps the reason of a single span" with scenarios {
   with_tool(() => {
-    write_shoulder([kauri()], cable: "245.9")
+    write(Inputs { ..shoulder, cable: "245.9" })
     expect run_command(arguments) == CommandResult { stdout: short_cable_report }
   })
 }
 
 test "no line rests on a tree that isn't approved, or is too far off" with scenarios {
   with_tool(() => {
-    write_shoulder([kauri(is_approved: false), holder("Rimu", 95, 12.001, 10.0)])
+    write(Inputs {
+      ..shoulder,
+      trees: [tree("Kauri", 95, 12.0, 10.0, is_approved: false), tree("Rimu", 95, 12.001, 10.0)],
+    })
+
     expect cell_rows("0", "0") == nothing_reached
   })
 }
 
 test "no line rests on a jack whose break is above the limit, or below 0" with scenarios {
   with_tool(() => {
-    write_shoulder([kauri()], max_break: "29.99")
+    write(Inputs { ..shoulder, max_break: "29.99" })
     expect cell_rows("0", "0") == nothing_reached
-    write_shoulder(
-      [holder("Kauri", 105, 5.0, 11.9)],
-      anchors: [holder("A1", 205, 5.0, 12.0)],
-      ground: List.filled(21, 100),
+    write(Inputs {
+      ..shoulder,
+      heights: [row_of(101, 21), row_of(100, 21)],
       tower_height: 12,
       sag: "6",
-    )
+      anchors: [anchor("A1", 205, 5.0, 12.0)],
+      trees: [tree("Kauri", 105, 5.0, 11.9)],
+    })
 
     expect cell_rows("0", "0") == nothing_reached
   })
@@ -396,7 +327,7 @@ test "no line rests on a jack whose break is above the limit, or below 0" with s
 
 test "a tree can't have an anchor's name" with scenarios {
   with_tool(() => {
-    write_shoulder([holder("a1", 95, 12.0, 10.0)], sag: "5")
+    write(Inputs { ..shoulder, sag: "5", trees: [tree("a1", 95, 12.0, 10.0)] })
     expect run_command(arguments) == refused("job.json: two anchors or trees are named a1")
   })
 }
@@ -405,42 +336,14 @@ const no_jack_report: Str = embed "../test/shoulder_no_jack.txt"
 
 test "a line over a jack counts as safe, but gives way to one with none" with scenarios {
   with_tool(() => {
-    anchors = [holder("A1", 205, 5.0, 11.0), holder("A2", 195, 5.0, 46.0)]
-    write_shoulder([kauri()], anchors, sag: "5.05")
+    write(Inputs {
+      ..shoulder,
+      sag: "5.05",
+      anchors: shoulder.anchors + [anchor("A2", 195, 5.0, 46.0)],
+    })
+
     expect run_command(arguments) == CommandResult { stdout: no_jack_report }
   })
-}
-
-// A stream that runs north across the valley. `clearance` is as it's typed, if the field is there.
-fn stream_entry(name: Str, x: Int, clearance: Str? = none) -> Text {
-  more = if clearance is some(typed) { ", \"clearance\": {typed}" } else { "" }
-  """
-    \{"name": "{name}", "buffer": 0, "path": [[{x}, 0], [{x}, 20]]{more}}
-    """
-}
-
-// As a single span, the line to A1 is exactly 15 m above the valley's floor, which is at x = 55.
-fn write_valley(
-  streams: [Text],
-  stream_clearance: Int = 8,
-  anchors: [Text] = [holder("A1", 105, 5.0, 10.0)],
-  trees: [Text] = [],
-) {
-  top = "ncols 11\nnrows 2\nxllcorner 0\nyllcorner 0\ncellsize 10\n"
-  write_file("ground.asc", top + "100 98 96 94 92 90 92 94 96 98 100\n".repeat(2))
-  write_file("timber.asc", top + "0 ".repeat(11) + "0 0 10 0 0 5 0 10 0 0 0")
-  write_file(
-    "job.json",
-    """
-      \{"block": "Gully",
-      "rig": \{"tower_height": 10, "cable": 200, "rigging": 30, "sag_percent": 5,
-        "clearance": 2, "stream_clearance": {stream_clearance}, "lateral_reach": 4},
-      "towers": [\{"name": "Top", "x": 5, "y": 5}],
-      "anchors": [{anchors.join(", ")}],
-      "streams": [{streams.join(", ")}],
-      "supports": \{"max_offset": 3, "max_break_percent": 30, "trees": [{trees.join(", ")}]}}
-      """,
-  )
 }
 
 const lower_report: Str = embed "../test/streams_lower.txt"
@@ -452,7 +355,7 @@ const stream_jack_report: Str = embed "../test/streams_jack.txt"
 
 test "a stream's own clearance may be below the rig's, and exactly that is enough" with scenarios {
   with_tool(() => {
-    write_valley([stream_entry("Seep", 55, "15")], stream_clearance: 20)
+    write(Inputs { ..valley, stream_clearance: 20, streams: [stream("Seep", 55, "15")] })
     expect run_command(arguments) == CommandResult { stdout: lower_report }
     expect cell_rows("0", "0") == "25,5,10,1, 75,5,10,1, 55,5,5,,1"
   })
@@ -460,33 +363,41 @@ test "a stream's own clearance may be below the rig's, and exactly that is enoug
 
 test "a line that's a millimetre short of a stream's own clearance is refused" with scenarios {
   with_tool(() => {
-    write_valley([stream_entry("River", 55, "15.001")])
+    write(Inputs { ..valley, streams: [stream("River", 55, "15.001")] })
     expect run_command(arguments) == CommandResult { stdout: too_low_report }
   })
 }
 
 test "a stream's own clearance can call for a higher anchor" with scenarios {
   with_tool(() => {
-    anchors = [holder("A1", 105, 5.0, 10.0), holder("A2", 105, 5.0, 14.0)]
-    write_valley([stream_entry("River", 55, "16.5")], anchors: anchors)
+    write(Inputs {
+      ..valley,
+      anchors: valley.anchors + [anchor("A2", 105, 5.0, 14.0)],
+      streams: [stream("River", 55, "16.5")],
+    })
+
     expect run_command(arguments) == CommandResult { stdout: higher_report }
   })
 }
 
 test "a stream's own clearance can call for a jack" with scenarios {
   with_tool(() => {
-    write_valley([stream_entry("River", 55, "16.5")], trees: [holder("Kauri", 45, 5.0, 20.0)])
+    write(Inputs {
+      ..valley,
+      streams: [stream("River", 55, "16.5")],
+      trees: [tree("Kauri", 45, 5.0, 20.0)],
+    })
+
     expect run_command(arguments) == CommandResult { stdout: stream_jack_report }
   })
 }
 
 test "the whole report for a line over three streams with different clearances" with scenarios {
   with_tool(() => {
-    write_valley([
-      stream_entry("River", 55, "14.5"),
-      stream_entry("Creek", 85),
-      stream_entry("Seep", 15, "4"),
-    ])
+    write(Inputs {
+      ..valley,
+      streams: [stream("River", 55, "14.5"), stream("Creek", 85), stream("Seep", 15, "4")],
+    })
 
     expect run_command(arguments) == CommandResult { stdout: three_streams_report }
   })
@@ -494,15 +405,19 @@ test "the whole report for a line over three streams with different clearances" 
 
 test "a stream whose clearance is null has the rig's" with scenarios {
   with_tool(() => {
-    write_valley([stream_entry("Seep", 55, "null")], stream_clearance: 20)
+    write(Inputs { ..valley, stream_clearance: 20, streams: [stream("Seep", 55, "null")] })
     expect run_command(arguments) == CommandResult { stdout: null_report }
   })
 }
 
 test "an own clearance is listed even if it's the rig's, not crossed or repeated" with scenarios {
   with_tool(() => {
-    streams = [stream_entry("Seep", 55, "8.000"), stream_entry("Seep", 105, "8")]
-    write_valley(streams, anchors: [holder("A1", 85, 5.0, 10.0)])
+    write(Inputs {
+      ..valley,
+      anchors: [anchor("A1", 85, 5.0, 10.0)],
+      streams: [stream("Seep", 55, "8.000"), stream("Seep", 105, "8")],
+    })
+
     expect run_command(arguments).stdout.lines()[7..11] == [
       "  Clearance      2 over ground, 8 over streams",
       "                 8 over Seep",
@@ -514,44 +429,20 @@ test "an own clearance is listed even if it's the rig's, not crossed or repeated
 
 test "a stream's clearance has to be written as a length" with scenarios {
   with_tool(() => {
-    write_valley([stream_entry("River", 55, "12.0005")], stream_clearance: 20)
+    write(Inputs { ..valley, stream_clearance: 20, streams: [stream("River", 55, "12.0005")] })
     expect run_command(arguments)
       == refused(`job.json: "streams[0].clearance": must have at most 3 digits after the point`)
   })
 }
 
-const flat_header = "ncols 11\nnrows 1\nxllcorner 0\nyllcorner 0\ncellsize 10\nNODATA_value -9999\n"
-
-// One row of cells, each with 5 m³ of timber. The line from Top to A1 sags by 4.5 m.
-fn write_flat(
-  streams: [Text] = [],
-  heights: Str = "100 100 100 100 100 100 100 100 100 100 100",
-  towers: [(Str, Int, Int)] = [("Top", 5, 5)],
-  anchors: [Text] = [holder("A1", 95, 5.0, 10.0)],
-) {
-  write_file("ground.asc", "{flat_header}{heights}\n")
-  write_file("timber.asc", "{flat_header}5 5 5 5 5 5 5 5 5 5 5\n")
-  write_file(
-    "job.json",
-    """
-      \{"block": "B",
-      "rig": \{"tower_height": 10, "cable": 200, "rigging": 30, "sag_percent": 5,
-        "clearance": 2, "stream_clearance": 8, "lateral_reach": 4},
-      "towers": [{places(towers, "")}],
-      "anchors": [{anchors.join(", ")}],
-      "streams": [{streams.join(", ")}]}
-      """,
-  )
-}
-
 test "the first stream that misses the grid is named, and nothing is drafted" with scenarios {
   option = each("", " --cells")
   with_tool(() => {
-    write_flat([
-      stream_entry("Seep", 25),
-      stream_entry("River", 10_055, "20"),
-      stream_entry("Creek", -1),
-    ])
+    write(Inputs {
+      ..flat,
+      streams: [stream("Seep", 25), stream("River", 10_055, "20"), stream("Creek", -1)],
+    })
+
     expect run_command(arguments + option)
       == refused("job.json: stream River is outside the grid, and so is its buffer")
   })
@@ -559,8 +450,12 @@ test "the first stream that misses the grid is named, and nothing is drafted" wi
 
 test "a stream is accepted if only its buffer reaches the grid" with scenarios {
   with_tool(() => {
-    river = `{"name": "River", "buffer": 5, "path": [[115, 0], [115, 20]]}`
-    write_flat([river], anchors: [holder("A1", 105, 5.0, 10.0)])
+    write(Inputs {
+      ..flat,
+      anchors: [anchor("A1", 105, 5.0, 10.0)],
+      streams: [stream("River", 115, buffer: 5)],
+    })
+
     expect cell_rows("0", "0") == all_but_the_last_cell
   })
 }
@@ -575,10 +470,8 @@ const same_grids = "the elevation and timber grids have exactly the same content
 test "two grids with the same contents are refused, whatever they hold" with scenarios {
   (value, option) = (each("5", "-3", "9500", "x"), each("", " --cells"))
   with_tool(() => {
-    write_flat()
-    grid = flat_header + "{value} ".repeat(11)
-    write_file("ground.asc", grid)
-    write_file("timber.asc", grid)
+    row = "{value} ".repeat(11)
+    write(Inputs { ..flat, heights: [row], timber: [row] })
     expect run_command(arguments + option) == refused(same_grids)
   })
 }
@@ -587,9 +480,11 @@ const ground_range_report: Str = embed "../test/flat_ground_range.txt"
 
 test "the work order gives the lowest and highest ground, rounded up" with scenarios {
   with_tool(() => {
-    write_flat(heights: "100 100.001 80 40 -9999 -3.259 0 40 80 100 100", anchors: [
-      holder("A1", 95, 5.0, 10.0, is_approved: false),
-    ])
+    write(Inputs {
+      ..flat,
+      heights: ["100 100.001 80 40 -9999 -3.259 0 40 80 100 100"],
+      anchors: [anchor("A1", 95, 5.0, 10.0, is_approved: false)],
+    })
 
     expect run_command(arguments) == CommandResult { stdout: ground_range_report }
   })
@@ -598,9 +493,8 @@ test "the work order gives the lowest and highest ground, rounded up" with scena
 // In thousandths, so that it can be read as a height or as a volume.
 type Figure = Int where 0 <= it <= 9_000_000
 
-fn grid_of(figures: [Figure?]) -> Text {
-  flat_header
-    + figures.map(found => "{found.map(figure => F64(figure) / 1000.0) else -9999.0}").join(" ")
+fn row_text(figures: [Figure?]) -> Text {
+  figures.map(found => "{found.map(figure => F64(figure) / 1000.0) else -9999.0}").join(" ")
 }
 
 fn range_of(figures: [Figure?]) -> Text {
@@ -615,11 +509,16 @@ test "however the grids are mixed up, a draft shows which was taken as the groun
 ) with scenarios {
   grids: List<[Figure?; 11]> = [first, second, [none; 11]]
   with_tool(() => {
-    write_flat(towers: [], anchors: [])
     for ground in grids {
       for timber in grids {
-        write_file("ground.asc", grid_of(ground))
-        write_file("timber.asc", grid_of(timber))
+        write(Inputs {
+          ..flat,
+          heights: [row_text(ground)],
+          timber: [row_text(timber)],
+          towers: [],
+          anchors: [],
+        })
+
         outcome = run_command(arguments)
         if ground == timber {
           expect outcome == refused(same_grids)
@@ -635,10 +534,12 @@ const ford_report: Str = embed "../test/flat_ford.txt"
 
 test "a site in a stream's strip isn't used, and the others are" with scenarios {
   with_tool(() => {
-    write_flat([stream_entry("Creek", 5)], towers: [("Ford", 5, 5), ("Top", 25, 5)], anchors: [
-      holder("A1", 105, 5.0, 10.0),
-      holder("A2", 85, 5.0, 10.0, is_approved: false),
-    ])
+    write(Inputs {
+      ..flat,
+      towers: [tower("Ford", 5, 5), tower("Top", 25, 5)],
+      anchors: [anchor("A1", 105, 5.0, 10.0), anchor("A2", 85, 5.0, 10.0, is_approved: false)],
+      streams: [stream("Creek", 5)],
+    })
 
     expect run_command(arguments) == CommandResult { stdout: ford_report }
     expect cell_rows("0", "0").ends_with("105,5,5,1, 5,5,5,,1 15,5,5,,2")
@@ -650,18 +551,18 @@ const exact_report: Str = embed "../test/flat_exact.txt"
 // The cable is 7.5 m up at E 20, which is a sixth of the way along, and so between two steps.
 test "a single span with exactly its clearance is used, and its margin is exact" with scenarios {
   with_tool(() => {
-    write_flat([stream_entry("Seep", 15, "7.5")])
+    write(Inputs { ..flat, streams: [stream("Seep", 15, "7.5")] })
     expect run_command(arguments) == CommandResult { stdout: exact_report }
-    write_flat([stream_entry("Seep", 15, "6.5")])
+    write(Inputs { ..flat, streams: [stream("Seep", 15, "6.5")] })
     expect run_command(arguments).stdout.contains("120.60          1.00       45.0")
-    write_flat(heights: "100 105.5 100 100 100 100 100 100 100 100 100")
+    write(Inputs { ..flat, heights: ["100 105.5 100 100 100 100 100 100 100 100 100"] })
     expect cell_rows("0", "0") == all_but_the_last_cell
   })
 }
 
 test "a single span that's short by a ninth of a millimetre is refused" with scenarios {
   with_tool(() => {
-    write_flat([stream_entry("Seep", 25, "6.389")])
+    write(Inputs { ..flat, streams: [stream("Seep", 25, "6.389")] })
     expect cell_rows("0", "0")
       == "35,5,5,,1 45,5,5,,1 55,5,5,,1 65,5,5,,1 75,5,5,,1 85,5,5,,1 95,5,5,,1 105,5,5,,1 "
         + "5,5,5,,2 15,5,5,,2 25,5,5,,3"
