@@ -100,6 +100,22 @@ test "a bad input is named, and no work order is printed" with scenarios {
   })
 }
 
+test "identical grids are named first, then the elevation grid, then the timber grid"
+    with scenarios {
+  with_gully(() => {
+    no_timber = arguments.replace("timber.asc", "lost.asc")
+    expect run_command(no_timber) == refused("lost.asc: no such file or folder")
+    write_file("timber.asc", "{header}5 y 5\n")
+    expect run_command(arguments) == refused("timber.asc: line 6: y isn't a number")
+    write_file("ground.asc", "{header}100 x 100\n")
+    expect run_command(arguments) == refused("ground.asc: line 6: x isn't a number")
+    expect run_command(no_timber) == refused("ground.asc: line 6: x isn't a number")
+    write_file("timber.asc", "{header}100 x 100\n")
+    expect run_command(arguments)
+      == refused("the elevation and timber grids have exactly the same contents")
+  })
+}
+
 test "a reader that goes away ends the tool with 141" with scenarios {
   with_gully(() => {
     process = start_command(arguments)

@@ -1,5 +1,5 @@
 // What the command makes of the two grids: their cell size, their heights, and mixing them up.
-import server/scenarios { CommandResult, run_command }
+import server/scenarios { CommandResult, run_command, write_file }
 import ../main { arguments, cell_rows, refused, with_tool }
 import ./input_files { Inputs, anchor, flat, row_of, saddle, tower, write }
 
@@ -88,6 +88,56 @@ test "the work order gives the lowest and highest ground, rounded up" with scena
     })
 
     expect run_command(arguments) == CommandResult { stdout: ground_range_report }
+  })
+}
+
+const no_ground_report: Str = embed "../../test/flat_no_ground.txt"
+
+test "the whole report for a grid that has no heights" with scenarios {
+  with_tool(() => {
+    write(Inputs {
+      ..flat,
+      heights: [row_of(-9999, 3)],
+      timber: ["5 5 0"],
+      towers: [],
+      anchors: [],
+    })
+
+    expect run_command(arguments) == CommandResult { stdout: no_ground_report }
+  })
+}
+
+test "a grid that's placed by a cell's centre lines up with one placed by its corner"
+    with scenarios {
+  with_tool(() => {
+    write(Inputs {
+      ..flat,
+      reach: "10",
+      towers: [tower("Top", 1_650_015, 5_420_005)],
+      anchors: [
+        anchor("East", 1_650_025, 5_420_025.0, 10.0),
+        anchor("West", 1_650_005, 5_420_025.0, 10.0),
+      ],
+    })
+
+    by_centre = "NCOLS 3\r\nNROWS 3\r\nXLLCENTER 1650005\r\nYLLCENTER 5420005\r\nCELLSIZE 10\r\n"
+    by_corner = "ncols 3\nnrows 3\nxllcorner 1650000\nyllcorner 5420000\ncellsize 10\n"
+    write_file("ground.asc", by_centre + "100 100 100\r\n".repeat(3))
+    write_file("timber.asc", by_corner + "7 8 9\n4 5 6\n-9999 2 3.25\n")
+    cells = """
+      easting,northing,volume,line,patch
+      1650015,5420005,2,1,
+      1650025,5420005,3.25,2,
+      1650005,5420015,4,1,
+      1650015,5420015,5,1,
+      1650025,5420015,6,2,
+      1650005,5420025,7,1,
+      1650015,5420025,8,1,
+      1650025,5420025,9,2,
+
+      """
+
+    expect run_command("{arguments} --cells") == CommandResult { stdout: cells }
   })
 }
 

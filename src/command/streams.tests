@@ -9,6 +9,7 @@ const higher_report: Str = embed "../../test/streams_higher.txt"
 const three_streams_report: Str = embed "../../test/streams_three.txt"
 const null_report: Str = embed "../../test/streams_null.txt"
 const stream_jack_report: Str = embed "../../test/streams_jack.txt"
+const shared_cell_report: Str = embed "../../test/flat_shared_cell.txt"
 const ford_report: Str = embed "../../test/flat_ford.txt"
 
 test "a stream's own clearance may be below the rig's, and exactly that is enough" with scenarios {
@@ -58,6 +59,13 @@ test "the whole report for a line over three streams with different clearances" 
     })
 
     expect run_command(arguments) == CommandResult { stdout: three_streams_report }
+  })
+}
+
+test "where two strips share a cell, the higher clearance applies" with scenarios {
+  with_tool(() => {
+    write(Inputs { ..flat, streams: [stream("Seep", 52, "4"), stream("River", 58, "5.501")] })
+    expect run_command(arguments) == CommandResult { stdout: shared_cell_report }
   })
 }
 
