@@ -1,14 +1,4 @@
-// Each # is a cell of the area.
-pub fn drawn(rows: [Str]) -> List<Area> {
-  rows.map(row => {
-    var cells = Area.new()
-    for cell, mark in row.bytes {
-      if mark == '#' { cells.add(cell) }
-    }
-
-    cells
-  })
-}
+import ./drawings { drawn }
 
 const even_stand: [CellVolume; 14] = [1; 14]
 

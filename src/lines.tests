@@ -1,5 +1,6 @@
 import ./blocks { add_anchor, add_stream, add_tower, point }
-import ./job { IntermediateSupports, Support }
+import ./cable_model { breaks, cell_under, foot, holds, least_heights, needed_heights, walk }
+import ./job { IntermediateSupports }
 
 // A span of 100 m, with both ends 20 m up, and the given ground in the cell at its middle.
 fn span_over(middle: Int?) -> Job {
@@ -115,104 +116,12 @@ test "a site on a strip's border stands on the cell to its north or east" {
     == [:tower_in_strip, :tower_in_strip, none, none]
 }
 
-// A random block has 10 columns and 8 rows.
-fn cell_under(support: Support) -> Int {
-  min(support.at.y / 10_000, 7) * 10 + min(support.at.x / 10_000, 9)
-}
-
-fn top(job: Job, support: Support) -> F64 {
-  cell = cell_under(support)
-  F64(support.height + (job.terrain.elevation[cell] else panic("a random block has no holes")))
-}
-
-// Returns how far along a line a tree is, as a fraction of it, and how far to its side.
-pub fn foot(job: Job, tower: Size, anchor: Size, tree: Size) -> (F64, F64) {
-  (head, tail) = (job.towers[tower].at, job.anchors[anchor].support.at)
-  at = job.supports.trees[tree].support.at
-  (east, north) = (F64(tail.x - head.x), F64(tail.y - head.y))
-  (x, y) = (F64(at.x - head.x), F64(at.y - head.y))
-  squared = east * east + north * north
-  ((x * east + y * north) / squared, (x * north - y * east).abs() / squared.sqrt())
-}
-
-// Returns where the cable is held, as a fraction of the line and a height, from tower to anchor.
-pub fn holds(job: Job, tower: Size, anchor: Size, trees: [Size]) -> List<(F64, F64)> {
-  var found: List<(F64, F64)> = [(0.0, top(job, job.towers[tower]))]
-  for tree in trees {
-    found.push((foot(job, tower, anchor, tree).0, top(job, job.supports.trees[tree].support)))
-  }
-
-  found.push((1.0, top(job, job.anchors[anchor].support)))
-  found
-}
-
-// Returns each jack's break, in percent.
-pub fn breaks(job: Job, tower: Size, anchor: Size, trees: [Size]) -> List<F64> {
-  length = F64(job.towers[tower].at.squared_distance(job.anchors[anchor].support.at)).sqrt()
-  held = holds(job, tower, anchor, trees)
-  slopes = List.filled_by(trees.size + 1, at => {
-    100.0 * (held[at + 1].1 - held[at].1) / ((held[at + 1].0 - held[at].0) * length)
-  })
-
-  List.filled_by(trees.size, at => slopes[at] - slopes[at + 1])
-}
-
-// Returns the height to keep over each cell. It goes by each stream's path, and not by the stream
-// that the program chose for the cell.
-fn needed_heights(job: Job) -> List<Int> {
-  var needed: List<Int> = List.filled(job.terrain.elevation.size, job.rig.clearance)
-  for stream in job.terrain.streams {
-    for bend in 1..stream.path.size {
-      leg = Segment { start: stream.path[bend - 1], end: stream.path[bend] }
-      for cell in job.terrain.grid.cells_within(leg, stream.buffer) {
-        needed[cell] = max(needed[cell], stream.clearance)
-      }
-    }
-  }
-
-  needed
-}
-
-// Walks along the cable in floats, and returns the least clearance to spare and the cable to spare.
-pub fn walk(job: Job, tower: Size, anchor: Size, trees: [Size] = []) -> (F64, F64) {
-  (head, tail) = (job.towers[tower], job.anchors[anchor].support)
-  (east, north) = (F64(tail.at.x - head.at.x), F64(tail.at.y - head.at.y))
-  held = holds(job, tower, anchor, trees)
-  needed = needed_heights(job)
-
-  // The walk also stops at each jack, and at each border between cells.
-  var stops = List.filled_by(201, stop => F64(stop) / 200.0) + held.map(hold => hold.0)
-  for border in 0..=100_000 by 10_000 {
-    stops.extend([F64(border - head.at.x) / east, F64(border - head.at.y) / north])
-  }
-
-  var margin = F64.infinity(), spare = F64(job.rig.cable - job.rig.rigging), previous = held[0]
-  for t in stops.filter(t => 0.0 <= t <= 1.0).sorted_by(t => t) {
-    span = held[1..].count(hold => hold.0 < t)
-    ((from, start), (to, end)) = (held[span], held[span + 1])
-    sag = east.hypot(north) * (to - from) * F64(job.rig.sag) / 100.0
-    part = (t - from) / (to - from)
-    height = start * (1.0 - part) + end * part - 4.0 * sag * part * (1.0 - part)
-    spare -= (east.hypot(north) * (t - previous.0)).hypot(height - previous.1)
-    previous = (t, height)
-    (x, y) = (F64(head.at.x) + east * t, F64(head.at.y) + north * t)
-    for cell, ground in job.terrain.elevation {
-      offset = max((x / 1e4 - F64(cell % 10) - 0.5).abs(), (y / 1e4 - F64(cell / 10) - 0.5).abs())
-      if offset > 0.5 + 1e-9 { continue }
-      margin =
-        min(margin, height - F64(needed[cell] + (ground else panic("a random block has no holes"))))
-    }
-  }
-
-  (margin, spare)
-}
-
 test "each verdict agrees with a walk along the cable" (seed: u32) {
   job = blocks.random_block(seed)
   for tower in 0..job.towers.size {
     for anchor in 0..job.anchors.size {
       (margin, spare) = walk(job, tower, anchor)
-      is_wet = job.terrain.is_protected(cell_under(job.towers[tower]))
+      is_wet = job.terrain.is_protected(cell_under(job, job.towers[tower]))
       expect (verdict(job, tower, anchor) == :tower_in_strip) == is_wet
       match verdict(job, tower, anchor) {
         none => expect margin > -0.001 and spare > -0.001 and job.anchors[anchor].is_approved
@@ -228,33 +137,6 @@ test "each verdict agrees with a walk along the cable" (seed: u32) {
   }
 }
 
-// Returns a single span's least height over each cell of a random block, rounded down. That's at an
-// end, at a border or at the bottom of the curve, so this tries those places, as exact fractions.
-fn least_heights(track: Segment, cable: Cable) -> Map<Int, Int> {
-  (east, north) = (track.end.x - track.start.x, track.end.y - track.start.y)
-  var stops: List<(Int, Int)> = [(0, 1), (1, 1), (4 * cable.sag - cable.rise(), 8 * cable.sag)]
-  for border in 0..=100_000 by 10_000 {
-    stops.extend([(border - track.start.x, east), (border - track.start.y, north)])
-  }
-
-  var least = Map<Int, Int>()
-  for stop in stops {
-    (part, whole) = (stop.0 * stop.1.sign(), stop.1.abs())
-    if whole == 0 or part < 0 or part > whole { continue }
-    (x, y) = (track.start.x * whole + east * part, track.start.y * whole + north * part)
-    chord = cable.start * (whole - part) + cable.end * part
-    height = (chord * whole - 4 * cable.sag * part * (whole - part)).floor_div(whole * whole)
-    side = 10_000 * whole
-    for cell in 0..80 {
-      if 0 <= x - cell % 10 * side <= side and 0 <= y - cell / 10 * side <= side {
-        least[cell] = min(height, least.get(cell) else height)
-      }
-    }
-  }
-
-  least
-}
-
 test "a single span needs exactly its clearance, and its profile has its exact heights" (
   seed: u32,
 ) {
@@ -262,14 +144,11 @@ test "a single span needs exactly its clearance, and its profile has its exact h
   needed = needed_heights(block)
   for tower in 0..block.towers.size {
     for line in survey(block, tower).lines {
-      least = least_heights(line.track, line.spans[0].cable)
+      least = least_heights(block.terrain.grid, line.track, line.spans[0].cable)
       expect line.profile(block).map(gap => gap.cable).sorted() == least.values().sorted()
 
       // Lowering both ends alike leaves the curve's shape as it is.
-      margins = least.map((cell, height) => {
-        height - needed[cell] - (block.terrain.elevation[cell] else panic("there are no holes"))
-      })
-
+      margins = least.map((cell, height) => height - needed[cell] - cable_model.ground(block, cell))
       margin = margins.min() else panic("a line is over the grid")
       for drop in [margin, margin + 1] {
         var job = copy block
@@ -306,7 +185,7 @@ fn choices(tree_count: Size) -> List<List<Size>> {
 
 // With `is_strict`, a line has to keep each limit by more than the program's rounding.
 fn seems_safe(job: Job, tower: Size, anchor: Size, trees: [Size], is_strict: Bool) -> Bool {
-  if job.terrain.is_protected(cell_under(job.towers[tower])) { return false }
+  if job.terrain.is_protected(cell_under(job, job.towers[tower])) { return false }
   for tree in trees {
     if not job.supports.trees[tree].is_approved { return false }
     if foot(job, tower, anchor, tree).1 > F64(job.supports.max_offset) + 1e-9 { return false }

@@ -1,4 +1,5 @@
 import ./blocks { add_anchor, add_tower, point }
+import ./drawings { drawn }
 import ./units { cubic_metre }
 
 fn pairs(job: Job, minimums: Minimums = Minimums {}) -> List<(Size, Size)> {
@@ -119,7 +120,7 @@ fn finished(sketch: [(Size, Str)], with_jack: [Size] = []) -> List<Size> {
   Search {
     job,
     lines: strung,
-    corridors: cover.drawn(sketch.map(((_, row)) => row)),
+    corridors: drawn(sketch.map(((_, row)) => row)),
     minimums: Minimums { setup: 4 * cubic_metre, line: 2 * cubic_metre },
   }.finish([0])
 }

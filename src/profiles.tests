@@ -1,9 +1,10 @@
 import random
 import ./blocks { add_anchor, add_stream, add_tower, point }
-import ./plan { Minimums, draft }
-import ./work_order { number }
-import ./terrain
+import ./cable_model
 import ./grid
+import ./plan { Minimums, draft }
+import ./printed { number }
+import ./terrain
 
 test "a table never hides a line's tightest place, or its tightest over a stream" (seed: u32) {
   job = if each(false, true) { blocks.rounded_block(seed) } else { blocks.random_block(seed) }
@@ -43,7 +44,7 @@ test "each printed profile is its own line's" (seed: u32) {
       least = min(least, number(row[3]) - number(row[4]))
     }
 
-    (margin, _) = lines.walk(job, line.tower, line.anchor, line.trees)
+    (margin, _) = cable_model.walk(job, line.tower, line.anchor, line.trees)
     expect -1e-6 < margin / 1000.0 - least < 0.013
   }
 }

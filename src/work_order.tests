@@ -1,7 +1,9 @@
 // The crew rigs from the printed work order, so these tests go by its text, and find each tower
 // and anchor by its name.
 import ./blocks { add_anchor, add_stream, add_tower, point }
+import ./cable_model
 import ./plan { Minimums }
+import ./printed { number }
 import ./report
 import ./units { cubic_metre }
 
@@ -39,10 +41,6 @@ test "a work order that can be checked by hand" {
     """
 }
 
-pub fn number(word: Str) -> F64 {
-  word.trim_suffix("°").replace(",", "").to_float() else panic("{word} isn't a number")
-}
-
 // Adds up the rows of --cells that have this line's number.
 fn listed_volume(csv: Str, line_number: Str) -> F64 {
   var volume = 0.0
@@ -63,7 +61,7 @@ fn check_jacks(job: Job, tower: Size, anchor: Size, printed: [Str]) -> List<Size
   })
 
   length = F64(job.towers[tower].at.squared_distance(job.anchors[anchor].support.at)).sqrt()
-  for at, drop in lines.breaks(job, tower, anchor, trees) {
+  for at, drop in cable_model.breaks(job, tower, anchor, trees) {
     tree = job.supports.trees[trees[at]]
     expect tree.is_approved
     (height, place) = (tree.support.height / 1000, tree.support.at)
@@ -72,7 +70,7 @@ fn check_jacks(job: Job, tower: Size, anchor: Size, printed: [Str]) -> List<Size
     )
 
     words = printed[at].words().list()
-    distance = lines.foot(job, tower, anchor, trees[at]).0 * length / 1000.0
+    distance = cable_model.foot(job, tower, anchor, trees[at]).0 * length / 1000.0
     expect -1e-6 < number(words[12]) - distance < 0.01
     expect -1e-6 < number(words[17].trim_suffix("%")) - drop < 0.101
     expect -1e-9 <= drop <= F64(job.supports.max_break) + 1e-9
@@ -87,7 +85,7 @@ fn check_row(job: Job, tower: Size, row: [Str], printed_jacks: [Str]) {
     else panic("there's no anchor named {name}")
   expect job.anchors[anchor].is_approved
   trees = check_jacks(job, tower, anchor, printed_jacks)
-  held = lines.holds(job, tower, anchor, trees)
+  held = cable_model.holds(job, tower, anchor, trees)
   widest = List.filled_by(held.size - 1, at => held[at + 1].0 - held[at].0).max_by(part => part)
     else panic("a line has a span")
 
@@ -100,7 +98,7 @@ fn check_row(job: Job, tower: Size, row: [Str], printed_jacks: [Str]) {
   // No figure looks better than it is, and none is out by more than its rounding.
   expect -1e-6 < number(span) - length < 0.011
   expect -1e-6 < number(sag) - widest * length * F64(job.rig.sag) / 100.0 < 0.012
-  (margin, spare) = lines.walk(job, tower, anchor, trees)
+  (margin, spare) = cable_model.walk(job, tower, anchor, trees)
   expect number(least_margin) >= 0.0 and -1e-6 < margin / 1000.0 - number(least_margin) < 0.013
 
   // The length formula is over by less than 1%.
