@@ -1,8 +1,8 @@
 test "a cable meets its ends, and drops by the allowance at midspan" {
   cable = hang(120_000, 40_000, 300_000, 6)
-  expect cable.height_at(0) == 120_000
-  expect cable.height_at(steps / 2) == 80_000 - 18_000
-  expect cable.height_at(steps) == 40_000
+  expect cable.height_at_step(0) == 120_000
+  expect cable.height_at_step(steps / 2) == 80_000 - 18_000
+  expect cable.height_at_step(steps) == 40_000
 }
 
 test "the lowest point is at the bottom of the curve, or the end nearest to it" {

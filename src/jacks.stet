@@ -63,7 +63,7 @@ fn can_pass(job: Job, track: Segment, before: Span, after: Span) -> Bool {
 fn is_clear(job: Job, line: Line, crossings: [Crossing]) -> Bool {
   proved require job.terrain.grid.has_all(line.track, crossings)
   claim if result {
-    every span in line.spans { safety.keeps_clearance(job, line.track, span) }
+    every span in line.spans { safety.clears_track_by_steps(job, line.track, span) }
   }
 
   line.spans.all(span => span.is_clear(job, crossings))

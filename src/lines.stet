@@ -33,10 +33,10 @@ pub fn Line.largest_sag(self) -> Int {
 }
 
 // Returns the cable's height at one of the whole line's steps.
-pub fn Line.height_at(self, step: Step) -> Int {
+pub fn Line.height_at_step(self, step: Step) -> Int {
   here = Stretch { first: step, last: step }
   span = @spans.first_where(span => span.portion.meets(here)) else panic("spans cover their line")
-  span.cable.height_at(span.portion.steps_in(here).first)
+  span.cable.height_at_step(span.portion.steps_in(here).first)
 }
 
 // Returns a safe line's gap over each cell, from the tower to the anchor.
@@ -60,14 +60,14 @@ pub fn Line.profile(self, job: Job) -> List<Gap> {
 
 // Returns a single span's exact least height over a cell, rounded down, or none if it misses it.
 fn least_height(job: Job, track: Segment, cable: Cable, cell: Int) -> Int? {
-  claim safety.clears_exactly(job, track, cable, cell)
-    == if result is some(height) { safety.clears(job, height, cell) } else { true }
+  claim safety.clears_cell_exactly(job, track, cable, cell)
+    == if result is some(height) { safety.height_clears_cell(job, height, cell) } else { true }
 
   cable.least_height(try interval.over_cell(job.terrain.grid, track, cell))
 }
 
 fn obstruction_at(job: Job, track: Segment, cable: Cable, cell: Int) -> Refusal? {
-  claim (result is none) == safety.clears_exactly(job, track, cable, cell)
+  claim (result is none) == safety.clears_cell_exactly(job, track, cable, cell)
 
   height = try least_height(job, track, cable, cell)
   ground = job.terrain.elevation[cell] else return :unknown_ground
@@ -76,13 +76,14 @@ fn obstruction_at(job: Job, track: Segment, cable: Cable, cell: Int) -> Refusal?
 }
 
 fn obstruction(job: Job, track: Segment, cable: Cable) -> Refusal? {
-  claim (result is not none) == safety.is_obstructed(job, track, cable)
+  claim (result is none) == safety.clears_track_exactly(job, track, cable)
 
   crossings = job.terrain.grid.crossings(track)
   var reason: Refusal? = none
   for count, crossing in crossings {
-    invariant (reason is none)
-      == every done in crossings[..count] { safety.clears_exactly(job, track, cable, done.cell) }
+    invariant (reason is none) == every done in crossings[..count] {
+      safety.clears_cell_exactly(job, track, cable, done.cell)
+    }
 
     // Only a hole comes before that reason.
     if reason == :low_over_ground and job.terrain.elevation[crossing.cell] is not none { continue }

@@ -114,7 +114,7 @@ fn sample(line: Line, gaps: [Gap], column: Int) -> Sample {
   below = gaps.filter(gap => has_middle_of(gap.stretch, slice) or has_middle_of(slice, gap.stretch))
   heights = below.map(gap => {
     step = middle(slice).clamp(gap.stretch.first, gap.stretch.last)
-    (gap.ground, line.height_at(step))
+    (gap.ground, line.height_at_step(step))
   })
 
   (ground, cable) = heights.min_by(((low, high)) => high - low) else panic("gaps cover the span")

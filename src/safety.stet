@@ -76,37 +76,40 @@ pub spec fn fits_cable(job: Job, line: Line) -> Bool {
   line.spans.sum(span => span.cable.length()) + job.rig.rigging <= job.rig.cable
 }
 
-pub spec fn clears(job: Job, height: Int, cell: Int) -> Bool {
+// The cell has an elevation, and a cable at this height keeps each clearance that applies over it.
+pub spec fn height_clears_cell(job: Job, height: Int, cell: Int) -> Bool {
   some(some(ground)) = job.terrain.elevation.get(cell) else return false
   height >= ground + job.rig.clearance and every index, stream in job.terrain.streams {
     if job.terrain.is_in_strip_of(index, cell) { height >= ground + stream.clearance }
   }
 }
 
-pub spec fn is_high_enough(job: Job, cable: Cable, step: Int, cell: Int) -> Bool {
-  clears(job, cable.scaled_height(step).floor_div(scale), cell)
-}
-
 // At every place where a single span is over this cell, it's high enough. Nothing is rounded.
-pub spec fn clears_exactly(job: Job, track: Segment, cable: Cable, cell: Int) -> Bool {
+pub spec fn clears_cell_exactly(job: Job, track: Segment, cable: Cable, cell: Int) -> Bool {
   opaque
   every at: Fraction {
-    if job.terrain.grid.is_at(track, at, cell) { clears(job, cable.floor_height(at), cell) }
+    if job.terrain.grid.is_at(track, at, cell) {
+      height_clears_cell(job, cable.height_at_fraction(at), cell)
+    }
   }
 }
 
-// Somewhere, a single span is too close to a cell that it's over, or that cell has no elevation.
-pub spec fn is_obstructed(job: Job, track: Segment, cable: Cable) -> Bool {
-  any cell: Int { not clears_exactly(job, track, cable, cell) }
+// The same, for every cell. It's what a single span has to meet.
+pub spec fn clears_track_exactly(job: Job, track: Segment, cable: Cable) -> Bool {
+  every cell: Int { clears_cell_exactly(job, track, cable, cell) }
+}
+
+pub spec fn clears_cell_at_step(job: Job, cable: Cable, step: Int, cell: Int) -> Bool {
+  height_clears_cell(job, cable.scaled_height_at_step(step).floor_div(scale), cell)
 }
 
 // From end to end, the span is high enough above each cell that it's over. A place between two of
-// its steps counts at both.
-pub spec fn keeps_clearance(job: Job, track: Segment, span: Span) -> Bool {
+// its steps counts at both. It's what each span of a line with jacks has to meet.
+pub spec fn clears_track_by_steps(job: Job, track: Segment, span: Span) -> Bool {
   opaque
   every at: Fraction, step: Int, column: Int, row: Int {
     if job.terrain.grid.is_in_cell(track, at, column, row) and span.portion.rounds_to(at, step) {
-      is_high_enough(job, span.cable, step, row * job.terrain.grid.columns + column)
+      clears_cell_at_step(job, span.cable, step, row * job.terrain.grid.columns + column)
     }
   }
 }
@@ -125,9 +128,9 @@ pub spec fn is_safe(job: Job, line: Line) -> Bool {
     and has_safe_jacks(job, line)
     and fits_cable(job, line)
     and if line.trees.is_empty() {
-      not is_obstructed(job, line.track, line.spans[0].cable)
+      clears_track_exactly(job, line.track, line.spans[0].cable)
     } else {
-      every span in line.spans { keeps_clearance(job, line.track, span) }
+      every span in line.spans { clears_track_by_steps(job, line.track, span) }
     }
 }
 
@@ -149,6 +152,7 @@ pub spec fn is_unsafe_alone(job: Job, tower: Size, anchor: Size) -> Bool {
     line.tower == tower
       and line.anchor == anchor
       and is_strung_exactly(job, line)
-      and (not fits_cable(job, line) or is_obstructed(job, line.track, line.spans[0].cable))
+      and (not fits_cable(job, line)
+        or not clears_track_exactly(job, line.track, line.spans[0].cable))
   }
 }

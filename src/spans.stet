@@ -38,7 +38,7 @@ pub fn Span.gap(self, job: Job, crossing: Crossing) -> Gap? {
   require @portion.meets(crossing.stretch)
   claim (result is some(gap) and gap.cable - gap.ground >= gap.required) == every step: Int {
     if @portion.steps_in(crossing.stretch).has(step) {
-      safety.is_high_enough(job, @cable, step, crossing.cell)
+      safety.clears_cell_at_step(job, @cable, step, crossing.cell)
     }
   }
 
@@ -50,7 +50,7 @@ pub fn Span.gap(self, job: Job, crossing: Crossing) -> Gap? {
     stretch: crossing.stretch,
     step: @portion.segment_step(step).clamp(crossing.stretch.first, crossing.stretch.last),
     ground: try job.terrain.elevation[crossing.cell],
-    cable: @cable.height_at(step),
+    cable: @cable.height_at_step(step),
     required: job.clearance_over(crossing.cell),
     stream: job.terrain.stream_at[crossing.cell],
   }
@@ -60,7 +60,7 @@ pub fn Span.gap(self, job: Job, crossing: Crossing) -> Gap? {
 pub fn Span.is_clear(self, job: Job, crossings: [Crossing]) -> Bool {
   claim every track: Segment {
     if result and job.terrain.grid.has_all(track, crossings) {
-      safety.keeps_clearance(job, track, self)
+      safety.clears_track_by_steps(job, track, self)
     }
   } by {
     clears_all_the_way(job, track, self, crossings)
@@ -71,11 +71,11 @@ pub fn Span.is_clear(self, job: Job, crossings: [Crossing]) -> Bool {
   })
 }
 
-spec fn Span.clears(self, job: Job, crossings: [Crossing]) -> Bool {
+spec fn Span.clears_crossings_by_steps(self, job: Job, crossings: [Crossing]) -> Bool {
   every crossing in crossings {
     every step: Int {
       if @portion.meets(crossing.stretch) and @portion.steps_in(crossing.stretch).has(step) {
-        safety.is_high_enough(job, @cable, step, crossing.cell)
+        safety.clears_cell_at_step(job, @cable, step, crossing.cell)
       }
     }
   }
@@ -83,7 +83,9 @@ spec fn Span.clears(self, job: Job, crossings: [Crossing]) -> Bool {
 
 proof fn clears_all_the_way(job: Job, track: Segment, span: Span, crossings: [Crossing]) {
   require job.terrain.grid.has_all(track, crossings)
-  claim if span.clears(job, crossings) { safety.keeps_clearance(job, track, span) }
+  claim if span.clears_crossings_by_steps(job, crossings) {
+    safety.clears_track_by_steps(job, track, span)
+  }
 
   prove every stretch: Stretch, at: Fraction, step: Int {
     if stretch.spans(at) and span.portion.rounds_to(at, step) {
