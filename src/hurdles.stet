@@ -1,5 +1,5 @@
 // A quick way to rule out most of the spans that a line's jacks could make. It never rules out one
-// that keeps its clearances, and `Span.is_clear` decides on those that it lets through.
+// that keeps its clearances, and clearance_stepped.stet decides on those that it lets through.
 import ./cable { Height }
 import ./geometry { Segment }
 import ./grid { Crossing }

@@ -1,5 +1,6 @@
 import random
 import ./blocks
+import ./clearance_stepped { is_clear, span_gap }
 import ./geometry { Point }
 import ./spans { hang_over }
 import ./terrain { Terrain }
@@ -24,10 +25,10 @@ test "no hurdle stops a span that keeps its clearances with nothing to spare" (s
   crossings = sized.crossings(track)
   low = hang_over(job, part, 0, rise)
   under = crossings.filter(crossing => part.meets(crossing.stretch))
-  lift = under.filter_map(crossing => low.gap(job, crossing)).map(gap => -gap.margin()).max()
+  lift = under.filter_map(crossing => span_gap(job, low, crossing)).map(gap => -gap.margin()).max()
     else panic("a span is over the grid")
 
-  expect hang_over(job, part, lift, lift + rise).is_clear(job, crossings)
+  expect is_clear(job, hang_over(job, part, lift, lift + rise), crossings)
   var course = Hurdles.new(job, track, crossings)
   expect not course.any_stops(part, lift, lift + rise)
 }

@@ -2,6 +2,7 @@
 part proofs/jacks
 
 import ./cable { Height }
+import ./clearance_stepped
 import ./geometry { Segment }
 import ./grid { Crossing }
 import ./hurdles { Hurdles }
@@ -66,7 +67,7 @@ fn is_clear(job: Job, line: Line, crossings: [Crossing]) -> Bool {
     every span in line.spans { safety.clears_track_by_steps(job, line.track, span) }
   }
 
-  line.spans.all(span => span.is_clear(job, crossings))
+  line.spans.all(span => clearance_stepped.is_clear(job, span, crossings))
 }
 
 // A span between one end of the line and a jack, which no hurdle stops.

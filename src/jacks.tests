@@ -136,7 +136,7 @@ fn is_safe_over(job: Job, track: Segment, ends: (Height, Height), jacks: [Jack])
 
   crossings = job.terrain.grid.crossings(track)
   hung.sum(span => span.cable.length()) + job.rig.rigging <= job.rig.cable
-    and hung.all(span => span.is_clear(job, crossings))
+    and hung.all(span => clearance_stepped.is_clear(job, span, crossings))
 }
 
 // Returns the trees of the first safe choice of one or two jacks for the job's first line.

@@ -1,13 +1,13 @@
 // Decides whether a cable may be strung from a tower to an anchor.
-import ./cable { Cable }
-import ./geometry { Fraction, Segment, Stretch }
-import ./grid
-import ./interval
+import ./clearance_exact
+import ./clearance_stepped
+import ./gaps { Gap }
+import ./geometry { Segment, Stretch }
 import ./jacks
 import ./job { Job }
 import ./portion
 import ./safety
-import ./spans { Gap, Span, hang_over }
+import ./spans { Span, hang_over }
 import ./units { Step }
 
 // `tower` and `anchor` are positions in the job's lists, and `track` is the line seen from above.
@@ -44,59 +44,10 @@ pub fn Line.profile(self, job: Job) -> List<Gap> {
   crossings = job.terrain.grid.crossings(@track)
     .sorted_by(crossing => (crossing.stretch.first, crossing.stretch.last))
   if @spans is [single] {
-    return crossings.filter_map(crossing => {
-      height = try least_height(job, @track, single.cable, crossing.cell)
-      gap = single.gap(job, crossing) else panic("a safe line is over known ground")
-      Gap { ..gap, cable: height }
-    })
+    crossings.filter_map(crossing => clearance_exact.line_gap(job, @track, single.cable, crossing))
+  } else {
+    crossings.map(crossing => clearance_stepped.line_gap(job, @spans, crossing))
   }
-
-  crossings.map(crossing => {
-    over = @spans.filter(span => span.portion.meets(crossing.stretch))
-    gaps = over.map(span => span.gap(job, crossing) else panic("a safe line is over known ground"))
-    gaps.min_by(gap => gap.cable) else panic("spans cover their line")
-  })
-}
-
-// Returns a single span's exact least height over a cell, rounded down, or none if it misses it.
-fn least_height(job: Job, track: Segment, cable: Cable, cell: Int) -> Int? {
-  claim safety.clears_cell_exactly(job, track, cable, cell)
-    == if result is some(height) { safety.height_clears_cell(job, height, cell) } else { true }
-
-  cable.least_height(try interval.over_cell(job.terrain.grid, track, cell))
-}
-
-fn obstruction_at(job: Job, track: Segment, cable: Cable, cell: Int) -> Refusal? {
-  claim (result is none) == safety.clears_cell_exactly(job, track, cable, cell)
-
-  height = try least_height(job, track, cable, cell)
-  ground = job.terrain.elevation[cell] else return :unknown_ground
-  if height - ground < job.rig.clearance { return :low_over_ground }
-  if height - ground < job.clearance_over(cell) { :low_over_stream } else { none }
-}
-
-fn obstruction(job: Job, track: Segment, cable: Cable) -> Refusal? {
-  claim (result is none) == safety.clears_track_exactly(job, track, cable)
-
-  crossings = job.terrain.grid.crossings(track)
-  var reason: Refusal? = none
-  for count, crossing in crossings {
-    invariant (reason is none) == every done in crossings[..count] {
-      safety.clears_cell_exactly(job, track, cable, done.cell)
-    }
-
-    // Only a hole comes before that reason.
-    if reason == :low_over_ground and job.terrain.elevation[crossing.cell] is not none { continue }
-    found = obstruction_at(job, track, cable, crossing.cell) else continue
-    if found == :unknown_ground { return found }
-    reason = found
-  }
-
-  prove every at: Fraction, cell: Int {
-    if job.terrain.grid.is_at(track, at, cell) { grid.includes(crossings, cell, at) }
-  }
-
-  reason
 }
 
 // Fails unless the line is safe, with or without jacks. The Refusal is that of a single span.
@@ -118,7 +69,7 @@ pub fn string(job: Job, tower: Size, anchor: Size) -> Line {
 
   // Jacks never save cable, since each span's sag is the same share of its length.
   if line.cable_needed(job) > job.rig.cable { fail Refusal.too_long }
-  refusal = obstruction(job, track, span.cable) else return line
+  refusal = clearance_exact.obstruction(job, track, span.cable) else return line
   jacks.carry(job, line) else fail refusal
 }
 

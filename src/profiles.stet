@@ -1,10 +1,10 @@
 // A side view and a table of clearances for each line.
 import unicode { Align }
+import ./gaps { Gap }
 import ./geometry { Stretch }
 import ./job { Job }
 import ./lines { Line }
 import ./show
-import ./spans { Gap }
 import ./units { Step, steps }
 
 pub fn text(job: Job, lines: [Line]) -> Text {
