@@ -16,13 +16,12 @@ pub fn all_of(segment: Segment) -> Portion {
 }
 
 pub fn Portion.size(self) -> Int { @to - @from }
-pub fn Portion.is_whole(self) -> Bool { @size() == @whole }
 
 // Returns the length, rounded up.
 pub fn Portion.length(self) -> Int {
   claim result >= 0 and result * result * @whole >= @size() * @size()
   claim (result - 1) * (result - 1) * @whole < @size() * @size()
-  claim if @is_whole() { (result - 1) * (result - 1) < @whole }
+  claim if @size() == @whole { (result - 1) * (result - 1) < @whole }
 
   ceil_sqrt(Int(ceil_quotient(i128(@size()) * @size(), @whole)))
 }
@@ -46,7 +45,6 @@ pub fn Portion.meets(self, stretch: Stretch) -> Bool {
 pub fn Portion.steps_in(self, stretch: Stretch) -> Stretch {
   require @meets(stretch)
 
-  if @is_whole() { return stretch }
   Stretch {
     first: Int(max(@past_start(stretch.first), 0).floor_div(@size())),
     last: Int(ceil_quotient(min(@past_start(stretch.last), i128(@size()) * steps), @size())),
@@ -55,7 +53,6 @@ pub fn Portion.steps_in(self, stretch: Stretch) -> Stretch {
 
 // Returns the segment's step for one of the portion's own, rounded down.
 pub fn Portion.segment_step(self, step: Step) -> Step {
-  if @is_whole() { return step }
   Int((i128(@from) * steps + i128(step) * @size()) / @whole)
 }
 
