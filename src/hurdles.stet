@@ -5,6 +5,7 @@ import ./geometry { Segment }
 import ./grid { Crossing }
 import ./job { Job }
 import ./portion { Portion }
+import ./spans { Span }
 import ./units { steps }
 
 // The cable has to be at least this high at this place, which is measured as a Portion's ends are.
@@ -15,8 +16,9 @@ data Hurdle { along: F64, height: F64 }
 const slack = 1
 
 pub type Hurdles {
-  list: List<Hurdle>,  // The first is the last to have stopped a span.
-  droop: F64,          // How much more steeply a span leaves its ends than its chord does.
+  list: List<Hurdle>,
+  droop: F64,                  // How much more steeply a span leaves its ends than its chord does.
+  remembered: Hurdle? = none,  // The last to have stopped a span in `screen`.
 }
 
 // Puts one hurdle where the line enters each cell, and another where it leaves.
@@ -44,13 +46,19 @@ fn Hurdles.stops(self, hurdle: Hurdle, portion: Portion, start: Height, end: Hei
   before > 0.0 and after > 0.0 and chord < @droop * before * after
 }
 
-pub fn Hurdles.any_stops(edit self, portion: Portion, start: Height, end: Height) -> Bool {
-  found = @list.find_where(hurdle => @stops(hurdle, portion, start, end)) else return false
-  @list.swap(0, found)
-  true
+pub type Screening = passed | stopped
+
+// Tries a span on every hurdle, and remembers the one that stops it.
+pub fn Hurdles.screen(edit self, span: Span) -> Screening {
+  (portion, start, end) = (span.portion, span.cable.start, span.cable.end)
+  if @remembered_one_stops(portion, start, end) { return :stopped }
+  stopper = @list.first_where(hurdle => @stops(hurdle, portion, start, end)) else return :passed
+  @remembered = stopper
+  :stopped
 }
 
-// What stopped one span, such as a creek, usually stops the next.
-pub fn Hurdles.latest_stops(self, portion: Portion, start: Height, end: Height) -> Bool {
-  @stops(@list[0], portion, start, end)
+// What stopped one span, such as a creek, usually stops the next. This takes the span's parts,
+// since it's much quicker than hanging the span.
+pub fn Hurdles.remembered_one_stops(self, portion: Portion, start: Height, end: Height) -> Bool {
+  @remembered is some(hurdle) and @stops(hurdle, portion, start, end)
 }

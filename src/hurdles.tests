@@ -28,7 +28,8 @@ test "no hurdle stops a span that keeps its clearances with nothing to spare" (s
   lift = under.filter_map(crossing => span_gap(job, low, crossing)).map(gap => -gap.margin()).max()
     else panic("a span is over the grid")
 
-  expect is_clear(job, hang_over(job, part, lift, lift + rise), crossings)
+  lifted = hang_over(job, part, lift, lift + rise)
+  expect is_clear(job, lifted, crossings)
   var course = Hurdles.new(job, track, crossings)
-  expect not course.any_stops(part, lift, lift + rise)
+  expect course.screen(lifted) == :passed
 }

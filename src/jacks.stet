@@ -100,13 +100,9 @@ pub fn carry(job: Job, direct: Line) -> Line? {
 
     first = hang_over(job, Portion { from: 0, to: jack.along, whole }, cable.start, jack.height)
     last = hang_over(job, Portion { from: jack.along, to: whole, whole }, jack.height, cable.end)
-    if not course.any_stops(first.portion, cable.start, jack.height) {
-      firsts.push(EndSpan { jack, span: first })
-    }
+    if course.screen(first) == :passed { firsts.push(EndSpan { jack, span: first }) }
 
-    if not course.any_stops(last.portion, jack.height, cable.end) {
-      lasts.push(EndSpan { jack, span: last })
-    }
+    if course.screen(last) == :passed { lasts.push(EndSpan { jack, span: last }) }
   }
 
   for first in firsts {
@@ -120,7 +116,7 @@ pub fn carry(job: Job, direct: Line) -> Line? {
     for last in lasts {
       if last.jack.along <= first.jack.along { continue }
       between = Portion { from: first.jack.along, to: last.jack.along, whole }
-      if course.latest_stops(between, first.jack.height, last.jack.height) { continue }
+      if course.remembered_one_stops(between, first.jack.height, last.jack.height) { continue }
       middle = hang_over(job, between, first.jack.height, last.jack.height)
       if not can_pass(job, track, first.span, middle) { continue }
       if not can_pass(job, track, middle, last.span) { continue }
@@ -131,7 +127,7 @@ pub fn carry(job: Job, direct: Line) -> Line? {
       }
 
       if line.cable_needed(job) > job.rig.cable { continue }
-      if course.any_stops(between, first.jack.height, last.jack.height) { continue }
+      if course.screen(middle) == :stopped { continue }
       if is_clear(job, line, crossings) { return line }
     }
   }
