@@ -29,6 +29,14 @@ fn jack_from(job: Job, track: Segment, tree: Size) -> Jack? {
   Jack { tree, along, height: listed.support.top(job.terrain) }
 }
 
+fn jacks_along(job: Job, track: Segment) -> List<Jack> {
+  claim every jack in result { jack.can_hang(job, track) }
+
+  List
+    .filled_by(job.supports.trees.size, tree => Size(tree))
+    .filter_map(tree => jack_from(job, track, tree))
+}
+
 // Returns the slope of one span less that of the next, rounded up. It's none if that's below 0 or
 // above 100%, which no limit allows.
 pub fn break_between(track: Segment, before: Span, after: Span) -> Percent? {
@@ -61,17 +69,11 @@ fn can_pass(job: Job, track: Segment, before: Span, after: Span) -> Bool {
   break_between(track, before, after) is some(found) and found <= job.supports.max_break
 }
 
-fn is_clear(job: Job, line: Line, crossings: [Crossing]) -> Bool {
-  proved require job.terrain.grid.has_all(line.track, crossings)
-  claim if result {
-    every span in line.spans { safety.clears_track_by_steps(job, line.track, span) }
-  }
-
-  line.spans.all(span => clearance_stepped.is_clear(job, span, crossings))
-}
-
-// A span between one end of the line and a jack, which no hurdle stops.
+// A span between one end of the line and a jack.
 data EndSpan { jack: Jack, span: Span }
+
+// Those that no hurdle stops, from the tower and to the anchor, each in the order of their trees.
+data EndSpans { firsts: List<EndSpan>, lasts: List<EndSpan> }
 
 // Returns the line over the fewest jacks that make it safe, and among those the earliest listed
 // trees, from the tower on. `direct` is the line as a single span.
@@ -82,55 +84,110 @@ pub fn carry(job: Job, direct: Line) -> Line? {
     line.tower == direct.tower and line.anchor == direct.anchor and safety.is_safe(job, line)
   }
 
-  track = direct.track
-  jacks = List
-    .filled_by(job.supports.trees.size, tree => Size(tree))
-    .filter_map(tree => jack_from(job, track, tree))
-  prove every jack in jacks { jack.can_hang(job, track) }
-  if jacks.is_empty() { return none }
+  jacks = jacks_along(job, direct.track)
 
-  // Each end's span is tried on the hurdles once for each jack, and not again for each pair.
-  crossings = job.terrain.grid.crossings(track)
-  var course = Hurdles.new(job, track, crossings)
+  // This spares a line with no trees the cost of its crossings and hurdles.
+  if jacks.is_empty() { return none }
+  crossings = job.terrain.grid.crossings(direct.track)
+  var course = Hurdles.new(job, direct.track, crossings)
+  ends = end_spans(job, direct, jacks, edit course)
+  over_one_jack(job, direct, ends, crossings, edit course)
+    else over_two_jacks(job, direct, ends, crossings, edit course)
+}
+
+// Screens each end's span once for each jack, so that it needn't be done again for each pair.
+fn end_spans(job: Job, direct: Line, jacks: [Jack], edit course: Hurdles) -> EndSpans {
+  proved require has_safe_ends(job, direct)
+  proved require every jack in jacks { jack.can_hang(job, direct.track) }
+  claim result.belong_to(job, direct)
+
   (cable, whole) = (direct.spans[0].cable, direct.spans[0].portion.whole)
   var firsts = List<EndSpan>(), lasts = List<EndSpan>()
   for jack in jacks {
-    invariant every found in firsts { found.is_hung(job, track) and found.leaves(cable.start) }
-    invariant every found in lasts { found.is_hung(job, track) and found.arrives(cable.end) }
+    invariant every found in firsts {
+      found.is_hung(job, direct.track) and found.leaves(cable.start)
+    }
+
+    invariant every found in lasts {
+      found.is_hung(job, direct.track) and found.arrives(cable.end)
+    }
 
     first = hang_over(job, Portion { from: 0, to: jack.along, whole }, cable.start, jack.height)
     last = hang_over(job, Portion { from: jack.along, to: whole, whole }, jack.height, cable.end)
     if course.screen(first) == :passed { firsts.push(EndSpan { jack, span: first }) }
-
     if course.screen(last) == :passed { lasts.push(EndSpan { jack, span: last }) }
   }
 
-  for first in firsts {
-    last = lasts.first_where(last => last.jack == first.jack) else continue
-    if not can_pass(job, track, first.span, last.span) { continue }
+  EndSpans { firsts, lasts }
+}
+
+fn over_one_jack(
+  job: Job,
+  direct: Line,
+  ends: EndSpans,
+  crossings: [Crossing],
+  edit course: Hurdles,
+) -> Line? {
+  proved require has_safe_ends(job, direct) and ends.belong_to(job, direct)
+  proved require job.terrain.grid.has_all(direct.track, crossings)
+  claim if result is some(line) { safely_replaces(job, line, direct) }
+
+  for first in ends.firsts {
+    last = ends.lasts.first_where(last => last.jack == first.jack) else continue
+    if not can_pass(job, direct.track, first.span, last.span) { continue }
     line = Line { ..direct, trees: [first.jack.tree], spans: [first.span, last.span] }
-    if line.cable_needed(job) <= job.rig.cable and is_clear(job, line, crossings) { return line }
+    if accept(job, line, crossings, edit course) is some(safe) { return safe }
   }
 
-  for first in firsts {
-    for last in lasts {
+  none
+}
+
+// There may be a great many pairs, so the quickest checks come first. Their order doesn't change
+// the answer.
+fn over_two_jacks(
+  job: Job,
+  direct: Line,
+  ends: EndSpans,
+  crossings: [Crossing],
+  edit course: Hurdles,
+) -> Line? {
+  proved require has_safe_ends(job, direct) and ends.belong_to(job, direct)
+  proved require job.terrain.grid.has_all(direct.track, crossings)
+  claim if result is some(line) { safely_replaces(job, line, direct) }
+
+  whole = direct.spans[0].portion.whole
+  for first in ends.firsts {
+    for last in ends.lasts {
       if last.jack.along <= first.jack.along { continue }
       between = Portion { from: first.jack.along, to: last.jack.along, whole }
       if course.remembered_one_stops(between, first.jack.height, last.jack.height) { continue }
       middle = hang_over(job, between, first.jack.height, last.jack.height)
-      if not can_pass(job, track, first.span, middle) { continue }
-      if not can_pass(job, track, middle, last.span) { continue }
+      if not can_pass(job, direct.track, first.span, middle) { continue }
+      if not can_pass(job, direct.track, middle, last.span) { continue }
       line = Line {
         ..direct,
         trees: [first.jack.tree, last.jack.tree],
         spans: [first.span, middle, last.span],
       }
 
-      if line.cable_needed(job) > job.rig.cable { continue }
-      if course.screen(middle) == :stopped { continue }
-      if is_clear(job, line, crossings) { return line }
+      if accept(job, line, crossings, edit course) is some(safe) { return safe }
     }
   }
 
   none
+}
+
+// Makes the last checks, from the quickest to the slowest, and returns the line if it passes. Only
+// a span between two jacks has yet to be screened.
+fn accept(job: Job, take line: Line, crossings: [Crossing], edit course: Hurdles) -> Line? {
+  proved require job.terrain.grid.has_all(line.track, crossings)
+  claim if result is some(found) {
+    found == old line
+      and safety.fits_cable(job, found)
+      and every span in found.spans { safety.clears_track_by_steps(job, found.track, span) }
+  }
+
+  if line.cable_needed(job) > job.rig.cable { return none }
+  if line.spans is [_, middle, _] and course.screen(middle) == :stopped { return none }
+  if line.spans.all(span => clearance_stepped.is_clear(job, span, crossings)) { line } else { none }
 }

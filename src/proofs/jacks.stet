@@ -24,6 +24,27 @@ spec fn EndSpan.arrives(self, end: Height) -> Bool {
     and @span.cable.end == end
 }
 
+spec fn EndSpans.belong_to(self, job: Job, direct: Line) -> Bool {
+  [single] = direct.spans else return false
+  (every found in @firsts {
+    found.is_hung(job, direct.track) and found.leaves(single.cable.start)
+  })
+    and every found in @lasts {
+      found.is_hung(job, direct.track) and found.arrives(single.cable.end)
+    }
+}
+
+// The line is a single span, from a tower outside every strip to an approved anchor.
+spec fn has_safe_ends(job: Job, direct: Line) -> Bool {
+  safety.is_strung_exactly(job, direct)
+    and job.anchors[direct.anchor].is_approved
+    and not safety.stands_in_strip(job, direct.track.start)
+}
+
+spec fn safely_replaces(job: Job, line: Line, direct: Line) -> Bool {
+  line.tower == direct.tower and line.anchor == direct.anchor and safety.is_safe(job, line)
+}
+
 // A break that's within a limit with the line's length rounded up is within it with the true one.
 proof fn squares_keep_order(drop: Int, length: Int, squared: Int, runs: Int, units: Int) {
   require drop >= 0,
