@@ -3,7 +3,7 @@ import random
 import ./geometry { Point }
 import ./grid { Grid }
 import ./input { Origin }
-import ./job { Anchor, Job, Rig, Support, Tree }
+import ./job { AnchorOrTree, Holder, Job, Rig }
 import ./terrain { Stream, Terrain }
 import ./units { cubic_metre, metre }
 
@@ -37,21 +37,22 @@ pub fn block(columns: Int, rows: Int, height: fn(Int, Int) -> Int?) -> Job {
 
 pub fn level(columns: Int, rows: Int) -> Job { block(columns, rows, (_, _) => 0) }
 
-fn support(name: Str, at: Point, height: Int) -> Support {
-  Support { name, at, height: height * metre }
+fn holder(name: Str, at: Point, height: Int) -> Holder {
+  Holder { name, at, height: height * metre }
 }
 
 pub fn add_tower(edit job: Job, at: Point, height: Int = 20) {
-  job.towers.push(support("T{job.towers.size}", at, height))
+  job.towers.push(holder("T{job.towers.size}", at, height))
 }
 
 pub fn add_anchor(edit job: Job, at: Point, height: Int = 20, is_approved: Bool = true) {
-  job.anchors.push(Anchor { support: support("A{job.anchors.size}", at, height), is_approved })
+  name = "A{job.anchors.size}"
+  job.anchors.push(AnchorOrTree { holder: holder(name, at, height), is_approved })
 }
 
 pub fn add_tree(edit job: Job, at: Point, height: Int, is_approved: Bool = true) {
   name = "Tree{job.supports.trees.size}"
-  job.supports.trees.push(Tree { support: support(name, at, height), is_approved })
+  job.supports.trees.push(AnchorOrTree { holder: holder(name, at, height), is_approved })
 }
 
 pub fn add_stream(edit job: Job, path: [Point], buffer: Int = 0, clearance: Int? = none) {

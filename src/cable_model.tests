@@ -4,20 +4,20 @@ import ./blocks { add_anchor, add_tower, point }
 import ./cable { Cable }
 import ./geometry { Segment }
 import ./grid { Grid }
-import ./job { Job, Support }
+import ./job { Holder, Job }
 import ./terrain { Terrain }
 
-pub fn cell_under(job: Job, support: Support) -> Int {
+pub fn cell_under(job: Job, holder: Holder) -> Int {
   Grid { columns, rows, cell_size } = job.terrain.grid
-  min(support.at.y / cell_size, rows - 1) * columns + min(support.at.x / cell_size, columns - 1)
+  min(holder.at.y / cell_size, rows - 1) * columns + min(holder.at.x / cell_size, columns - 1)
 }
 
 pub fn ground(job: Job, cell: Int) -> Int {
   job.terrain.elevation[cell] else panic("the model's block has no holes")
 }
 
-fn top(job: Job, support: Support) -> F64 {
-  F64(support.height + ground(job, cell_under(job, support)))
+fn top(job: Job, holder: Holder) -> F64 {
+  F64(holder.height + ground(job, cell_under(job, holder)))
 }
 
 // Returns each easting or northing at which cells meet.
@@ -27,8 +27,8 @@ fn borders(grid: Grid) -> List<Int> {
 
 // Returns how far along a line a tree is, as a fraction of it, and how far to its side.
 pub fn foot(job: Job, tower: Size, anchor: Size, tree: Size) -> (F64, F64) {
-  (head, tail) = (job.towers[tower].at, job.anchors[anchor].support.at)
-  at = job.supports.trees[tree].support.at
+  (head, tail) = (job.towers[tower].at, job.anchors[anchor].holder.at)
+  at = job.supports.trees[tree].holder.at
   (east, north) = (F64(tail.x - head.x), F64(tail.y - head.y))
   (x, y) = (F64(at.x - head.x), F64(at.y - head.y))
   squared = east * east + north * north
@@ -39,16 +39,16 @@ pub fn foot(job: Job, tower: Size, anchor: Size, tree: Size) -> (F64, F64) {
 pub fn holds(job: Job, tower: Size, anchor: Size, trees: [Size]) -> List<(F64, F64)> {
   var found: List<(F64, F64)> = [(0.0, top(job, job.towers[tower]))]
   for tree in trees {
-    found.push((foot(job, tower, anchor, tree).0, top(job, job.supports.trees[tree].support)))
+    found.push((foot(job, tower, anchor, tree).0, top(job, job.supports.trees[tree].holder)))
   }
 
-  found.push((1.0, top(job, job.anchors[anchor].support)))
+  found.push((1.0, top(job, job.anchors[anchor].holder)))
   found
 }
 
 // Returns each jack's break, in percent.
 pub fn breaks(job: Job, tower: Size, anchor: Size, trees: [Size]) -> List<F64> {
-  length = F64(job.towers[tower].at.squared_distance(job.anchors[anchor].support.at)).sqrt()
+  length = F64(job.towers[tower].at.squared_distance(job.anchors[anchor].holder.at)).sqrt()
   held = holds(job, tower, anchor, trees)
   slopes = List.filled_by(trees.size + 1, at => {
     100.0 * (held[at + 1].1 - held[at].1) / ((held[at + 1].0 - held[at].0) * length)
@@ -75,7 +75,7 @@ pub fn needed_heights(job: Job) -> List<Int> {
 
 // Walks along the cable in floats, and returns the least clearance to spare and the cable to spare.
 pub fn walk(job: Job, tower: Size, anchor: Size, trees: [Size] = []) -> (F64, F64) {
-  (head, tail) = (job.towers[tower], job.anchors[anchor].support)
+  (head, tail) = (job.towers[tower], job.anchors[anchor].holder)
   (east, north) = (F64(tail.at.x - head.at.x), F64(tail.at.y - head.at.y))
   held = holds(job, tower, anchor, trees)
   needed = needed_heights(job)

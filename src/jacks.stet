@@ -21,12 +21,12 @@ fn jack_from(job: Job, track: Segment, tree: Size) -> Jack? {
   claim if result is some(jack) { jack.can_hang(job, track) }
 
   listed = job.supports.trees[tree]
-  along = track.projection(listed.support.at)
+  along = track.projection(listed.holder.at)
   is_between = 0 < along < track.start.squared_distance(track.end)
   if not listed.is_approved or not is_between { return none }
-  if not track.passes_within(job.supports.max_offset, listed.support.at) { return none }
-  proof geometry.foot_is_within(track, listed.support.at, job.supports.max_offset, along)
-  Jack { tree, along, height: listed.support.top(job.terrain) }
+  if not track.passes_within(job.supports.max_offset, listed.holder.at) { return none }
+  proof geometry.foot_is_within(track, listed.holder.at, job.supports.max_offset, along)
+  Jack { tree, along, height: listed.holder.top(job.terrain) }
 }
 
 fn jacks_along(job: Job, track: Segment) -> List<Jack> {

@@ -60,7 +60,7 @@ test "a break of exactly 0 or exactly the limit is allowed, and no less or more"
   (height, is_safe) = each((9999, false), (10_000, true), (24_000, true), (24_001, false))
   var job = flat()
   add_tree(edit job, point(75, 5), 0)
-  job.supports.trees[0].support.height = height
+  job.supports.trees[0].holder.height = height
   expect (trees_used(job) == [0]) == is_safe
 }
 
@@ -141,7 +141,7 @@ fn is_safe_over(job: Job, track: Segment, ends: (Height, Height), jacks: [Jack])
 
 // Returns the trees of the first safe choice of one or two jacks for the job's first line.
 fn first_choice(job: Job) -> List<Size>? {
-  (head, tail) = (job.towers[0], job.anchors[0].support)
+  (head, tail) = (job.towers[0], job.anchors[0].holder)
   track = Segment { start: head.at, end: tail.at }
   jacks = List
     .filled_by(job.supports.trees.size, tree => jack_from(job, track, tree))

@@ -15,27 +15,27 @@ pub data Rig {
 } where clearance <= stream_clearance
 
 // A tower, an anchor or a tree, which holds the cable `height` above the ground.
-pub data Support { name: Text, at: Point, height: Length }
+pub data Holder { name: Text, at: Point, height: Length }
 
-pub fn Support.top(self, terrain: Terrain) -> Int {
-  ground = terrain.ground_at(@at) else panic("a job's supports stand on known ground")
+pub fn Holder.top(self, terrain: Terrain) -> Int {
+  ground = terrain.ground_at(@at) else panic("a job's holders stand on known ground")
   ground + @height
 }
 
-pub fn Support.is_in_strip(self, terrain: Terrain) -> Bool {
+pub fn Holder.is_in_strip(self, terrain: Terrain) -> Bool {
   claim result == any cell: Int { terrain.grid.holds(cell, @at) and terrain.is_in_strip(cell) }
 
-  terrain.is_protected(terrain.grid.cell_at(@at) else panic("a job's supports stand on the grid"))
+  terrain.is_protected(terrain.grid.cell_at(@at) else panic("a job's holders stand on the grid"))
 }
 
-pub data Anchor { support: Support, is_approved: Bool }
-pub data Tree { support: Support, is_approved: Bool }
+// Unlike a tower, one of these is only used if it's approved.
+pub data AnchorOrTree { holder: Holder, is_approved: Bool }
 
 // The trees from which a jack may be hung, to carry a line between its ends.
 pub data IntermediateSupports {
   max_offset: Length = 0,  // How far a tree may be from the line.
   max_break: Percent = 0,  // How much the slope may drop at a jack.
-  trees: List<Tree> = [],
+  trees: List<AnchorOrTree> = [],
 }
 
 pub data Job {
@@ -44,8 +44,8 @@ pub data Job {
   terrain: Terrain,
   timber: List<CellVolume>,
   rig: Rig,
-  towers: List<Support>,
-  anchors: List<Anchor>,
+  towers: List<Holder>,
+  anchors: List<AnchorOrTree>,
   supports: IntermediateSupports = IntermediateSupports {},
 } where terrain.streams.all(stream => rig.clearance <= stream.clearance)
 

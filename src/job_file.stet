@@ -3,7 +3,7 @@ import json { Json }
 import unicode
 import ./geometry { Point }
 import ./input { Origin, invalid, map_coordinate }
-import ./job { Anchor, IntermediateSupports, Job, Rig, Support, Tree }
+import ./job { AnchorOrTree, Holder, IntermediateSupports, Job, Rig }
 import ./raster { Raster }
 import ./terrain { Stream, Terrain }
 import ./units { CellVolume, Coordinate, Elevation, Metres, Percent }
@@ -29,7 +29,7 @@ data JobFile is Json {
   block: Name,
   rig: RigEntry,
   towers: List<TowerEntry>,
-  anchors: List<AnchorEntry>,
+  anchors: List<AnchorOrTreeEntry>,
   streams: List<StreamEntry>,
   supports: SupportsEntry = SupportsEntry { max_offset: 0, max_break_percent: 0, trees: [] },
 }
@@ -45,9 +45,14 @@ data RigEntry {
 } where clearance <= stream_clearance, "stream_clearance can't be less than clearance"
 
 data TowerEntry { name: Name, x: F64, y: F64 }
-data AnchorEntry { name: Name, x: F64, y: F64, height: Measure, approved: Bool }
+data AnchorOrTreeEntry { name: Name, x: F64, y: F64, height: Measure, approved: Bool }
 data StreamEntry { name: Name, buffer: Measure, path: Vertices, clearance: Measure? }
-data SupportsEntry { max_offset: Measure, max_break_percent: Percent, trees: List<AnchorEntry> }
+
+data SupportsEntry {
+  max_offset: Measure,
+  max_break_percent: Percent,
+  trees: List<AnchorOrTreeEntry>,
+}
 
 spec fn is_at(origin: Origin, position: (F64, F64), point: Point) -> Bool {
   opaque
@@ -71,13 +76,7 @@ spec fn JobFile.is_kept_in(self, job: Job) -> Bool {
         and is_at(job.origin, (entry.x, entry.y), tower.at)
         and tower.height == @rig.tower_height.units
     })
-    and (every index, entry in @anchors {
-      anchor = job.anchors[index]
-      anchor.support.name == entry.name
-        and is_at(job.origin, (entry.x, entry.y), anchor.support.at)
-        and anchor.support.height == entry.height.units
-        and anchor.is_approved == entry.approved
-    })
+    and (every index, entry in @anchors { entry.is_kept_in(job.origin, job.anchors[index]) })
     and every index, entry in @streams {
       entry.is_kept_in(job.origin, @rig, job.terrain.streams[index])
     }
@@ -96,13 +95,14 @@ spec fn SupportsEntry.is_kept_in(self, origin: Origin, supports: IntermediateSup
   supports.max_offset == @max_offset.units
     and supports.max_break == @max_break_percent
     and supports.trees.size == @trees.size
-    and every index, entry in @trees {
-      tree = supports.trees[index]
-      tree.support.name == entry.name
-        and is_at(origin, (entry.x, entry.y), tree.support.at)
-        and tree.support.height == entry.height.units
-        and tree.is_approved == entry.approved
-    }
+    and every index, entry in @trees { entry.is_kept_in(origin, supports.trees[index]) }
+}
+
+spec fn AnchorOrTreeEntry.is_kept_in(self, origin: Origin, listed: AnchorOrTree) -> Bool {
+  listed.holder.name == @name
+    and is_at(origin, (@x, @y), listed.holder.at)
+    and listed.holder.height == @height.units
+    and listed.is_approved == @approved
 }
 
 spec fn StreamEntry.is_kept_in(self, origin: Origin, rig: RigEntry, stream: Stream) -> Bool {
@@ -146,11 +146,7 @@ pub fn read(source: Str, take elevation: Raster<Elevation>, timber: Raster<CellV
     place(elevation, "tower", tower.name, (tower.x, tower.y), file.rig.tower_height)
   })
 
-  anchors = file.anchors.map(anchor => Anchor {
-    support: place(elevation, "anchor", anchor.name, (anchor.x, anchor.y), anchor.height),
-    is_approved: anchor.approved,
-  })
-
+  anchors = file.anchors.map(anchor => anchor.placed(elevation, "anchor"))
   supports = file.supports.placed(elevation)
   streams = file.streams.map(stream => stream.placed(origin, file.rig))
   if streams.first_where(stream => not stream.reaches(elevation.grid)) is some(stray) {
@@ -195,7 +191,7 @@ fn place(
   name: Str,
   position: (F64, F64),
   height: Measure,
-) -> Support {
+) -> Holder {
   claim if succeeds {
     result.name == name
       and is_at(elevation.origin, position, result.at)
@@ -205,17 +201,19 @@ fn place(
   at = grid_point(elevation.origin, position) else fail invalid("{kind} {name} is outside the grid")
   cell = elevation.grid.cell_at(at) else fail invalid("{kind} {name} is outside the grid")
   if elevation.values[cell] is none { fail invalid("{kind} {name} is on a cell with no elevation") }
-  Support { name, at, height: height.units }
+  Holder { name, at, height: height.units }
+}
+
+fn AnchorOrTreeEntry.placed(self, elevation: Raster<Elevation>, kind: Str) -> AnchorOrTree {
+  claim if succeeds { @is_kept_in(elevation.origin, result) }
+
+  AnchorOrTree { holder: place(elevation, kind, @name, (@x, @y), @height), is_approved: @approved }
 }
 
 fn SupportsEntry.placed(self, elevation: Raster<Elevation>) -> IntermediateSupports {
   claim if succeeds { @is_kept_in(elevation.origin, result) }
 
-  trees = @trees.map(tree => Tree {
-    support: place(elevation, "tree", tree.name, (tree.x, tree.y), tree.height),
-    is_approved: tree.approved,
-  })
-
+  trees = @trees.map(tree => tree.placed(elevation, "tree"))
   IntermediateSupports { max_offset: @max_offset.units, max_break: @max_break_percent, trees }
 }
 

@@ -33,11 +33,11 @@ test "a job is placed on its grid, in millimetres" {
     lateral_reach: 15_000,
   }
 
-  expect found.towers == [Support { name: "T", at: Point { x: 5000, y: 5000 }, height: 20_000 }]
-  expect found.anchors[0].support
-    == Support { name: "A", at: Point { x: 25_000, y: 2000 }, height: 4000 }
+  expect found.towers == [Holder { name: "T", at: Point { x: 5000, y: 5000 }, height: 20_000 }]
+  expect found.anchors[0].holder
+    == Holder { name: "A", at: Point { x: 25_000, y: 2000 }, height: 4000 }
   expect found.terrain.ground_at(found.towers[0].at) == 50_000
-  expect found.terrain.ground_at(found.anchors[0].support.at) == 30_000
+  expect found.terrain.ground_at(found.anchors[0].holder.at) == 30_000
   expect found.anchors.map(anchor => anchor.is_approved) == [true, false]
   expect found.terrain.streams[0].buffer == 1000
   expect found.terrain.stream_at == [none, 0, none]
@@ -143,7 +143,7 @@ test "each vowel with a macron is the same as its capital, however either is typ
 
 test "an anchor may have a tower's name, or a look-alike from another alphabet" {
   name = each("T", "t", "\u{391}", "\u{410}", "\u{430}")
-  expect read_sample(sample.replace(`"B"`, "\"{name}\"")).anchors[1].support.name == name
+  expect read_sample(sample.replace(`"B"`, "\"{name}\"")).anchors[1].holder.name == name
 }
 
 const trees: Text = [
@@ -156,14 +156,14 @@ const supports: Text = `{"max_offset": 7.5, "max_break_percent": 29.99, "trees":
 fn with_supports(field: Str) -> Text { sample.replace(`"rig"`, "\"supports\": {field}, \"rig\"") }
 
 test "supports are placed on the grid, and a tree may have a tower's name" {
-  kauri = Support { name: "Kauri", at: Point { x: 2000, y: 3000 }, height: 10_500 }
-  other = Support { name: "T", at: Point { x: 28_000, y: 4000 }, height: 12_000 }
+  kauri = Holder { name: "Kauri", at: Point { x: 2000, y: 3000 }, height: 10_500 }
+  other = Holder { name: "T", at: Point { x: 28_000, y: 4000 }, height: 12_000 }
   expect read_sample(with_supports(supports)).supports == IntermediateSupports {
     max_offset: 7500,
     max_break: 29.99,
     trees: [
-      Tree { support: kauri, is_approved: true },
-      Tree { support: other, is_approved: false },
+      AnchorOrTree { holder: kauri, is_approved: true },
+      AnchorOrTree { holder: other, is_approved: false },
     ],
   }
 }

@@ -60,7 +60,7 @@ pub fn string(job: Job, tower: Size, anchor: Size) -> Line {
   head = job.towers[tower]
   if head.is_in_strip(job.terrain) { fail Refusal.tower_in_strip }
   if not job.anchors[anchor].is_approved { fail Refusal.unapproved }
-  tail = job.anchors[anchor].support
+  tail = job.anchors[anchor].holder
   if head.at == tail.at { fail Refusal.no_span }
 
   track = Segment { start: head.at, end: tail.at }

@@ -54,7 +54,7 @@ test "a bluff counts even if the line only clips its corner" {
 
 test "the clearance applies right up to the anchor" {
   var job = span_over(0)
-  job.anchors[0].support.height = 1999
+  job.anchors[0].holder.height = 1999
   expect verdict(job) == :low_over_ground
 }
 
@@ -127,7 +127,7 @@ test "each verdict agrees with a walk along the cable" (seed: u32) {
         none => expect margin > -0.001 and spare > -0.001 and job.anchors[anchor].is_approved
         some(:tower_in_strip) => {}
         some(:unapproved) => expect not job.anchors[anchor].is_approved
-        some(:no_span) => expect job.towers[tower].at == job.anchors[anchor].support.at
+        some(:no_span) => expect job.towers[tower].at == job.anchors[anchor].holder.at
         // The program overestimates a cable's length slightly, and rounds heights to be safe.
         some(:too_long) => expect spare < F64(job.rig.cable) / 100.0
         some(:low_over_ground) | some(:low_over_stream) => expect margin < 2.0
@@ -153,7 +153,7 @@ test "a single span needs exactly its clearance, and its profile has its exact h
       for drop in [margin, margin + 1] {
         var job = copy block
         job.towers[tower].height -= drop
-        job.anchors[line.anchor].support.height -= drop
+        job.anchors[line.anchor].holder.height -= drop
         expect (verdict(job, tower, line.anchor) is none) == (drop == margin)
       }
     }

@@ -28,7 +28,7 @@ pub fn text(job: Job, lines: [Line]) -> Text {
 
 fn heading(job: Job, number: Int, line: Line) -> Text {
   tower = job.towers[line.tower]
-  anchor = job.anchors[line.anchor].support
+  anchor = job.anchors[line.anchor].holder
   ends = "{tower.name} ({show.exact(tower.height)} m up) to {anchor.name} ({show.exact(anchor.height)} m up)"
   "Line {number}: {ends}, at {show.position(job.origin, anchor.at)}\n"
 }

@@ -28,7 +28,7 @@ test "each printed profile is its own line's" (seed: u32) {
   expect sections.size == chosen.size
   for index, line in chosen {
     printed = sections[index].lines()
-    tail = job.anchors[line.anchor].support
+    tail = job.anchors[line.anchor].holder
     head = job.towers[line.tower]
     ends = "T{line.tower} ({head.height / 1000} m up) to A{line.anchor} ({tail.height / 1000} m up)"
     place = "E {F64(tail.at.x) / 1000.0} N {F64(tail.at.y) / 1000.0}"

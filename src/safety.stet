@@ -22,7 +22,7 @@ pub spec fn is_hung(job: Job, span: Span) -> Bool {
 // which stands on the elevation grid.
 pub spec fn is_strung(job: Job, line: Line) -> Bool {
   tower = job.towers.get(line.tower) else return false
-  anchor = job.anchors.get(line.anchor)?.support else return false
+  anchor = job.anchors.get(line.anchor)?.holder else return false
   (some(first), some(last)) = (line.spans.first(), line.spans.last()) else return false
   line.track.start == tower.at
     and line.track.end == anchor.at
@@ -43,9 +43,9 @@ pub spec fn can_hang_jack(job: Job, track: Segment, tree: Size, along: Int, heig
   if not 0 < along < squared_length(track) { return false }
   at = Fraction { part: along, whole: squared_length(track) }
   listed.is_approved
-    and track.is_closest(at, listed.support.at)
-    and track.is_within(at, job.supports.max_offset, listed.support.at)
-    and job.terrain.has_ground(listed.support.at, height - listed.support.height)
+    and track.is_closest(at, listed.holder.at)
+    and track.is_within(at, job.supports.max_offset, listed.holder.at)
+    and job.terrain.has_ground(listed.holder.at, height - listed.holder.height)
 }
 
 // The slope drops by 0 to `limit` hundredths of a percent. A span's slope is its rise, times the
@@ -148,7 +148,7 @@ pub spec fn is_unsafe_alone(job: Job, tower: Size, anchor: Size) -> Bool {
   head = job.towers.get(tower) else return false
   tail = job.anchors.get(anchor) else return false
   if stands_in_strip(job, head.at) { return true }
-  not tail.is_approved or head.at == tail.support.at or any line: Line {
+  not tail.is_approved or head.at == tail.holder.at or any line: Line {
     line.tower == tower
       and line.anchor == anchor
       and is_strung_exactly(job, line)

@@ -74,9 +74,9 @@ fn site_row(job: Job, plan: Plan, site: Int) -> List<Text> {
 // A planner who lists bare stumps would otherwise wonder why every line is too low.
 fn low_anchor_note(job: Job) -> Text {
   low = job.anchors.filter(
-    anchor => anchor.is_approved and anchor.support.height < job.rig.clearance
+    anchor => anchor.is_approved and anchor.holder.height < job.rig.clearance
   )
   if low.is_empty() { return "" }
-  names = low.map(anchor => anchor.support.name).join(", ")
+  names = low.map(anchor => anchor.holder.name).join(", ")
   "  These anchors hold the cable below the clearance, so no line can use them: {names}\n"
 }

@@ -129,7 +129,7 @@ fn line_row(job: Job, number: Int, line: Line, volume: Int) -> List<Text> {
   margin = line.profile(job).map(gap => gap.margin()).min() else panic("a line is over the grid")
   [
     "{number}",
-    job.anchors[line.anchor].support.name,
+    job.anchors[line.anchor].holder.name,
     "{line.track.bearing().to_fixed(1)}°",
     show.rounded_up(line.track.length()),
     show.rounded_up(line.largest_sag()),
@@ -141,7 +141,7 @@ fn line_row(job: Job, number: Int, line: Line, volume: Int) -> List<Text> {
 
 // `at` counts the line's jacks from the tower.
 fn jack_line(job: Job, number: Int, line: Line, at: Size) -> Text {
-  tree = job.supports.trees[line.trees[at]].support
+  tree = job.supports.trees[line.trees[at]].holder
   (before, after) = (line.spans[at], line.spans[at + 1])
   distance = show.rounded_up(Portion { ..before.portion, from: 0 }.length())
   drop =

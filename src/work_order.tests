@@ -56,15 +56,15 @@ fn listed_volume(csv: Str, line_number: Str) -> F64 {
 // printed.
 fn check_jacks(job: Job, tower: Size, anchor: Size, printed: [Str]) -> List<Size> {
   trees: List<Size> = printed.map(jack => {
-    job.supports.trees.find_where(tree => jack.words().get(3) == tree.support.name)
+    job.supports.trees.find_where(tree => jack.words().get(3) == tree.holder.name)
       else panic("{jack} names no tree")
   })
 
-  length = F64(job.towers[tower].at.squared_distance(job.anchors[anchor].support.at)).sqrt()
+  length = F64(job.towers[tower].at.squared_distance(job.anchors[anchor].holder.at)).sqrt()
   for at, drop in cable_model.breaks(job, tower, anchor, trees) {
     tree = job.supports.trees[trees[at]]
     expect tree.is_approved
-    (height, place) = (tree.support.height / 1000, tree.support.at)
+    (height, place) = (tree.holder.height / 1000, tree.holder.at)
     expect printed[at].contains(
       " ({height} m up), at E {F64(place.x) / 1000.0} N {F64(place.y) / 1000.0}, "
     )
@@ -81,7 +81,7 @@ fn check_jacks(job: Job, tower: Size, anchor: Size, printed: [Str]) -> List<Size
 
 fn check_row(job: Job, tower: Size, row: [Str], printed_jacks: [Str]) {
   [_, name, bearing, span, sag, needed, least_margin, _] = row else panic("a row has eight fields")
-  anchor = job.anchors.find_where(listed => listed.support.name == name)
+  anchor = job.anchors.find_where(listed => listed.holder.name == name)
     else panic("there's no anchor named {name}")
   expect job.anchors[anchor].is_approved
   trees = check_jacks(job, tower, anchor, printed_jacks)
@@ -89,7 +89,7 @@ fn check_row(job: Job, tower: Size, row: [Str], printed_jacks: [Str]) {
   widest = List.filled_by(held.size - 1, at => held[at + 1].0 - held[at].0).max_by(part => part)
     else panic("a line has a span")
 
-  (head, tail) = (job.towers[tower].at, job.anchors[anchor].support.at)
+  (head, tail) = (job.towers[tower].at, job.anchors[anchor].holder.at)
   (east, north) = (F64(tail.x - head.x) / 1000.0, F64(tail.y - head.y) / 1000.0)
   (length, angle) = (east.hypot(north), number(bearing).to_radians())
   expect 0.0 <= number(bearing) <= 360.0
