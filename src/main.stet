@@ -28,22 +28,26 @@ Options is cli.Cli {
   job as "JOB", min_setup as "--min-setup VOLUME", min_line as "--min-line VOLUME"
 }
 
-fn contents(file: cli.File) -> Text {
-  io.read_text(file.path()) catch e { fail invalid("{e.unquoted()}") }
+// A failed read is kept as a value, so that a mistake in an earlier file can be named before it.
+type Contents = text(Text) | unreadable(Invalid)
+
+fn contents(file: cli.File) -> Contents {
+  text = io.read_text(file.path()) catch e { return :unreadable(invalid("{e.unquoted()}")) }
+  :text(text)
 }
 
-fn parse<T: Owned>(file: cli.File, take text: Text, reader: fn(Str) -> T fails Invalid) -> T {
-  reader(text) catch e { fail invalid("{file.path()}: {e.message}") }
+fn parse<T: Owned>(file: cli.File, take found: Contents, reader: fn(Str) -> T fails Invalid) -> T {
+  match found {
+    :text(text) => reader(text) catch e { fail invalid("{file.path()}: {e.message}") }
+    :unreadable(problem) => fail problem
+  }
 }
 
+// Of several mistakes, the planner is told of the first that's checked here.
 fn load_job(options: Options) -> Job {
   heights = contents(options.elevation)
-  volumes = contents(options.timber) catch unreadable {
-    // A mistake in the elevation grid is named first.
-    _ = parse(options.elevation, heights, raster.read_elevation)
-    fail unreadable
-  }
-
+  if heights is :unreadable(problem) { fail problem }
+  volumes = contents(options.timber)
   if heights == volumes {
     fail invalid("the elevation and timber grids have exactly the same contents")
   }
