@@ -5,7 +5,7 @@ part proofs/cover
 import ./area { Area }
 import ./units { CellVolume }
 
-// An area is only worth picking for `minimum` of timber that no other pick covers.
+// Picks are sound if each has at least `minimum` of timber that no other pick covers.
 pub data Problem { areas: [Area], timber: [CellVolume], minimum: Int } where minimum >= 1
 
 pub spec fn Problem.covers(self, index: Int, cell: Int) -> Bool {
@@ -27,11 +27,11 @@ pub spec fn Problem.share(self, picks: [Size], index: Int, depth: Int) -> Int {
     })
 }
 
-pub spec fn Problem.each_pays(self, picks: [Size]) -> Bool {
+pub spec fn Problem.all_sound(self, picks: [Size]) -> Bool {
   every pick in picks { @share(picks, pick, 1) >= @minimum }
 }
 
-pub spec fn Problem.no_other_pays(self, picks: [Size]) -> Bool {
+pub spec fn Problem.no_other_adds_enough(self, picks: [Size]) -> Bool {
   every index in 0..@areas.size { @share(picks, index, 0) < @minimum }
 }
 
@@ -44,12 +44,12 @@ spec fn Problem.is_tallied(self, choice: Choice) -> Bool {
 }
 
 spec fn Problem.is_settled(self, choice: Choice) -> Bool {
-  @is_tallied(choice) and @each_pays(choice.picks) and @no_other_pays(choice.picks)
+  @is_tallied(choice) and @all_sound(choice.picks) and @no_other_adds_enough(choice.picks)
 }
 
-// Returns positions in `areas`, in order. Every pick is worthwhile, and no further area would be.
+// Returns positions in `areas`, in order. They're sound, and no other area would add the minimum.
 pub fn Problem.pick(self) -> List<Size> {
-  claim @each_pays(result) and @no_other_pays(result)
+  claim @all_sound(result) and @no_other_adds_enough(result)
 
   @sorted_picks(@first_choice())
 }
@@ -57,7 +57,7 @@ pub fn Problem.pick(self) -> List<Size> {
 // Does the same, and then tries each other area in place of one or more of the picks. That's too
 // slow for thousands of areas.
 pub fn Problem.pick_with_exchanges(self) -> List<Size> {
-  claim @each_pays(result) and @no_other_pays(result)
+  claim @all_sound(result) and @no_other_adds_enough(result)
 
   var best = @first_choice(), has_improved = true
   while has_improved {
@@ -82,15 +82,15 @@ pub fn Problem.pick_with_exchanges(self) -> List<Size> {
 }
 
 fn Problem.sorted_picks(self, choice: Choice) -> List<Size> {
-  claim if @is_settled(choice) { @each_pays(result) and @no_other_pays(result) }
+  claim if @is_settled(choice) { @all_sound(result) and @no_other_adds_enough(result) }
 
   picks = choice.picks.sorted()
   proof order_is_ignored(self, choice.picks, picks)
   picks
 }
 
-pub fn Problem.are_worthwhile(self, picks: [Size]) -> Bool {
-  claim result == @each_pays(picks)
+pub fn Problem.is_sound(self, picks: [Size]) -> Bool {
+  claim result == @all_sound(picks)
 
   var choice = @empty_choice()
   for pick in picks { @add(edit choice, pick) }
@@ -132,7 +132,7 @@ fn Problem.settle(self, edit choice: Choice) {
 
 fn Problem.add_greedily(self, edit choice: Choice) {
   proved require @is_tallied(choice)
-  claim @is_tallied(choice) and @no_other_pays(choice.picks)
+  claim @is_tallied(choice) and @no_other_adds_enough(choice.picks)
 
   // Gains only shrink as areas are added, so just the leader's has to be brought up to date.
   var gains = List.filled_by(@areas.size, index => @volume_at_depth(choice, index, 0))
@@ -145,10 +145,10 @@ fn Problem.add_greedily(self, edit choice: Choice) {
   }
 }
 
-// Returns the pick that adds the least, if it isn't worthwhile.
+// Returns the pick that adds the least, if that's less than the minimum.
 fn Problem.weakest(self, choice: Choice, except: Size? = none) -> Size? {
   proved require @is_tallied(choice)
-  claim if except is none { (result is none) == @each_pays(choice.picks) }
+  claim if except is none { (result is none) == @all_sound(choice.picks) }
 
   others = choice.picks.filter(pick => pick != except)
   pick = try others.min_by(other => @volume_at_depth(choice, other, 1))

@@ -22,7 +22,7 @@ test "an area has to add the minimum, and the first of two equals is picked" {
 
 type Small = Int where 0 <= it <= 4
 
-test "every pick is worthwhile, and no other area would be" (
+test "the picks are sound, and no other area would add the minimum" (
   masks: List<u8>,
   stand: [Small; 8],
   extra: Small,

@@ -10,9 +10,7 @@ import ./reach
 import ./safety
 import ./soundness
 import ./units { CellVolume }
-
-// How much timber a tower setup or a line has to add to be worth its trouble.
-pub data Minimums { setup: Size = 0, line: Size = 0 }
+import ./minimums
 
 pub data Plan {
   lines: List<Line>,      // In working order, so each tower's are together.
@@ -21,7 +19,7 @@ pub data Plan {
 }
 
 // The plan wouldn't be sound with one more line, from any site to any anchor, that `string` allows.
-pub spec fn lacks_no_line(job: Job, minimums: Minimums, chosen: [Line]) -> Bool {
+pub spec fn lacks_no_line(job: Job, minimums: minimums.Minimums, chosen: [Line]) -> Bool {
   opaque
   every tower: Size, anchor: Size {
     if tower < job.towers.size and anchor < job.anchors.size {
@@ -33,7 +31,7 @@ pub spec fn lacks_no_line(job: Job, minimums: Minimums, chosen: [Line]) -> Bool 
 }
 
 // Nor with the fan that a search of all the safe lines picks at an unused site, for what's left.
-pub spec fn lacks_no_fan(job: Job, minimums: Minimums, plan: Plan) -> Bool {
+pub spec fn lacks_no_fan(job: Job, minimums: minimums.Minimums, plan: Plan) -> Bool {
   opaque
   any search: Search, picks: List<Size> {
     identical(search.job, job)
@@ -60,7 +58,7 @@ pub spec fn spares_jacks(job: Job, chosen: [Line]) -> Bool {
   }
 }
 
-pub fn draft(job: Job, minimums: Minimums) -> Plan {
+pub fn draft(job: Job, minimums: minimums.Minimums) -> Plan {
   claim every line in result.lines { safety.is_safe(job, line) }
   claim soundness.is_sound(job, minimums, result.lines)
   claim lacks_no_line(job, minimums, result.lines)
@@ -93,11 +91,11 @@ pub fn draft(job: Job, minimums: Minimums) -> Plan {
 }
 
 // The search only deals in positions in `lines`, so it can't come up with an unsafe one.
-type Search { job: read Job, lines: [Line], corridors: [Area], minimums: Minimums }
+type Search { job: read Job, lines: [Line], corridors: [Area], minimums: minimums.Minimums }
   claim @corridors.size == @lines.size and every line in @lines { line.tower < @job.towers.size }
 
 fn Search.choose(self) -> List<Size> {
-  claim @all_pay(result) and @is_finished(result) and @none_outdone(@job.timber, result)
+  claim @all_sound(result) and @is_finished(result) and @none_outdone(@job.timber, result)
   claim every pick in @first_picks() { result.has(pick) }
   claim if @is_finished(@first_picks()) { is_permutation(result, @first_picks()) }
 
@@ -129,7 +127,7 @@ fn Search.working_order(self, picks: [Size]) -> List<Size> {
 // These are sound. But a site that's dropped here may be worth having after all, since the lines
 // that took its timber may have been dropped too.
 fn Search.first_picks(self) -> List<Size> {
-  claim @all_pay(result) and @none_outdone(@job.timber, result)
+  claim @all_sound(result) and @none_outdone(@job.timber, result)
 
   alone = parallel.filled_by(@job.towers.size, site => {
     @fan_area(site, @pick_lines([site], @job.timber))
@@ -157,7 +155,7 @@ fn Search.finish(self, first: [Size]) -> List<Size> {
 
   // No line is lost, and whatever is added leaves the plan sound.
   claim every pick in first { result.has(pick) }
-  claim result == first or @all_pay(result)
+  claim result == first or @all_sound(result)
   claim if @none_outdone(@job.timber, first) { @none_outdone(@job.timber, result) }
 
   // It only stops once the plan is finished, and it leaves a finished plan as it is.
@@ -169,7 +167,7 @@ fn Search.finish(self, first: [Size]) -> List<Size> {
 
   // An addition can make way for one that was turned down, so this goes round until there's none.
   loop {
-    invariant first.is_prefix_of(plan.picks) and (plan.picks == first or @all_pay(plan.picks))
+    invariant first.is_prefix_of(plan.picks) and (plan.picks == first or @all_sound(plan.picks))
     invariant if @none_outdone(@job.timber, first) { @none_outdone(@job.timber, plan.picks) }
     invariant if @is_finished(first) { plan.picks == first }
 
@@ -185,7 +183,11 @@ spec fn Search.has_grown(self, before: Progress, after: Progress) -> Bool {
     and @leaves(after.picks, after.left)
     and before.picks.is_prefix_of(after.picks)
     and (@none_outdone(@job.timber, after.picks) or not @none_outdone(@job.timber, before.picks))
-    and if after.picks.size == before.picks.size { after == before } else { @all_pay(after.picks) }
+    and if after.picks.size == before.picks.size {
+      after == before
+    } else {
+      @all_sound(after.picks)
+    }
 }
 
 fn Search.offer_fans(self, edit plan: Progress) {
@@ -216,9 +218,9 @@ fn Search.offer_lines(self, edit plan: Progress) {
 
   for count, line in offered {
     invariant (plan.picks.size == old plan.picks.size)
-      == every done in offered[..count] { not @all_pay(old plan.picks + [done]) }
+      == every done in offered[..count] { not @all_sound(old plan.picks + [done]) }
 
-    if @would_pay(plan, line) { @add_if_sound(edit plan, [line]) }
+    if @could_be_sound(plan, line) { @add_if_sound(edit plan, [line]) }
   }
 }
 
@@ -227,7 +229,7 @@ fn Search.add_if_sound(self, edit plan: Progress, picks: [Size]) {
   proved require @none_outdone(@job.timber, picks)
   claim @has_grown(old plan, plan)
   claim plan.picks
-    == if @all_pay(old plan.picks + picks) { old plan.picks + picks } else { old plan.picks }
+    == if @all_sound(old plan.picks + picks) { old plan.picks + picks } else { old plan.picks }
 
   if not picks.is_empty() and @is_sound(plan.picks + picks) { @add(edit plan, picks) }
 }
@@ -243,20 +245,20 @@ fn Search.add(self, edit plan: Progress, picks: [Size]) {
 }
 
 // Whether a line would meet its own minimums. It spares nearly every line the slow `is_sound`.
-fn Search.would_pay(self, plan: Progress, line: Size) -> Bool {
+fn Search.could_be_sound(self, plan: Progress, line: Size) -> Bool {
   proved require line < @lines.size and @leaves(plan.picks, plan.left)
-  claim if @all_pay(plan.picks + [line]) { result }
+  claim if @all_sound(plan.picks + [line]) { result }
 
-  proof pays_by_itself(self, plan.picks, plan.left, line)
+  proof sound_line_adds_enough(self, plan.picks, plan.left, line)
   gain = @corridors[line].sum(plan.left.size, cell => plan.left[cell])
-  gain >= max(@minimums.line, 1)
+  gain >= @minimums.least_for_line()
     and (gain >= @minimums.setup or @is_used(@lines[line].tower, plan.picks))
 }
 
 // Whether each line and each setup adds timber that no other reaches, and at least its minimum.
 fn Search.is_sound(self, picks: [Size]) -> Bool {
   proved require @are_listed(picks)
-  claim result == @all_pay(picks)
+  claim result == @all_sound(picks)
 
   spec problem = @line_problem(@corridors, @job.timber)
   prove every cell: Int { problem.depth_of(picks, cell) == @depth_of(picks, cell) }
@@ -264,27 +266,29 @@ fn Search.is_sound(self, picks: [Size]) -> Bool {
     problem.share(picks, pick, 1) == @share(@job.timber, picks, pick, 1)
   }
 
-  if not @line_problem(@corridors, @job.timber).are_worthwhile(picks) { return false }
+  if not @line_problem(@corridors, @job.timber).is_sound(picks) { return false }
   (areas, sites) = (@fan_areas(picks), @sites(picks))
   proof same_setups(self, @site_problem(areas), picks, sites)
-  @site_problem(areas).are_worthwhile(sites)
+  @site_problem(areas).is_sound(sites)
 }
 
 fn Search.site_problem(self, areas: [Area]) -> Problem {
-  Problem { areas, timber: @job.timber, minimum: max(@minimums.setup, 1) }
+  Problem { areas, timber: @job.timber, minimum: @minimums.least_for_setup() }
 }
 
 fn Search.line_problem(self, areas: [Area], timber: [CellVolume]) -> Problem {
-  Problem { areas, timber, minimum: max(@minimums.line, 1) }
+  Problem { areas, timber, minimum: @minimums.least_for_line() }
 }
 
 fn Search.pick_lines(self, sites: [Size], timber: [CellVolume]) -> List<Size> {
   claim every pick in result { pick < @lines.size and sites.has(@lines[pick].tower) }
 
-  // Each line that's picked pays, and no other from these sites would.
-  claim @lines_pay(timber, result) and @none_outdone(timber, result)
+  // Each line that's picked adds enough, and no other from these sites would.
+  claim @has_sound_lines(timber, result) and @none_outdone(timber, result)
   claim every other, line in @lines {
-    if sites.has(line.tower) { @share(timber, result, other, 0) < max(@minimums.line, 1) }
+    if sites.has(line.tower) {
+      not soundness.is_enough(@share(timber, result, other, 0), @minimums.line)
+    }
   }
 
   offered = @candidates(sites, timber)

@@ -1,8 +1,9 @@
 // What it means for a plan to be sound. Only claims use these definitions.
 import ./job { Job }
 import ./lines { Line }
-import ./plan { Minimums }
+import ./plan
 import ./reach { is_reached }
+import ./minimums
 
 // The timber that this line reaches and no other does. It's 0 for a line that's listed twice.
 pub spec fn line_adds(job: Job, lines: [Line], line: Line) -> Int {
@@ -25,11 +26,14 @@ pub spec fn setup_adds(job: Job, lines: [Line], site: Int) -> Int {
     .sum(cell => if is_only_site(job, lines, site, cell) { job.timber[cell] } else { 0 })
 }
 
+// It's some timber, and at least the minimum.
+pub spec fn is_enough(added: Int, minimum: Int) -> Bool { added > 0 and added >= minimum }
+
 // Each line and each setup adds timber that no other reaches, and at least its minimum.
-pub spec fn is_sound(job: Job, minimums: Minimums, lines: [Line]) -> Bool {
+pub spec fn is_sound(job: Job, minimums: minimums.Minimums, lines: [Line]) -> Bool {
   opaque
   every line in lines {
-    line_adds(job, lines, line) >= max(minimums.line, 1)
-      and setup_adds(job, lines, line.tower) >= max(minimums.setup, 1)
+    is_enough(line_adds(job, lines, line), minimums.line)
+      and is_enough(setup_adds(job, lines, line.tower), minimums.setup)
   }
 }

@@ -2,8 +2,8 @@ part of cover
 
 proof fn order_is_ignored(problem: Problem, a: [Size], b: [Size]) {
   require is_permutation(a, b)
-  claim problem.each_pays(a) == problem.each_pays(b)
-  claim problem.no_other_pays(a) == problem.no_other_pays(b)
+  claim problem.all_sound(a) == problem.all_sound(b)
+  claim problem.no_other_adds_enough(a) == problem.no_other_adds_enough(b)
 
   prove every cell: Int { problem.depth_of(a, cell) == problem.depth_of(b, cell) }
 }

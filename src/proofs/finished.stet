@@ -9,7 +9,7 @@ spec fn Search.leaves(self, picks: [Size], left: [CellVolume]) -> Bool {
 
 spec fn Search.no_line_fits(self, picks: [Size], count: Int) -> Bool {
   every line: Size {
-    if line < count { not @all_pay(picks + [line]) }
+    if line < count { not @all_sound(picks + [line]) }
   }
 }
 
@@ -18,7 +18,7 @@ spec fn Search.fan_fits(self, picks: [Size], left: [CellVolume], site: Size) -> 
   not (any pick in picks { @is_from(pick, site) })
     and @pick_lines([site], left) returns _
     and @pick_lines([site], left).size > 0
-    and @all_pay(picks + @pick_lines([site], left))
+    and @all_sound(picks + @pick_lines([site], left))
 }
 
 spec fn Search.no_fan_fits(self, picks: [Size], left: [CellVolume], count: Int) -> Bool {
@@ -34,14 +34,14 @@ spec fn Search.is_finished(self, picks: [Size]) -> Bool {
 }
 
 // A line that leaves a plan sound adds its own minimum, and a setup's too if its site was unused.
-proof fn pays_by_itself(search: Search, picks: [Size], left: [CellVolume], line: Size) {
+proof fn sound_line_adds_enough(search: Search, picks: [Size], left: [CellVolume], line: Size) {
   require search.leaves(picks, left), line < search.lines.size
 
   spec gain = range_list(0, left.size)
     .sum(cell => if search.corridors[line].holds(cell) { left[cell] } else { 0 })
   spec (longer, site) = (picks + [line], search.lines[line].tower)
-  claim if search.all_pay(longer) { gain >= max(search.minimums.line, 1) }
-  claim if search.all_pay(longer) and not (any pick in picks { search.is_from(pick, site) }) {
+  claim if search.all_sound(longer) { soundness.is_enough(gain, search.minimums.line) }
+  claim if search.all_sound(longer) and not (any pick in picks { search.is_from(pick, site) }) {
     gain >= search.minimums.setup
   }
 
@@ -67,7 +67,7 @@ proof fn stays_finished(search: Search, a: [Size], b: [Size]) {
   require is_permutation(a, b), search.is_finished(a)
   claim search.is_finished(b)
 
-  prove every line: Size { search.all_pay(a + [line]) == search.all_pay(b + [line]) } by {
+  prove every line: Size { search.all_sound(a + [line]) == search.all_sound(b + [line]) } by {
     order_is_ignored(search, a + [line], b + [line])
   }
 

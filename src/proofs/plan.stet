@@ -44,19 +44,22 @@ spec fn Search.setup_adds(self, picks: [Size], site: Int) -> Int {
     .sum(cell => if @is_only_site(picks, site, cell) { @job.timber[cell] } else { 0 })
 }
 
-spec fn Search.lines_pay(self, timber: [CellVolume], picks: [Size]) -> Bool {
-  every pick in picks { @share(timber, picks, pick, 1) >= max(@minimums.line, 1) }
-}
-
-spec fn Search.setups_pay(self, picks: [Size]) -> Bool {
+spec fn Search.has_sound_lines(self, timber: [CellVolume], picks: [Size]) -> Bool {
   every pick in picks {
-    pick < @lines.size and @setup_adds(picks, @lines[pick].tower) >= max(@minimums.setup, 1)
+    soundness.is_enough(@share(timber, picks, pick, 1), @minimums.line)
   }
 }
 
-spec fn Search.all_pay(self, picks: [Size]) -> Bool {
+spec fn Search.has_sound_setups(self, picks: [Size]) -> Bool {
+  every pick in picks {
+    pick < @lines.size
+      and soundness.is_enough(@setup_adds(picks, @lines[pick].tower), @minimums.setup)
+  }
+}
+
+spec fn Search.all_sound(self, picks: [Size]) -> Bool {
   opaque
-  @lines_pay(@job.timber, picks) and @setups_pay(picks)
+  @has_sound_lines(@job.timber, picks) and @has_sound_setups(picks)
 }
 
 spec fn Search.are_fan_areas(self, picks: [Size], areas: [Area]) -> Bool {
@@ -78,7 +81,7 @@ spec fn Search.are_at(self, picks: [Size], chosen: [Line]) -> Bool {
 
 proof fn same_soundness(search: Search, picks: [Size], chosen: [Line]) {
   require search.has_true_corridors(), search.are_at(picks, chosen)
-  claim search.all_pay(picks) == soundness.is_sound(search.job, search.minimums, chosen)
+  claim search.all_sound(picks) == soundness.is_sound(search.job, search.minimums, chosen)
 
   spec job = search.job
   prove every cell: Int {
@@ -100,7 +103,7 @@ proof fn same_soundness(search: Search, picks: [Size], chosen: [Line]) {
 
 proof fn order_is_ignored(search: Search, a: [Size], b: [Size]) {
   require is_permutation(a, b)
-  claim search.all_pay(a) == search.all_pay(b)
+  claim search.all_sound(a) == search.all_sound(b)
 
   prove every cell: Int { search.depth_of(a, cell) == search.depth_of(b, cell) }
 

@@ -66,29 +66,29 @@ proof fn twins_stand_in(search: Search, timber: [CellVolume], picks: [Size]) {
 proof fn twins_fit_alike(search: Search, picks: [Size]) {
   spec timber = search.job.timber
   claim every pick: Size {
-    if pick < search.lines.size and search.all_pay(picks + [pick]) {
+    if pick < search.lines.size and search.all_sound(picks + [pick]) {
       any best: Size {
         best < search.lines.size
           and not search.is_outdone(timber, best)
-          and search.all_pay(picks + [best])
+          and search.all_sound(picks + [best])
       }
     }
   } by {
     has_best_twin(search, timber, pick)
     prove every best: Size {
-      if search.are_twins(timber, best, pick) { search.all_pay(picks + [best]) }
+      if search.are_twins(timber, best, pick) { search.all_sound(picks + [best]) }
     } by {
-      twin_pays_too(search, picks, pick, best)
+      twin_is_sound_too(search, picks, pick, best)
     }
   }
 }
 
-proof fn twin_pays_too(search: Search, picks: [Size], a: Size, b: Size) {
+proof fn twin_is_sound_too(search: Search, picks: [Size], a: Size, b: Size) {
   spec (timber, with_a, with_b) = (search.job.timber, picks + [a], picks + [b])
 
-  require search.are_twins(timber, b, a), search.all_pay(with_a)
+  require search.are_twins(timber, b, a), search.all_sound(with_a)
 
-  claim search.all_pay(with_b)
+  claim search.all_sound(with_b)
 
   prove every cell, volume in timber {
     if volume > 0 {
