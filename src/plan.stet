@@ -10,6 +10,7 @@ import ./reach
 import ./safety
 import ./soundness
 import ./units { CellVolume }
+import ./working_order
 import ./minimums
 
 pub data Plan {
@@ -101,26 +102,9 @@ fn Search.choose(self) -> List<Size> {
 
   picks = @finish(@first_picks())
   spec finished = picks
-  ordered = @working_order(picks.sorted())
+  ordered = working_order.arrange(@lines, @job.towers.size, picks.sorted())
   proof order_is_ignored(self, finished, ordered)
   proof stays_finished(self, finished, ordered)
-  ordered
-}
-
-fn Search.working_order(self, picks: [Size]) -> List<Size> {
-  claim if @are_listed(picks) { is_permutation(result, picks) }
-
-  var ordered = List<Size>()
-  for site in 0..@job.towers.size {
-    invariant every pick: Size {
-      ordered.count_of(pick)
-        == if pick < @lines.size and @lines[pick].tower < site { picks.count_of(pick) } else { 0 }
-    }
-
-    fan = @fan(site, picks)
-    if not fan.is_empty() { ordered.append(@clockwise(fan)) }
-  }
-
   ordered
 }
 
@@ -413,18 +397,4 @@ fn Search.fan_areas(self, picks: [Size]) -> List<Area> {
   claim @are_fan_areas(picks, result)
 
   List.filled_by(@job.towers.size, site => @fan_area(site, picks))
-}
-
-// Starts after the fan's widest gap, so that the crew sweeps from one side to the other.
-fn Search.clockwise(self, fan: [Size]) -> List<Size> {
-  claim is_permutation(result, fan)
-
-  sweep = fan.sorted_by(pick => @lines[pick].track.bearing())
-  bearings = sweep.map(pick => @lines[pick].track.bearing())
-  gaps = List.filled_by(sweep.size, at => {
-    bearings[at] - if at == 0 { bearings[sweep.size - 1] - 360.0 } else { bearings[at - 1] }
-  })
-
-  first = gaps.find_max_by(gap => gap) else panic("a site that's kept has a line")
-  sweep[first..] + sweep[..first]
 }
