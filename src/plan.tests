@@ -124,12 +124,9 @@ fn finished(sketch: [(Size, Str)], with_jack: [Size] = []) -> List<Size> {
   job = strip([50, 60])
   var strung = sketch.map(((site, _)) => lines.string(job, site, 0) catch _ { panic("it's safe") })
   for line in with_jack { strung[line].trees.push(0) }
-  Search {
-    job,
-    lines: strung,
-    corridors: drawn(sketch.map(((_, row)) => row)),
-    minimums: minimums.Minimums { setup: 4 * cubic_metre, line: 2 * cubic_metre },
-  }.finish([0])
+  corridors = drawn(sketch.map(((_, row)) => row))
+  minimums = minimums.Minimums { setup: 4 * cubic_metre, line: 2 * cubic_metre }
+  finish(Search.new(job, strung, corridors, minimums), [0])
 }
 
 test "timber is left if taking it would push another setup or line under its minimum" {

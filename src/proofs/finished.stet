@@ -1,41 +1,41 @@
 part of plan
 
 // `left` is the timber that the picks don't reach.
-spec fn Search.leaves(self, picks: [Size], left: [CellVolume]) -> Bool {
-  left.size == @job.timber.size and every cell, volume in left {
-    volume == if @depth_of(picks, cell) == 0 { @job.timber[cell] } else { 0 }
+spec fn leaves(search: Search, picks: [Size], left: [CellVolume]) -> Bool {
+  left.size == search.job.timber.size and every cell, volume in left {
+    volume == if search.depth_of(picks, cell) == 0 { search.job.timber[cell] } else { 0 }
   }
 }
 
-spec fn Search.no_line_fits(self, picks: [Size], count: Int) -> Bool {
+spec fn no_line_fits(search: Search, picks: [Size], count: Int) -> Bool {
   every line: Size {
-    if line < count { not @all_sound(picks + [line]) }
+    if line < count { not search.all_sound(picks + [line]) }
   }
 }
 
 // The site is unused, and the picks would still be sound with its fan for the timber that's left.
-spec fn Search.fan_fits(self, picks: [Size], left: [CellVolume], site: Size) -> Bool {
-  not (any pick in picks { @is_from(pick, site) })
-    and @pick_lines([site], left) returns _
-    and @pick_lines([site], left).size > 0
-    and @all_sound(picks + @pick_lines([site], left))
+spec fn fan_fits(search: Search, picks: [Size], left: [CellVolume], site: Size) -> Bool {
+  not (any pick in picks { search.is_from(pick, site) })
+    and pick_lines(search, [site], left) returns _
+    and pick_lines(search, [site], left).size > 0
+    and search.all_sound(picks + pick_lines(search, [site], left))
 }
 
-spec fn Search.no_fan_fits(self, picks: [Size], left: [CellVolume], count: Int) -> Bool {
+spec fn no_fan_fits(search: Search, picks: [Size], left: [CellVolume], count: Int) -> Bool {
   every site: Size {
-    if site < count { not @fan_fits(picks, left, site) }
+    if site < count { not fan_fits(search, picks, left, site) }
   }
 }
 
-spec fn Search.is_finished(self, picks: [Size]) -> Bool {
-  @no_line_fits(picks, @lines.size) and any left: List<CellVolume> {
-    @leaves(picks, left) and @no_fan_fits(picks, left, @job.towers.size)
+spec fn is_finished(search: Search, picks: [Size]) -> Bool {
+  no_line_fits(search, picks, search.lines.size) and any left: List<CellVolume> {
+    leaves(search, picks, left) and no_fan_fits(search, picks, left, search.job.towers.size)
   }
 }
 
 // A line that leaves a plan sound adds its own minimum, and a setup's too if its site was unused.
 proof fn sound_line_adds_enough(search: Search, picks: [Size], left: [CellVolume], line: Size) {
-  require search.leaves(picks, left), line < search.lines.size
+  require leaves(search, picks, left), line < search.lines.size
 
   spec gain = range_list(0, left.size)
     .sum(cell => if search.corridors[line].holds(cell) { left[cell] } else { 0 })
@@ -64,26 +64,26 @@ proof fn sound_line_adds_enough(search: Search, picks: [Size], left: [CellVolume
 }
 
 proof fn stays_finished(search: Search, a: [Size], b: [Size]) {
-  require is_permutation(a, b), search.is_finished(a)
-  claim search.is_finished(b)
+  require is_permutation(a, b), is_finished(search, a)
+  claim is_finished(search, b)
 
   prove every line: Size { search.all_sound(a + [line]) == search.all_sound(b + [line]) } by {
     order_is_ignored(search, a + [line], b + [line])
   }
 
   prove every left: List<CellVolume>, site: Size {
-    if search.fan_fits(b, left, site) { search.fan_fits(a, left, site) }
+    if fan_fits(search, b, left, site) { fan_fits(search, a, left, site) }
   } by {
     order_is_ignored(
       search,
-      a + search.pick_lines([site], left),
-      b + search.pick_lines([site], left),
+      a + pick_lines(search, [site], left),
+      b + pick_lines(search, [site], left),
     )
   }
 }
 
 proof fn no_line_is_missed(search: Search, picks: [Size], chosen: [Line]) {
-  require search.has_true_corridors(), search.are_at(picks, chosen), search.is_finished(picks)
+  require search.has_true_corridors(), search.are_at(picks, chosen), is_finished(search, picks)
   claim every pick, line in search.lines {
     not soundness.is_sound(search.job, search.minimums, chosen + [line])
   } by {

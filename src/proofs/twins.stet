@@ -1,30 +1,31 @@
 part of plan
 
 // Two lines are from one site, and reach exactly the same cells of this timber.
-spec fn Search.are_twins(self, timber: [CellVolume], a: Size, b: Size) -> Bool {
-  a < @lines.size
-    and b < @lines.size
-    and @lines[a].tower == @lines[b].tower
+spec fn are_twins(search: Search, timber: [CellVolume], a: Size, b: Size) -> Bool {
+  a < search.lines.size
+    and b < search.lines.size
+    and search.lines[a].tower == search.lines[b].tower
     and every cell, volume in timber {
-      if volume > 0 { @covers(a, cell) == @covers(b, cell) }
+      if volume > 0 { search.covers(a, cell) == search.covers(b, cell) }
     }
 }
 
-spec fn Search.outdoes(self, timber: [CellVolume], other: Size, pick: Size) -> Bool {
-  @are_twins(timber, other, pick) and @lines[other].trees.size < @lines[pick].trees.size
+spec fn outdoes(search: Search, timber: [CellVolume], other: Size, pick: Size) -> Bool {
+  are_twins(search, timber, other, pick)
+    and search.lines[other].trees.size < search.lines[pick].trees.size
 }
 
-spec fn Search.is_outdone(self, timber: [CellVolume], pick: Size) -> Bool {
-  any other: Size { @outdoes(timber, other, pick) }
+spec fn is_outdone(search: Search, timber: [CellVolume], pick: Size) -> Bool {
+  any other: Size { outdoes(search, timber, other, pick) }
 }
 
-spec fn Search.none_outdone(self, timber: [CellVolume], picks: [Size]) -> Bool {
-  every pick in picks { not @is_outdone(timber, pick) }
+spec fn none_outdone(search: Search, timber: [CellVolume], picks: [Size]) -> Bool {
+  every pick in picks { not is_outdone(search, timber, pick) }
 }
 
-spec fn Search.checksum_of(self, timber: [CellVolume], pick: Size) -> Int {
+spec fn checksum_of(search: Search, timber: [CellVolume], pick: Size) -> Int {
   range_list(0, timber.size)
-    .sum(cell => if @covers(pick, cell) and timber[cell] > 0 { cell } else { 0 })
+    .sum(cell => if search.covers(pick, cell) and timber[cell] > 0 { cell } else { 0 })
 }
 
 // Each line has a twin that isn't outdone, which may be itself.
@@ -32,13 +33,13 @@ proof fn has_best_twin(search: Search, timber: [CellVolume], pick: Size) {
   require pick < search.lines.size
   decreases search.lines[pick].trees.size
   claim any best: Size {
-    search.are_twins(timber, best, pick) and not search.is_outdone(timber, best)
+    are_twins(search, timber, best, pick) and not is_outdone(search, timber, best)
   }
 
   prove every other: Size {
-    if search.outdoes(timber, other, pick) {
+    if outdoes(search, timber, other, pick) {
       any best: Size {
-        search.are_twins(timber, best, pick) and not search.is_outdone(timber, best)
+        are_twins(search, timber, best, pick) and not is_outdone(search, timber, best)
       }
     }
   } by {
@@ -53,7 +54,7 @@ proof fn twins_stand_in(search: Search, timber: [CellVolume], picks: [Size]) {
       any best: Size {
         best < search.lines.size
           and search.lines[best].tower == search.lines[pick].tower
-          and not search.is_outdone(timber, best)
+          and not is_outdone(search, timber, best)
           and search.share(timber, picks, best, 0) == search.share(timber, picks, pick, 0)
       }
     }
@@ -69,14 +70,14 @@ proof fn twins_fit_alike(search: Search, picks: [Size]) {
     if pick < search.lines.size and search.all_sound(picks + [pick]) {
       any best: Size {
         best < search.lines.size
-          and not search.is_outdone(timber, best)
+          and not is_outdone(search, timber, best)
           and search.all_sound(picks + [best])
       }
     }
   } by {
     has_best_twin(search, timber, pick)
     prove every best: Size {
-      if search.are_twins(timber, best, pick) { search.all_sound(picks + [best]) }
+      if are_twins(search, timber, best, pick) { search.all_sound(picks + [best]) }
     } by {
       twin_is_sound_too(search, picks, pick, best)
     }
@@ -86,7 +87,7 @@ proof fn twins_fit_alike(search: Search, picks: [Size]) {
 proof fn twin_is_sound_too(search: Search, picks: [Size], a: Size, b: Size) {
   spec (timber, with_a, with_b) = (search.job.timber, picks + [a], picks + [b])
 
-  require search.are_twins(timber, b, a), search.all_sound(with_a)
+  require are_twins(search, timber, b, a), search.all_sound(with_a)
 
   claim search.all_sound(with_b)
 
@@ -105,15 +106,15 @@ proof fn twin_is_sound_too(search: Search, picks: [Size], a: Size, b: Size) {
 
 // Twins for all the timber are twins for the part of it that's left.
 proof fn outdone_for_what_is_left(search: Search, picks: [Size], left: [CellVolume]) {
-  require search.leaves(picks, left)
+  require leaves(search, picks, left)
   claim every pick: Size {
-    if search.is_outdone(search.job.timber, pick) { search.is_outdone(left, pick) }
+    if is_outdone(search, search.job.timber, pick) { is_outdone(search, left, pick) }
   }
 }
 
 proof fn no_twin_has_fewer_jacks(search: Search, picks: [Size], chosen: [Line]) {
   require search.has_true_corridors(), search.are_at(picks, chosen)
-  require search.none_outdone(search.job.timber, picks)
+  require none_outdone(search, search.job.timber, picks)
   claim every line in chosen {
     every other in search.lines {
       if other.tower == line.tower and other.trees.size < line.trees.size {

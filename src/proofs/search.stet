@@ -1,26 +1,26 @@
-part of plan
+part of search
 
 // The search's claims are about positions in its lists. `same_soundness` turns them into claims
 // about lines.
 
-spec fn Search.are_listed(self, picks: [Size]) -> Bool {
+pub spec fn Search.are_listed(self, picks: [Size]) -> Bool {
   every pick in picks { pick < @lines.size }
 }
 
-spec fn Search.covers(self, pick: Int, cell: Int) -> Bool {
+pub spec fn Search.covers(self, pick: Int, cell: Int) -> Bool {
   0 <= pick < @corridors.size and @corridors[pick].holds(cell)
 }
 
-spec fn Search.is_from(self, pick: Int, site: Int) -> Bool {
+pub spec fn Search.is_from(self, pick: Int, site: Int) -> Bool {
   0 <= pick < @lines.size and @lines[pick].tower == site
 }
 
-spec fn Search.depth_of(self, picks: [Size], cell: Int) -> Int {
+pub spec fn Search.depth_of(self, picks: [Size], cell: Int) -> Int {
   picks.count(pick => @covers(pick, cell))
 }
 
 // The timber in one corridor that exactly `depth` picks reach.
-spec fn Search.share(self, timber: [CellVolume], picks: [Size], pick: Int, depth: Int) -> Int {
+pub spec fn Search.share(self, timber: [CellVolume], picks: [Size], pick: Int, depth: Int) -> Int {
   range_list(0, timber.size)
     .sum(cell => if @covers(pick, cell) and @depth_of(picks, cell) == depth {
       timber[cell]
@@ -33,18 +33,18 @@ spec fn Search.fan_covers(self, picks: [Size], site: Int, cell: Int) -> Bool {
   any pick in picks { @is_from(pick, site) and @covers(pick, cell) }
 }
 
-spec fn Search.is_only_site(self, picks: [Size], site: Int, cell: Int) -> Bool {
+pub spec fn Search.is_only_site(self, picks: [Size], site: Int, cell: Int) -> Bool {
   @fan_covers(picks, site, cell) and every pick in picks {
     if @covers(pick, cell) { @is_from(pick, site) }
   }
 }
 
-spec fn Search.setup_adds(self, picks: [Size], site: Int) -> Int {
+pub spec fn Search.setup_adds(self, picks: [Size], site: Int) -> Int {
   range_list(0, @job.timber.size)
     .sum(cell => if @is_only_site(picks, site, cell) { @job.timber[cell] } else { 0 })
 }
 
-spec fn Search.has_sound_lines(self, timber: [CellVolume], picks: [Size]) -> Bool {
+pub spec fn Search.has_sound_lines(self, timber: [CellVolume], picks: [Size]) -> Bool {
   every pick in picks {
     soundness.is_enough(@share(timber, picks, pick, 1), @minimums.line)
   }
@@ -57,7 +57,7 @@ spec fn Search.has_sound_setups(self, picks: [Size]) -> Bool {
   }
 }
 
-spec fn Search.all_sound(self, picks: [Size]) -> Bool {
+pub spec fn Search.all_sound(self, picks: [Size]) -> Bool {
   opaque
   @has_sound_lines(@job.timber, picks) and @has_sound_setups(picks)
 }
@@ -68,18 +68,18 @@ spec fn Search.are_fan_areas(self, picks: [Size], areas: [Area]) -> Bool {
   }
 }
 
-spec fn Search.has_true_corridors(self) -> Bool {
+pub spec fn Search.has_true_corridors(self) -> Bool {
   every pick, line in @lines {
     every cell: Int { @covers(pick, cell) == reach.is_reached(@job, line, cell) }
   }
 }
 
-spec fn Search.are_at(self, picks: [Size], chosen: [Line]) -> Bool {
+pub spec fn Search.are_at(self, picks: [Size], chosen: [Line]) -> Bool {
   chosen.size == picks.size
     and every at, pick in picks { pick < @lines.size and chosen[at] == @lines[pick] }
 }
 
-proof fn same_soundness(search: Search, picks: [Size], chosen: [Line]) {
+pub proof fn same_soundness(search: Search, picks: [Size], chosen: [Line]) {
   require search.has_true_corridors(), search.are_at(picks, chosen)
   claim search.all_sound(picks) == soundness.is_sound(search.job, search.minimums, chosen)
 
@@ -101,7 +101,7 @@ proof fn same_soundness(search: Search, picks: [Size], chosen: [Line]) {
   }
 }
 
-proof fn order_is_ignored(search: Search, a: [Size], b: [Size]) {
+pub proof fn order_is_ignored(search: Search, a: [Size], b: [Size]) {
   require is_permutation(a, b)
   claim search.all_sound(a) == search.all_sound(b)
 
@@ -113,7 +113,7 @@ proof fn order_is_ignored(search: Search, a: [Size], b: [Size]) {
 }
 
 // A problem that has just the corridors that are `offered` gives each the same share.
-proof fn same_shares(
+pub proof fn same_shares(
   search: Search,
   problem: Problem,
   offered: [Size],
@@ -162,7 +162,7 @@ proof fn only_site(
   claim if is_rising(sites) and search.is_only_site(picks, site, cell) { is_alone }
 }
 
-proof fn same_setups(search: Search, problem: Problem, picks: [Size], sites: [Size]) {
+pub proof fn same_setups(search: Search, problem: Problem, picks: [Size], sites: [Size]) {
   require search.are_fan_areas(picks, problem.areas), problem.timber == search.job.timber
   require every pick in picks {
     pick < search.lines.size and sites.has(search.lines[pick].tower)
