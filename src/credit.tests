@@ -1,7 +1,7 @@
 import ./blocks { add_anchor, add_stream, add_tower, point }
+import ./minimums { Minimums }
 import ./plan { draft }
 import ./units { cubic_metre }
-import ./minimums
 
 test "a cell goes to the nearest line, and a tie to the earlier one" {
   var job = blocks.level(3, 3)
@@ -12,7 +12,7 @@ test "a cell goes to the nearest line, and a tie to the earlier one" {
   job.timber[5] = 7 * cubic_metre
 
   (north, east) = (Fate.credited(0), Fate.credited(1))
-  cells = fates(job, draft(job, minimums.Minimums {}))
+  cells = fates(job, draft(job, Minimums {}))
   expect cells[..3] == [north, east, :bare]
   expect cells[3..6] == [north, north, east]
   expect cells[6..] == [north, north, :unreachable(:no_safe_line)]
@@ -26,13 +26,13 @@ test "an unreachable cell has its reason" {
   add_tower(edit job, point(5, 0))
   add_anchor(edit job, point(5, 10))
   add_stream(edit job, [point(15, 0), point(15, 10)])
-  expect fates(job, draft(job, minimums.Minimums { line: 2 * cubic_metre }))
+  expect fates(job, draft(job, Minimums { line: 2 * cubic_metre }))
     == [:unreachable(:below_minimum), :unreachable(:protected), :unreachable(:no_safe_line)]
 }
 
 test "each cell goes to the nearest line that reaches it, or has the true reason" (seed: u32) {
   job = if seed % 2 == 0 { blocks.random_block(seed) } else { blocks.crowded_block(seed) }
-  chosen = draft(job, minimums.Minimums { line: 4 * cubic_metre })
+  chosen = draft(job, Minimums { line: 4 * cubic_metre })
   safe_lines = chosen.surveys.flat_map(found => found.lines)
   for cell, found in fates(job, chosen) {
     centre = point(cell % 10 * 10 + 5, cell / 10 * 10 + 5)

@@ -1,16 +1,16 @@
 // Works out everything that the command prints.
 import ./credit { Fate, Volumes }
 import ./job { Job }
+import ./minimums { Minimums }
 import ./patches { Patch }
 import ./plan { Plan, draft, lacks_no_fan, lacks_no_line, spares_jacks }
 import ./safety
 import ./soundness
-import ./minimums
 
 // `fates` has one entry for each cell of the grid.
 pub data Harvest { plan: Plan, fates: List<Fate>, volumes: Volumes, patches: List<Patch> }
 
-pub fn work_out(job: Job, minimums: minimums.Minimums) -> Harvest {
+pub fn work_out(job: Job, minimums: Minimums) -> Harvest {
   // Every line keeps its clearances, fits the cable and is tied to an approved anchor. Its jacks
   // hang from approved trees, and their breaks are within the limits. Its tower isn't in a strip.
   claim every line in result.plan.lines { safety.is_safe(job, line) }

@@ -2,7 +2,6 @@ import ./blocks
 import ./job_file
 import ./raster
 import ./report
-import ./minimums
 
 // The towers and anchors are at opposite corners of a grid of four cells.
 fn corner_to_corner(cell_size: F64, heights: Str, measure: Int, buffer: Int, sag: Int) -> Job {
@@ -31,7 +30,7 @@ test "a job at the limits of every range is planned and printed" {
     sag: each(0, 100),
   )
 
-  outcome = work_out(job, minimums.Minimums {})
+  outcome = work_out(job, Minimums {})
   expect report.text(job, outcome).contains("All timber     20,000.0 m³")
   expect report.cells_csv(job, outcome).lines().size == 1 + 3
   expect report.cells_csv(job, outcome).contains(",0.000001,")
@@ -39,7 +38,7 @@ test "a job at the limits of every range is planned and printed" {
 
 test "the printed lines and patches account for all the timber" (seed: u32) {
   job = blocks.random_block(seed)
-  outcome = work_out(job, minimums.Minimums {})
+  outcome = work_out(job, Minimums {})
   expect outcome.volumes.by_line.all(volume => volume > 0)
   expect outcome.volumes.by_line.sum() + outcome.patches.sum(patch => patch.volume)
     == job.timber.sum()
@@ -64,6 +63,6 @@ test "jacks at the limits of every range are tried and printed" {
 
   elevation = raster.read_elevation("{header}-500 -500 -500 -500")
   job = job_file.read(source, elevation, raster.read_timber("{header}1 1 1 1"))
-  printed = report.text(job, work_out(job, minimums.Minimums {}))
+  printed = report.text(job, work_out(job, Minimums {}))
   expect printed.contains("Line 1 jack: K (9000 m up)") == (x > 1.0 and height == 9000)
 }

@@ -6,11 +6,10 @@ import ./harvest
 import ./input { Invalid, invalid }
 import ./job { Job }
 import ./job_file
-import ./plan
+import ./minimums { Minimums }
 import ./raster
 import ./report
 import ./units { CubicMetres }
-import ./minimums
 
 // A minimum is multiplied by the number of sites, and this limit leaves room for that.
 type Minimum = CubicMetres where 0 <= it <= 1_000_000
@@ -68,7 +67,7 @@ fn main() -> u8 {
     return io.report(2, "corridors: {system.unquoted_line(e.message)}")
   }
 
-  minimums = minimums.Minimums { setup: options.min_setup.units, line: options.min_line.units }
+  minimums = Minimums { setup: options.min_setup.units, line: options.min_line.units }
   outcome = harvest.work_out(block, minimums)
   output = if options.cells {
     report.cells_csv(block, outcome)

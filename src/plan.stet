@@ -5,13 +5,13 @@ import parallel
 import ./area { Area }
 import ./job { Job }
 import ./lines { Line, Survey, string, survey }
+import ./minimums { Minimums }
 import ./reach
 import ./safety
 import ./search { Search, order_is_ignored, same_setups, same_shares, same_soundness }
 import ./soundness
 import ./units { CellVolume }
 import ./working_order
-import ./minimums
 
 pub data Plan {
   lines: List<Line>,      // In working order, so each tower's are together.
@@ -20,7 +20,7 @@ pub data Plan {
 }
 
 // The plan wouldn't be sound with one more line, from any site to any anchor, that `string` allows.
-pub spec fn lacks_no_line(job: Job, minimums: minimums.Minimums, chosen: [Line]) -> Bool {
+pub spec fn lacks_no_line(job: Job, minimums: Minimums, chosen: [Line]) -> Bool {
   opaque
   every tower: Size, anchor: Size {
     if tower < job.towers.size and anchor < job.anchors.size {
@@ -32,7 +32,7 @@ pub spec fn lacks_no_line(job: Job, minimums: minimums.Minimums, chosen: [Line])
 }
 
 // Nor with the fan that a search of all the safe lines picks at an unused site, for what's left.
-pub spec fn lacks_no_fan(job: Job, minimums: minimums.Minimums, plan: Plan) -> Bool {
+pub spec fn lacks_no_fan(job: Job, minimums: Minimums, plan: Plan) -> Bool {
   opaque
   any search: Search, picks: List<Size> {
     identical(search.job, job)
@@ -59,7 +59,7 @@ pub spec fn spares_jacks(job: Job, chosen: [Line]) -> Bool {
   }
 }
 
-pub fn draft(job: Job, minimums: minimums.Minimums) -> Plan {
+pub fn draft(job: Job, minimums: Minimums) -> Plan {
   claim every line in result.lines { safety.is_safe(job, line) }
   claim soundness.is_sound(job, minimums, result.lines)
   claim lacks_no_line(job, minimums, result.lines)

@@ -1,9 +1,8 @@
 import ./blocks { add_anchor, add_tower, point }
 import ./drawings { drawn }
 import ./units { cubic_metre }
-import ./minimums
 
-fn pairs(job: Job, minimums: minimums.Minimums = minimums.Minimums {}) -> List<(Size, Size)> {
+fn pairs(job: Job, minimums: Minimums = Minimums {}) -> List<(Size, Size)> {
   draft(job, minimums).lines.map(line => (line.tower, line.anchor))
 }
 
@@ -22,10 +21,9 @@ test "one site is used where two would reach no more" {
 
 test "a site or a line that adds less than the minimum is left out" {
   job = strip([80, 170])
-  expect pairs(job, minimums.Minimums { setup: 4 * cubic_metre, line: 4 * cubic_metre })
-    == [(0, 0), (1, 1)]
-  expect pairs(job, minimums.Minimums { setup: 4 * cubic_metre + 1 }) == [(0, 0)]
-  expect pairs(job, minimums.Minimums { line: 4 * cubic_metre + 1 }) == [(0, 0)]
+  expect pairs(job, Minimums { setup: 4 * cubic_metre, line: 4 * cubic_metre }) == [(0, 0), (1, 1)]
+  expect pairs(job, Minimums { setup: 4 * cubic_metre + 1 }) == [(0, 0)]
+  expect pairs(job, Minimums { line: 4 * cubic_metre + 1 }) == [(0, 0)]
 }
 
 expect pairs(strip([])).is_empty()
@@ -48,13 +46,13 @@ fn volume_reached(job: Job, chosen: [Line]) -> Int {
 
 test "with no minimums, a plan reaches all that any safe line does" (seed: u32) {
   job = blocks.random_block(seed)
-  plan = draft(job, minimums.Minimums {})
+  plan = draft(job, Minimums {})
   expect volume_reached(job, plan.lines)
     == volume_reached(job, plan.surveys.flat_map(found => found.lines))
 }
 
 // Each line and each setup adds timber that no other reaches, and at least its minimum.
-fn is_sound(job: Job, minimums: minimums.Minimums, chosen: [Line]) -> Bool {
+fn is_sound(job: Job, minimums: Minimums, chosen: [Line]) -> Bool {
   total = volume_reached(job, chosen)
   chosen.all(line => {
     from_line = total - volume_reached(job, chosen.filter(other => other != line))
@@ -71,17 +69,12 @@ test "each setup and each line adds timber, and at least its minimum" (
   per_line: Few,
 ) {
   job = blocks.random_block(seed)
-  minimums = minimums.Minimums { setup: per_setup * cubic_metre, line: per_line * cubic_metre }
+  minimums = Minimums { setup: per_setup * cubic_metre, line: per_line * cubic_metre }
   expect is_sound(job, minimums, draft(job, minimums).lines)
 }
 
 // What the program drafts if it's given just this site, and the timber that `chosen` leaves.
-fn fan_for_the_rest(
-  job: Job,
-  minimums: minimums.Minimums,
-  chosen: [Line],
-  site: Size,
-) -> List<Line> {
+fn fan_for_the_rest(job: Job, minimums: Minimums, chosen: [Line], site: Size) -> List<Line> {
   timber: List<units.CellVolume> = List.filled_by(job.timber.size, cell => {
     if chosen.any(line => reach.reaches(job, line, cell)) { 0 } else { job.timber[cell] }
   })
@@ -91,7 +84,7 @@ fn fan_for_the_rest(
 }
 
 // Returns each safe line, and each unused site's fan, with which the plan would still be sound.
-fn missed(job: Job, minimums: minimums.Minimums, plan: Plan) -> List<List<Line>> {
+fn missed(job: Job, minimums: Minimums, plan: Plan) -> List<List<Line>> {
   var offers = List<List<Line>>()
   for site, found in plan.surveys {
     for line in found.lines {
@@ -110,7 +103,7 @@ test "a plan is sound, and wouldn't be with one more line or fan" (seed: u32) {
   job = if seed % 4 == 0 { blocks.random_block(seed) } else { blocks.crowded_block(seed) }
   for per_setup in 0..=15 by 3 {
     for per_line in 0..=8 by 2 {
-      minimums = minimums.Minimums { setup: per_setup * cubic_metre, line: per_line * cubic_metre }
+      minimums = Minimums { setup: per_setup * cubic_metre, line: per_line * cubic_metre }
       plan = draft(job, minimums)
       expect is_sound(job, minimums, plan.lines)
       expect missed(job, minimums, plan).is_empty()
@@ -125,7 +118,7 @@ fn finished(sketch: [(Size, Str)], with_jack: [Size] = []) -> List<Size> {
   var strung = sketch.map(((site, _)) => lines.string(job, site, 0) catch _ { panic("it's safe") })
   for line in with_jack { strung[line].trees.push(0) }
   corridors = drawn(sketch.map(((_, row)) => row))
-  minimums = minimums.Minimums { setup: 4 * cubic_metre, line: 2 * cubic_metre }
+  minimums = Minimums { setup: 4 * cubic_metre, line: 2 * cubic_metre }
   finish(Search.new(job, strung, corridors, minimums), [0])
 }
 
@@ -181,7 +174,7 @@ fn timber_cells(job: Job, line: Line) -> List<Int> {
 
 test "a plan with jacks is sound and finished, and has no line whose twin has fewer" (seed: u32) {
   job = blocks.rounded_block(seed)
-  minimums = minimums.Minimums { setup: each(0, 3) * cubic_metre, line: each(0, 2) * cubic_metre }
+  minimums = Minimums { setup: each(0, 3) * cubic_metre, line: each(0, 2) * cubic_metre }
   plan = draft(job, minimums)
   expect is_sound(job, minimums, plan.lines)
   expect missed(job, minimums, plan).is_empty()
@@ -220,7 +213,7 @@ const earlier_plans: List<List<(Size, Size)>> = [
 ]
 
 test "an earlier plan stays as it is unless it's unfinished, and never loses timber" {
-  minimums = minimums.Minimums { setup: 6 * cubic_metre, line: 5 * cubic_metre }
+  minimums = Minimums { setup: 6 * cubic_metre, line: 5 * cubic_metre }
   for seed, strung in earlier_plans {
     job = blocks.crowded_block(u32(seed))
     plan = draft(job, minimums)
@@ -251,7 +244,7 @@ test "on 200 small blocks, no plan could use fewer sites" {
   var with_moves = 0
   for seed in 0..200 {
     job = blocks.random_block(u32(seed))
-    plan = draft(job, minimums.Minimums {})
+    plan = draft(job, Minimums {})
     expect site_count(plan.lines) == fewest_sites(job, plan.surveys.flat_map(found => found.lines))
     if site_count(plan.lines) > 1 { with_moves += 1 }
   }

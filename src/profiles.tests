@@ -2,10 +2,10 @@ import random
 import ./blocks { add_anchor, add_stream, add_tower, point }
 import ./cable_model
 import ./grid
+import ./minimums { Minimums }
 import ./plan { draft }
 import ./printed { number }
 import ./terrain
-import ./minimums
 
 test "a table never hides a line's tightest place, or its tightest over a stream" (seed: u32) {
   job = if each(false, true) { blocks.rounded_block(seed) } else { blocks.random_block(seed) }
@@ -24,7 +24,7 @@ test "a table never hides a line's tightest place, or its tightest over a stream
 
 test "each printed profile is its own line's" (seed: u32) {
   job = if each(false, true) { blocks.rounded_block(seed) } else { blocks.random_block(seed) }
-  chosen = draft(job, minimums.Minimums {}).lines
+  chosen = draft(job, Minimums {}).lines
   sections = text(job, chosen).split_text("\nLine ").list()[1..]
   expect sections.size == chosen.size
   for index, line in chosen {

@@ -1,8 +1,8 @@
 import ./blocks { add_anchor, add_stream, add_tower, point }
+import ./input
+import ./minimums { Minimums }
 import ./plan { draft }
 import ./units { cubic_metre }
-import ./input
-import ./minimums
 
 test "a patch is placed by its outer edges" {
   var job = blocks.level(4, 3)
@@ -33,7 +33,7 @@ test "each site's lines are counted, by what became of them" {
     add_anchor(edit job, point(x, 15), height: 1, is_approved: false)
   }
 
-  expect sites_text(job, draft(job, minimums.Minimums {}))
+  expect sites_text(job, draft(job, Minimums {}))
     == [
       "LINES CONSIDERED",
       "  Tower site  Safe  Used  Refused",

@@ -1,9 +1,8 @@
 // What it means for a plan to be sound. Only claims use these definitions.
 import ./job { Job }
 import ./lines { Line }
-import ./plan
+import ./minimums { Minimums }
 import ./reach { is_reached }
-import ./minimums
 
 // The timber that this line reaches and no other does. It's 0 for a line that's listed twice.
 pub spec fn line_adds(job: Job, lines: [Line], line: Line) -> Int {
@@ -30,7 +29,7 @@ pub spec fn setup_adds(job: Job, lines: [Line], site: Int) -> Int {
 pub spec fn is_enough(added: Int, minimum: Int) -> Bool { added > 0 and added >= minimum }
 
 // Each line and each setup adds timber that no other reaches, and at least its minimum.
-pub spec fn is_sound(job: Job, minimums: minimums.Minimums, lines: [Line]) -> Bool {
+pub spec fn is_sound(job: Job, minimums: Minimums, lines: [Line]) -> Bool {
   opaque
   every line in lines {
     is_enough(line_adds(job, lines, line), minimums.line)

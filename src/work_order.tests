@@ -2,10 +2,10 @@
 // and anchor by its name.
 import ./blocks { add_anchor, add_stream, add_tower, point }
 import ./cable_model
+import ./minimums { Minimums }
 import ./printed { number }
 import ./report
 import ./units { cubic_metre }
-import ./minimums
 
 // The first line is tightest at a knoll, and the second at a creek. No line has the number of its
 // anchor, and no setup that of its site.
@@ -23,7 +23,7 @@ test "a work order that can be checked by hand" {
   add_anchor(edit job, point(85, 45), height: 5)
   job.towers[0].height = 1000
 
-  expect text(job, harvest.work_out(job, minimums.Minimums {})).lines()[11..].join("\n") == """
+  expect text(job, harvest.work_out(job, Minimums {})).lines()[11..].join("\n") == """
       Tower setups   2 (1 move)
       Lines          3
       Credited       30.0 m³
@@ -116,7 +116,7 @@ test "each printed jack is safe to rig, and its figures are its own" (seed: u32)
 }
 
 fn check_order(job: Job) {
-  outcome = harvest.work_out(job, minimums.Minimums {})
+  outcome = harvest.work_out(job, Minimums {})
   csv = report.cells_csv(job, outcome)
   order = text(job, outcome)
   expect order.lines()[1].contains("tree strength") == order.contains(" jack: ")
