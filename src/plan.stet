@@ -1,5 +1,5 @@
 // Chooses the tower sites, and then the fan of lines at each.
-part proofs/finished, proofs/twins
+part proofs/finished
 
 import parallel
 import ./area { Area }
@@ -10,6 +10,7 @@ import ./reach
 import ./safety
 import ./search { Search, order_is_ignored, same_setups, same_shares, same_soundness }
 import ./soundness
+import ./twins
 import ./units { CellVolume }
 import ./working_order
 
@@ -87,14 +88,14 @@ pub fn draft(job: Job, minimums: Minimums) -> Plan {
   }
 
   proof no_line_is_missed(search, picks, lines)
-  proof no_twin_has_fewer_jacks(search, picks, lines)
+  proof twins.none_has_fewer_jacks(search, picks, lines)
   Plan { lines, surveys, within_reach: area.union(corridors) }
 }
 
 fn choose(search: Search) -> List<Size> {
   claim search.all_sound(result)
     and is_finished(search, result)
-    and none_outdone(search, search.job.timber, result)
+    and twins.none_outdone(search, search.job.timber, result)
   claim every pick in first_picks(search) { result.has(pick) }
   claim if is_finished(search, first_picks(search)) { is_permutation(result, first_picks(search)) }
 
@@ -109,7 +110,7 @@ fn choose(search: Search) -> List<Size> {
 // These are sound. But a site that's dropped here may be worth having after all, since the lines
 // that took its timber may have been dropped too.
 fn first_picks(search: Search) -> List<Size> {
-  claim search.all_sound(result) and none_outdone(search, search.job.timber, result)
+  claim search.all_sound(result) and twins.none_outdone(search, search.job.timber, result)
 
   alone = parallel.filled_by(search.job.towers.size, site => {
     search.fan_area(site, pick_lines(search, [site], search.job.timber))
@@ -138,8 +139,8 @@ fn finish(search: Search, first: [Size]) -> List<Size> {
   // No line is lost, and whatever is added leaves the plan sound.
   claim every pick in first { result.has(pick) }
   claim result == first or search.all_sound(result)
-  claim if none_outdone(search, search.job.timber, first) {
-    none_outdone(search, search.job.timber, result)
+  claim if twins.none_outdone(search, search.job.timber, first) {
+    twins.none_outdone(search, search.job.timber, result)
   }
 
   // It only stops once the plan is finished, and it leaves a finished plan as it is.
@@ -153,8 +154,8 @@ fn finish(search: Search, first: [Size]) -> List<Size> {
   loop {
     invariant first.is_prefix_of(plan.picks)
       and (plan.picks == first or search.all_sound(plan.picks))
-    invariant if none_outdone(search, search.job.timber, first) {
-      none_outdone(search, search.job.timber, plan.picks)
+    invariant if twins.none_outdone(search, search.job.timber, first) {
+      twins.none_outdone(search, search.job.timber, plan.picks)
     }
 
     invariant if is_finished(search, first) { plan.picks == first }
@@ -170,8 +171,8 @@ spec fn has_grown(search: Search, before: Progress, after: Progress) -> Bool {
   search.are_listed(after.picks)
     and leaves(search, after.picks, after.left)
     and before.picks.is_prefix_of(after.picks)
-    and (none_outdone(search, search.job.timber, after.picks)
-      or not none_outdone(search, search.job.timber, before.picks))
+    and (twins.none_outdone(search, search.job.timber, after.picks)
+      or not twins.none_outdone(search, search.job.timber, before.picks))
     and if after.picks.size == before.picks.size {
       after == before
     } else {
@@ -200,10 +201,10 @@ fn offer_lines(search: Search, edit plan: Progress) {
     == no_line_fits(search, old plan.picks, search.lines.size)
 
   every_site = List.filled_by(search.job.towers.size, site => Size(site))
-  offered = candidates(search, every_site, search.job.timber)
-  proof twins_fit_alike(search, plan.picks)
+  offered = twins.candidates(search, every_site, search.job.timber)
+  proof twins.fit_alike(search, plan.picks)
   prove every best: Size {
-    if best < search.lines.size and not is_outdone(search, search.job.timber, best) {
+    if best < search.lines.size and not twins.is_outdone(search, search.job.timber, best) {
       offered.has(best)
     }
   } by {
@@ -222,7 +223,7 @@ fn add_if_sound(search: Search, edit plan: Progress, picks: [Size]) {
   proved require search.are_listed(plan.picks)
     and search.are_listed(picks)
     and leaves(search, plan.picks, plan.left)
-  proved require none_outdone(search, search.job.timber, picks)
+  proved require twins.none_outdone(search, search.job.timber, picks)
   claim has_grown(search, old plan, plan)
   claim plan.picks
     == if search.all_sound(old plan.picks + picks) {
@@ -261,95 +262,18 @@ fn pick_lines(search: Search, sites: [Size], timber: [CellVolume]) -> List<Size>
   }
 
   // Each line that's picked adds enough, and no other from these sites would.
-  claim search.has_sound_lines(timber, result) and none_outdone(search, timber, result)
+  claim search.has_sound_lines(timber, result) and twins.none_outdone(search, timber, result)
   claim every other, line in search.lines {
     if sites.has(line.tower) {
       not soundness.is_enough(search.share(timber, result, other, 0), search.minimums.line)
     }
   }
 
-  offered = candidates(search, sites, timber)
+  offered = twins.candidates(search, sites, timber)
   areas = offered.map(index => search.corridors[index])
   picked = search.line_problem(areas, timber).pick()
   picks = picked.map(pick => offered[pick])
   proof same_shares(search, search.line_problem(areas, timber), offered, picked, picks)
-  proof twins_stand_in(search, timber, picks)
+  proof twins.stand_in(search, timber, picks)
   picks
-}
-
-// Returns the lines from these sites, in order. Climbing is slow, so it leaves out any line whose
-// cells of `timber` are exactly those of another from its site that has fewer jacks.
-fn candidates(search: Search, sites: [Size], timber: [CellVolume]) -> List<Size> {
-  claim every pick: Size {
-    result.has(pick)
-      == (pick < search.lines.size
-        and sites.has(search.lines[pick].tower)
-        and not is_outdone(search, timber, pick))
-  }
-
-  listed = List
-    .filled_by(search.lines.size, index => Size(index))
-    .filter(index => sites.has(search.lines[index].tower))
-  if listed.all(index => search.lines[index].trees.is_empty()) { return listed }
-
-  // Checksums spare nearly every pair of lines the slow comparison of their cells.
-  checksums = listed.map(line => checksum(search, timber, line))
-  var kept = List<Size>()
-  for at, line in listed {
-    invariant every pick: Size {
-      kept.has(pick) == (listed[..at].has(pick) and not is_outdone(search, timber, pick))
-    }
-
-    if not has_better_twin(search, timber, listed, checksums, at) { kept.push(line) }
-  }
-
-  kept
-}
-
-fn has_better_twin(
-  search: Search,
-  timber: [CellVolume],
-  listed: [Size],
-  checksums: [Int],
-  at: Size,
-) -> Bool {
-  proved require checksums.size == listed.size and at < listed.size
-  proved require every place, line in listed {
-    line < search.lines.size and checksums[place] == checksum_of(search, timber, line)
-  }
-
-  claim result == any other in listed { outdoes(search, timber, other, listed[at]) }
-
-  line = listed[at]
-  for place, other in listed {
-    if checksums[place] == checksums[at]
-        and search.lines[other].tower == search.lines[line].tower
-        and search.lines[other].trees.size < search.lines[line].trees.size
-        and reaches_all_of(search, timber, other, line)
-        and reaches_all_of(search, timber, line, other) {
-      return true
-    }
-  }
-
-  false
-}
-
-// Lines that reach the same cells of `timber` have the same checksum, and others seldom do.
-fn checksum(search: Search, timber: [CellVolume], line: Size) -> Int {
-  claim result == checksum_of(search, timber, line)
-
-  search.corridors[line].sum(timber.size, cell => if timber[cell] > 0 { cell } else { 0 })
-}
-
-// Whether one line reaches each cell of `timber` that the other does.
-fn reaches_all_of(search: Search, timber: [CellVolume], line: Size, other: Size) -> Bool {
-  claim result == every cell, volume in timber {
-    if volume > 0 and search.covers(other, cell) { search.covers(line, cell) }
-  }
-
-  missed = search.corridors[other].sum(timber.size, cell => {
-    if timber[cell] > 0 and not search.corridors[line].has(cell) { 1 } else { 0 }
-  })
-
-  missed == 0
 }

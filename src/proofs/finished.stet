@@ -63,6 +63,14 @@ proof fn sound_line_adds_enough(search: Search, picks: [Size], left: [CellVolume
   }
 }
 
+// Twins for all the timber are twins for the part of it that's left.
+proof fn outdone_for_what_is_left(search: Search, picks: [Size], left: [CellVolume]) {
+  require leaves(search, picks, left)
+  claim every pick: Size {
+    if twins.is_outdone(search, search.job.timber, pick) { twins.is_outdone(search, left, pick) }
+  }
+}
+
 proof fn stays_finished(search: Search, a: [Size], b: [Size]) {
   require is_permutation(a, b), is_finished(search, a)
   claim is_finished(search, b)

@@ -1,4 +1,4 @@
-part of plan
+part of twins
 
 // Two lines are from one site, and reach exactly the same cells of this timber.
 spec fn are_twins(search: Search, timber: [CellVolume], a: Size, b: Size) -> Bool {
@@ -15,11 +15,11 @@ spec fn outdoes(search: Search, timber: [CellVolume], other: Size, pick: Size) -
     and search.lines[other].trees.size < search.lines[pick].trees.size
 }
 
-spec fn is_outdone(search: Search, timber: [CellVolume], pick: Size) -> Bool {
+pub spec fn is_outdone(search: Search, timber: [CellVolume], pick: Size) -> Bool {
   any other: Size { outdoes(search, timber, other, pick) }
 }
 
-spec fn none_outdone(search: Search, timber: [CellVolume], picks: [Size]) -> Bool {
+pub spec fn none_outdone(search: Search, timber: [CellVolume], picks: [Size]) -> Bool {
   every pick in picks { not is_outdone(search, timber, pick) }
 }
 
@@ -48,7 +48,7 @@ proof fn has_best_twin(search: Search, timber: [CellVolume], pick: Size) {
 }
 
 // Leaving out a line that's outdone loses no timber, since a twin that isn't would add as much.
-proof fn twins_stand_in(search: Search, timber: [CellVolume], picks: [Size]) {
+pub proof fn stand_in(search: Search, timber: [CellVolume], picks: [Size]) {
   claim every pick: Size {
     if pick < search.lines.size {
       any best: Size {
@@ -64,7 +64,7 @@ proof fn twins_stand_in(search: Search, timber: [CellVolume], picks: [Size]) {
 }
 
 // If a plan would be sound with one more line, it would be with a twin that isn't outdone.
-proof fn twins_fit_alike(search: Search, picks: [Size]) {
+pub proof fn fit_alike(search: Search, picks: [Size]) {
   spec timber = search.job.timber
   claim every pick: Size {
     if pick < search.lines.size and search.all_sound(picks + [pick]) {
@@ -104,15 +104,7 @@ proof fn twin_is_sound_too(search: Search, picks: [Size], a: Size, b: Size) {
   }
 }
 
-// Twins for all the timber are twins for the part of it that's left.
-proof fn outdone_for_what_is_left(search: Search, picks: [Size], left: [CellVolume]) {
-  require leaves(search, picks, left)
-  claim every pick: Size {
-    if is_outdone(search, search.job.timber, pick) { is_outdone(search, left, pick) }
-  }
-}
-
-proof fn no_twin_has_fewer_jacks(search: Search, picks: [Size], chosen: [Line]) {
+pub proof fn none_has_fewer_jacks(search: Search, picks: [Size], chosen: [Line]) {
   require search.has_true_corridors(), search.are_at(picks, chosen)
   require none_outdone(search, search.job.timber, picks)
   claim every line in chosen {
