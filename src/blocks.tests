@@ -67,6 +67,15 @@ pub fn add_stream(edit job: Job, path: [Point], buffer: Int = 0, clearance: Int?
   job.terrain = Terrain.new(job.terrain.grid, job.terrain.elevation, job.terrain.streams + [stream])
 }
 
+// A strip of 20 cells, with an anchor at each end.
+pub fn strip(towers: [Int]) -> Job {
+  var job = level(20, 1)
+  job.rig.cable = 110_000
+  for x in towers { add_tower(edit job, point(x, 5)) }
+  for x in [5, 195] { add_anchor(edit job, point(x, 5)) }
+  job
+}
+
 // Half of these points are at cells' centres, edges and corners, where ties are likely.
 fn random_point(edit rng: random.Rng) -> Point {
   if rng.chance(0.5) { return point(5 * rng.between(0, 20), 5 * rng.between(0, 16)) }

@@ -1,4 +1,4 @@
-part of plan
+part of finishing
 
 // `left` is the timber that the picks don't reach.
 spec fn leaves(search: Search, picks: [Size], left: [CellVolume]) -> Bool {
@@ -27,7 +27,7 @@ spec fn no_fan_fits(search: Search, picks: [Size], left: [CellVolume], count: In
   }
 }
 
-spec fn is_finished(search: Search, picks: [Size]) -> Bool {
+pub spec fn is_finished(search: Search, picks: [Size]) -> Bool {
   no_line_fits(search, picks, search.lines.size) and any left: List<CellVolume> {
     leaves(search, picks, left) and no_fan_fits(search, picks, left, search.job.towers.size)
   }
@@ -71,7 +71,7 @@ proof fn outdone_for_what_is_left(search: Search, picks: [Size], left: [CellVolu
   }
 }
 
-proof fn stays_finished(search: Search, a: [Size], b: [Size]) {
+pub proof fn stays_finished(search: Search, a: [Size], b: [Size]) {
   require is_permutation(a, b), is_finished(search, a)
   claim is_finished(search, b)
 
@@ -90,7 +90,7 @@ proof fn stays_finished(search: Search, a: [Size], b: [Size]) {
   }
 }
 
-proof fn no_line_is_missed(search: Search, picks: [Size], chosen: [Line]) {
+pub proof fn no_line_is_missed(search: Search, picks: [Size], chosen: [Line]) {
   require search.has_true_corridors(), search.are_at(picks, chosen), is_finished(search, picks)
   claim every pick, line in search.lines {
     not soundness.is_sound(search.job, search.minimums, chosen + [line])
