@@ -57,8 +57,8 @@ pub fn Hurdles.screen(edit self, span: Span) -> Screening {
   :stopped
 }
 
-// What stopped one span, such as a creek, usually stops the next. This takes the span's parts,
-// since it's much quicker than hanging the span.
+// What stopped one span, such as a creek, usually stops the next. This takes the span's parts, so
+// that a caller can ask before it goes to the cost of hanging the span.
 pub fn Hurdles.remembered_one_stops(self, portion: Portion, start: Height, end: Height) -> Bool {
   @remembered is some(hurdle) and @stops(hurdle, portion, start, end)
 }

@@ -122,7 +122,10 @@ test "a plan with jacks is sound and finished, and has no line whose twin has fe
   }
 }
 
-// The towers and anchors that planners have been given for the first crowded blocks.
+// Row n is the (tower, anchor) pairs that the program drafted for `crowded_block(n)` with the
+// minimums below, before it had a finishing stage. So they're the first picks, in working order.
+// They pin the plans that planners already have. Record them again only if `crowded_block` changes,
+// or the first picks or their order are meant to, and never just to pass this test.
 const earlier_plans: List<List<(Size, Size)>> = [
   [(0, 1), (0, 5), (1, 9), (1, 8), (4, 2), (4, 9), (4, 0), (6, 11)],
   [(0, 10), (2, 5), (2, 4)],

@@ -76,7 +76,8 @@ fn listing(job: Job, line: Line, gaps: [Gap]) -> Text {
     ("Stream", :left),
   ]
 
-  // Neighbouring sections may both be tightest at the border between them.
+  // Neighbouring sections may both be tightest at the border between them. A Set keeps its items in
+  // the order that they first came, so the rows still run from the tower to the anchor.
   rows = Set.of(gaps.map(gap => gap_row(job, line, gap)))
   show.columns(headings, rows.keys())
 }

@@ -10,7 +10,7 @@ RIG = dict(tower_height=22, cable=700, rigging=60, sag_percent=4,
            clearance=2, stream_clearance=20, lateral_reach=20)
 CREEK = dict(name="Creek", buffer=5, path=[[0, 230], [SIZE, 230]])
 
-# The whole job once took ten times as long as its safe lines alone, and may take a quarter of that.
+# The whole job may take this many times as long as one with just the anchors above the obstacle.
 MAX_RATIO = 2.5
 
 
@@ -34,7 +34,7 @@ def timed(job):
 
 
 def is_quick(name, streams=(), ground=face, tree_height=16, max_break=30):
-    """Plans the face in REVIEWS.md from five of its 40 sites, which each take about as long."""
+    """Plans a rounded face of 25 ha, where an obstacle at y = 230 stops four lines in five."""
     with open("ground.asc", "w") as file:
         file.write(HEADER)
         file.writelines(f"{ground(y):.2f} " * SIZE + "\n" for y in reversed(range(SIZE)))
