@@ -21,7 +21,7 @@
    jacks. Within rule 8's fan, that compares only the timber that the plan leaves.
 10. No draft is printed from an elevation grid that has a height below -500 m or above 9,000 m, or
     from two grids with exactly the same contents.
-11. Every stream of an accepted job protects a cell. That cell may be in other strips too.
+11. Every stream of an accepted job protects a cell. It may be a hole, or be in other strips too.
 12. Every work order from cells of over 2 m warns of the coarse grid in its third line, even if the
     plan has no lines.
 13. Every work order lists each stream's own clearance, even if no line crosses that stream.
@@ -40,10 +40,17 @@ These are the ones that neither SPEC.md nor README.md gives.
 - A tower, an anchor or a tree on a border between cells stands on the cell to its north or east.
   One that's off the grid or on a cell with no elevation is a mistake in the input.
 - `"supports": null` is a mistake in the input.
+- Identical grids are named before a mistake in the elevation grid, and that before a timber grid
+  that's wrong or can't be read. Of several streams that miss the grid, the first is named.
 - Hidden characters, the kind and number of spaces, and how a macron was typed don't make names
   differ. A letter whose capital is two letters counts as those two, so "ß" is "ss".
 
 ### Plans
+- A line is refused for the first of these that applies: its tower is in a strip, its anchor isn't
+  approved, it has no length, or it's too long, over a hole, too low over ground or too low over a
+  stream. If no jacks can save it, it keeps the reason that it has as a single span.
+- Among safe choices of two jacks, the one nearest the tower takes the earliest listed tree, and
+  then the other does. A jack's place isn't rounded, and rounding never refuses a break of 0.
 - Lateral reach is measured horizontally, from a cell's centre to the nearest point of the line,
   so it also extends past the line's ends.
 - Timber that stands in a stream's strip is marked unreachable.
@@ -54,6 +61,9 @@ These are the ones that neither SPEC.md nor README.md gives.
 - A fan is worked clockwise, starting after its widest gap.
 
 ### Reports
+- The work order lists each jack under its setup's table. In a line's row, Span is the whole line's,
+  Sag is the largest of its spans', and Least margin covers them all.
+- The work order's Ground line says `none` if no cell has a height.
 - Over a cell that's in several strips, a profile names the stream with the highest clearance, and
   among equals the earliest listed.
 - Rows of a profile that would read the same are printed once, where the first of them comes.
