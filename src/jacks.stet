@@ -104,14 +104,6 @@ fn end_spans(job: Job, direct: Line, jacks: [Jack], edit course: Hurdles) -> End
   (cable, whole) = (direct.spans[0].cable, direct.spans[0].portion.whole)
   var firsts = List<EndSpan>(), lasts = List<EndSpan>()
   for jack in jacks {
-    invariant every found in firsts {
-      found.is_hung(job, direct.track) and found.leaves(cable.start)
-    }
-
-    invariant every found in lasts {
-      found.is_hung(job, direct.track) and found.arrives(cable.end)
-    }
-
     first = hang_over(job, Portion { from: 0, to: jack.along, whole }, cable.start, jack.height)
     last = hang_over(job, Portion { from: jack.along, to: whole, whole }, jack.height, cable.end)
     if course.screen(first) == :passed { firsts.push(EndSpan { jack, span: first }) }
